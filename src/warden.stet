@@ -1,0 +1,121 @@
+// The warden's money, and what it has built.
+import ./calendar { Year }
+import ./places { Place }
+
+pub const yearly_grant = 70
+pub const planting_price = 60
+
+pub const like_new = 8
+
+// A latch or a fence that's in a worse condition than this may give way.
+pub const least_sound = 4
+
+// The condition of a latch or a fence. At 0, there isn't one.
+pub type Condition = Int where 0 <= it <= like_new
+pub type Protection = open | worn | sound
+
+pub type Job = latch | fence | mend | plant
+pub data Quote { job: Job, price: Size }
+
+pub table Refusal | message: Str {
+  wild            | "This place is wild, and needs nothing from you."
+  already_new     | "That's as good as new."
+  already_planted | "That's planted already."
+  not_winter      | "Berries can only be planted in winter."
+  too_dear        | "You can't afford that."
+  nothing_built   | "There's no latch or fence here to sell."
+}
+
+pub type Warden {
+  pub readonly purse: Int = 0,
+  pub readonly conditions: Map<Place, Condition> = Map(),
+  pub readonly plantings: Map<Place, Year> = Map(),
+  // Where the warden stands watch.
+  pub post: Place? = none,
+}
+  claim @purse >= 0
+  claim every method except [start_year, sell] { @purse <= old @purse }
+
+pub fn Warden.new() -> Warden { Warden {} }
+
+pub fn Warden.condition(self, place: Place) -> Condition { @conditions.get(place) else 0 }
+
+pub fn Warden.protection(self, place: Place) -> Protection {
+  condition = @condition(place)
+  if condition == 0 { :open } else if condition < least_sound { :worn } else { :sound }
+}
+
+// Bushes take a year to bear fruit.
+pub fn Warden.has_bushes_in_fruit(self, place: Place, year: Year) -> Bool {
+  @plantings.get(place) is some(planted) and planted < year
+}
+
+// What one point of condition costs in winter.
+fn rate(place: Place) -> Int {
+  if place.kind is :orchard { 6 } else { 3 }
+}
+
+// Returns the job that this place needs, whether or not the warden can afford it.
+pub fn Warden.quote(self, place: Place, is_winter: Bool) -> Quote {
+  if place.kind is :clearing {
+    if @plantings.has(place) { fail Refusal.already_planted }
+    if not is_winter { fail Refusal.not_winter }
+    return Quote { job: :plant, price: planting_price }
+  }
+
+  if not place.kind.is_village { fail Refusal.wild }
+  condition = @condition(place)
+  if condition == like_new { fail Refusal.already_new }
+
+  job: Job = if condition > 0 { :mend } else if place.kind is :orchard { :fence } else { :latch }
+  price = (like_new - condition) * rate(place)
+
+  // Hands are scarce once the snow has gone.
+  Quote { job, price: if is_winter { price } else { price + price / 2 } }
+}
+
+pub fn Warden.build(edit self, place: Place, year: Year, is_winter: Bool) -> Quote {
+  claim if fails { identical(self, old self) }
+  claim if succeeds {
+    result == (old self).quote(place, is_winter) and @purse == old @purse - result.price
+  }
+
+  claim if succeeds {
+    @condition(place) == like_new or @plantings.get(place) == year
+  }
+
+  quote = @quote(place, is_winter)
+  if quote.price > @purse { fail Refusal.too_dear }
+  @purse -= quote.price
+  if quote.job is :plant { @plantings[place] = year } else { @conditions[place] = like_new }
+  quote
+}
+
+pub fn Warden.resale_price(self, place: Place) -> Size { @condition(place) * rate(place) / 2 }
+
+// Takes down a latch or a fence, and returns what it sold for.
+pub fn Warden.sell(edit self, place: Place) -> Size {
+  claim fails == ((old self).condition(place) == 0)
+  claim if fails { identical(self, old self) }
+  claim if succeeds { @purse == old @purse + result and @condition(place) == 0 }
+
+  if @condition(place) == 0 { fail Refusal.nothing_built }
+  price = @resale_price(place)
+  @purse += price
+  @conditions[place] = 0
+  price
+}
+
+pub fn Warden.wear(edit self, place: Place) {
+  claim @purse == old @purse
+
+  if @condition(place) > 0 { @conditions[place] = @condition(place) - 1 }
+}
+
+// The frost wears everything, and the grant comes in.
+pub fn Warden.start_year(edit self) {
+  claim @purse == old @purse + yearly_grant
+
+  for place in Place.all { @wear(place) }
+  @purse += yearly_grant
+}

@@ -1,0 +1,65 @@
+fn after_grants(count: Int) -> Warden {
+  var keeper = Warden.new()
+  for _ in 0..count { keeper.start_year() }
+  keeper
+}
+
+test "each job has its price, and costs half as much again out of winter" {
+  keeper = Warden.new()
+  expect keeper.quote(:inn, true) == Quote { job: :latch, price: 24 }
+  expect keeper.quote(:inn, false) == Quote { job: :latch, price: 36 }
+  expect keeper.quote(:cider, true) == Quote { job: :fence, price: 48 }
+  expect keeper.quote(:burn, true) == Quote { job: :plant, price: 60 }
+}
+
+test "a job is refused with its reason" {
+  var keeper = after_grants(2)
+  _ = keeper.build(:inn, 1, true)
+  _ = keeper.build(:burn, 1, true)
+  expect keeper.build(:inn, 1, true) fails :already_new
+  expect keeper.build(:burn, 1, true) fails :already_planted
+  expect keeper.build(:quarry, 1, false) fails :not_winter
+  expect keeper.build(:quarry, 1, true) fails :too_dear
+  expect keeper.build(:bog, 1, true) fails :wild
+  expect keeper.sell(:burn) fails :nothing_built
+}
+
+test "the last coin can be spent" {
+  var keeper = Warden { purse: 24 }
+  _ = keeper.build(:inn, 1, true)
+  expect keeper.purse == 0
+}
+
+test "a latch is sound for five summers, worn for three, and then gone" {
+  var keeper = after_grants(1), summers = List<Protection>()
+  _ = keeper.build(:inn, 1, true)
+  for _ in 0..9 {
+    summers.push(keeper.protection(:inn))
+    keeper.start_year()
+  }
+
+  expect summers == [:sound, :sound, :sound, :sound, :sound, :worn, :worn, :worn, :open]
+}
+
+test "mending costs only what has worn away" {
+  var keeper = after_grants(1)
+  _ = keeper.build(:cider, 1, true)
+  keeper.wear(:cider)
+  keeper.wear(:cider)
+  expect keeper.build(:cider, 1, true) == Quote { job: :mend, price: 12 }
+}
+
+test "bushes fruit from the year after they're planted" {
+  var keeper = after_grants(1)
+  _ = keeper.build(:burn, 3, true)
+  expect not keeper.has_bushes_in_fruit(:burn, 3) and keeper.has_bushes_in_fruit(:burn, 4)
+}
+
+test "mending something to sell it never pays" {
+  place: Place = each(:inn, :cider)
+  var keeper = Warden { purse: 100, conditions: Map.of_pairs([(place, each(0..like_new))]) }
+  worth = keeper.purse + keeper.resale_price(place)
+  _ = keeper.build(place, 1, each(true, false))
+  _ = keeper.sell(place)
+  expect keeper.purse < worth
+}

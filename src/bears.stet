@@ -1,0 +1,79 @@
+// One bear's body and life. What it knows is in lore.stet.
+import ./calendar { Week, Year }
+import ./lore { BearId, Meal }
+import ./places { Place, Point }
+
+// The valley holds one bear for each den.
+pub const den_count = 12
+
+pub const max_fat = 600
+pub const winter_burn = 220
+const weekly_burn = 12
+
+// The village has a bear shot after a year with this many raids.
+pub const fatal_raids = 10
+
+const breeding_age = 3
+const breeding_fat = 100
+
+// Names go round the alphabet, so that bears of the same time seldom share a letter on the map.
+const names = [
+  "Alder", "Bramble", "Clover", "Dusk", "Ember", "Fern", "Gorse", "Hazel", "Ivy", "Juniper",
+  "Kestrel", "Linden", "Moss", "Nettle", "Olive", "Pebble", "Quince", "Rowan", "Sorrel", "Thistle",
+  "Umber", "Vetch", "Willow", "Yarrow", "Aspen", "Burr", "Cinder", "Damson", "Elm", "Flint",
+  "Garnet", "Heather", "Iris", "Jasper", "Kale", "Lichen", "Maple", "Nutmeg", "Ochre", "Poppy",
+  "Quill", "Russet", "Sedge", "Tansy", "Una", "Violet", "Wren", "Yew",
+]
+
+pub type Den = Int where 0 <= it < den_count
+pub type Fat = Int where 0 <= it <= max_fat
+pub type Fate = old_age | starved | shot
+
+pub data Bear {
+  is_female: Bool,
+  // This is negative for a bear that was born well before the warden came.
+  born: Int,
+  den: Den,
+  fat: Fat,
+  // Where it went this week, or none if it's at its den.
+  place: Place? = none,
+  raids_this_year: Size = 0,
+  fate: Fate? = none,
+}
+
+pub fn name(id: BearId) -> Text {
+  (round, given) = (id / names.size, names[id % names.size])
+  if round == 0 { given } else { "{given} {round + 1}" }
+}
+
+pub fn den_point(den: Den) -> Point { Point { x: 4 + 4 * den, y: 2 } }
+
+pub fn Bear.point(self) -> Point {
+  if @place is some(place) { place.point() } else { den_point(@den) }
+}
+
+pub fn Bear.is_alive(self) -> Bool { @fate is none }
+
+// A cub follows its mother for its first year.
+pub fn Bear.is_cub(self, year: Year) -> Bool { @born == year }
+
+// A bear is hungry if it's behind on the fat that it needs for the winter.
+pub fn Bear.is_hungry(self, week: Week) -> Bool {
+  @fat * (calendar.last_week + 1) < winter_burn * (week + 1)
+}
+
+// A bear can get only so fat or so thin, and none starves while it's awake.
+pub fn Bear.live_a_week(edit self, meal: Meal?) {
+  @fat = (@fat + (meal else 0) - weekly_burn).clamp(0, max_fat)
+}
+
+// Returns what this winter would do to the bear, leaving aside old age.
+pub fn Bear.peril(self) -> Fate? {
+  if @raids_this_year >= fatal_raids { return :shot }
+  if @fat < winter_burn { :starved } else { none }
+}
+
+// This is asked after the winter's fat has been burned.
+pub fn Bear.is_fit_to_breed(self, year: Year) -> Bool {
+  @is_alive() and @is_female and year - @born >= breeding_age and @fat >= breeding_fat
+}

@@ -1,0 +1,179 @@
+// A week of foraging: where each bear goes, and what it finds there.
+part of valley
+
+// What adds to a place's disturbance.
+const bins_bustle = 16
+const orchard_bustle = 10
+const per_rival = 10
+const at_the_post = 60
+const near_the_post = 25
+
+// How far from the post the warden's lantern and dog still unsettle a bear.
+pub const watch_range = 13
+
+// A wandering bear smells each place at random, up to this strongly.
+const strongest_scent = 60
+
+// Each of these happens one time in so many.
+const wanders_when_fed = 12
+const wanders_when_hungry = 4
+const worn_gives_way = 3
+const shut_out_does_damage = 4
+
+pub type Outcome = fed(Meal) | shut_out | picked_bare
+
+// A cub's visit has the same place and outcome as its mother's.
+pub data Visit { bear: BearId, from: Point, place: Place, outcome: Outcome, is_cub: Bool }
+
+fn Valley.play_week(edit self, week: Week) {
+  @season = :awake(week)
+  @visits.clear()
+
+  // The eldest go first, so it's the young that find the berries gone.
+  for id in @living() {
+    if @bears[id].is_cub(@year) { continue }
+    if @destination(id, week) is some(place) { @visit(id, place, week) } else { @rest(id) }
+  }
+
+  // Damage waits until the week is over, so that what the warden saw as sound holds all week.
+  for visit in @visits {
+    if visit.outcome is :shut_out and not visit.is_cub and @rng.below(shut_out_does_damage) == 0 {
+      @warden.wear(visit.place)
+    }
+  }
+}
+
+fn Valley.destination(edit self, id: BearId, week: Week) -> Place? {
+  odds = if @bears[id].is_hungry(week) { wanders_when_hungry } else { wanders_when_fed }
+  is_restless = @rng.below(odds) == 0
+  if not is_restless and choice.pick(@prospects(id, week, @visits)) is some(place) { return place }
+
+  var scents = List<Prospect>()
+  for place in Place.all {
+    if not @is_worth_a_look(id, place, week) { continue }
+    scent = @rng.below(strongest_scent + 1)
+    scents.push(@prospect(id, place, scent, week, @visits))
+  }
+
+  choice.pick(scents)
+}
+
+// Returns the remembered places that the bear would weigh, if it went after the `earlier` visits.
+pub fn Valley.prospects(self, id: BearId, week: Week, earlier: [Visit]) -> List<Prospect> {
+  @lore.habits
+    .filter(habit => habit.bear == id and habit.is_remembered())
+    .filter(habit => @is_worth_a_look(id, habit.place, week))
+    .map(habit => @prospect(id, habit.place, habit.reward, week, earlier))
+}
+
+// Bears know the seasons, and move on each week.
+fn Valley.is_worth_a_look(self, id: BearId, place: Place, week: Week) -> Bool {
+  @has_food(place, week) and @bears[id].place != place
+}
+
+pub fn Valley.has_food(self, place: Place, week: Week) -> Bool {
+  food.is_in_season(place.kind, week)
+    and (place.kind is not :clearing or @warden.has_bushes_in_fruit(place, @year))
+}
+
+fn Valley.prospect(
+  self,
+  id: BearId,
+  place: Place,
+  reward: lore.Reward,
+  week: Week,
+  earlier: [Visit],
+) -> Prospect {
+  bear = @bears[id]
+  rivals = earlier.count(visit => visit.place == place and not visit.is_cub)
+  bustle = @human_disturbance(place)
+  Prospect {
+    place,
+    reward,
+    distance: places.distance(bear.point(), place.point()) / 2,
+    // Hunger makes a bear bolder with people.
+    disturbance: per_rival * rivals + if bear.is_hungry(week) { bustle / 2 } else { bustle },
+  }
+}
+
+pub fn Valley.human_disturbance(self, place: Place) -> Size {
+  bustle = match place.kind {
+    :bins => bins_bustle
+    :orchard => orchard_bustle
+    :meadow | :berries | :pines | :clearing => 0
+  }
+
+  post = @warden.post else return bustle
+  if post == place { return bustle + at_the_post }
+  is_near = places.distance(post.point(), place.point()) <= watch_range
+  if is_near { bustle + near_the_post } else { bustle }
+}
+
+// Returns the cubs that follow this bear.
+fn Valley.cubs(self, id: BearId) -> List<BearId> {
+  @living().filter(cub => @lore.mothers[cub] == id and @bears[cub].is_cub(@year))
+}
+
+fn Valley.rest(edit self, id: BearId) {
+  for member in [id] + @cubs(id) {
+    @bears[member].place = none
+    @bears[member].live_a_week(none)
+  }
+}
+
+fn Valley.visit(edit self, id: BearId, place: Place, week: Week) {
+  outcome = @try_for_food(place)
+  today = Date { year: @year, week }
+  cubs = @cubs(id)
+  @arrive(id, place, outcome, today)
+  for cub in cubs { @arrive(cub, place, outcome, today) }
+
+  if outcome is :shut_out {
+    @journal.push(Entry { date: today, event: :shut_out(id, place) })
+  }
+
+  :fed(meal) = outcome else return
+  lesson = @lore.eat(id, place, meal, today)
+  if place.kind.is_village {
+    @bears[id].raids_this_year += 1
+    @journal.push(Entry { date: today, event: :raid(lesson, @warden.protection(place)) })
+  }
+
+  for cub in cubs {
+    next = @lore.habits.size
+    @lore.teach(cub, lesson, meal, today)
+    is_new = @lore.habits.size > next
+    if is_new and place.kind.is_village {
+      @journal.push(Entry { date: today, event: :taught(next) })
+    }
+  }
+}
+
+fn Valley.try_for_food(edit self, place: Place) -> Outcome {
+  gets_in = match @warden.protection(place) {
+    :open => true
+    :worn => @rng.below(worn_gives_way) == 0
+    :sound => false
+  }
+
+  if not gets_in { return :shut_out }
+  spread = food.spread(place.kind, @crops[@year])
+  eaten =
+    @visits.count(visit => visit.place == place and visit.outcome is :fed(_) and not visit.is_cub)
+  if eaten < spread.portions { :fed(spread.meal) } else { :picked_bare }
+}
+
+// Moves one bear to a place, where it eats or else fails to.
+fn Valley.arrive(edit self, id: BearId, place: Place, outcome: Outcome, today: Date) {
+  edit bear = @bears[id]
+  @visits.push(Visit { bear: id, from: bear.point(), place, outcome, is_cub: bear.is_cub(@year) })
+  bear.place = place
+  if outcome is :fed(meal) { return bear.live_a_week(meal) }
+
+  bear.live_a_week(none)
+  habit = @lore.recall(id, place) else return
+  @lore.go_hungry(id, place)
+  if place.kind.is_village and not @lore.habits[habit].is_remembered() {
+    @journal.push(Entry { date: today, event: :forgot(habit) })
+  }
+}

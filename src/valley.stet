@@ -1,0 +1,119 @@
+// The whole game: the valley, its bears and its warden. It uses no ports, so a seed and the
+// warden's decisions settle everything.
+part foraging
+
+import random { Rng }
+import ./bears { Bear, Den }
+import ./calendar { Date, Week, Year }
+import ./choice { Prospect }
+import ./food { Crop }
+import ./lore { BearId, HabitId, Lore, Meal }
+import ./places { Kind, Place, Point }
+import ./warden { Protection, Quote, Warden }
+
+const founder_count = 5
+const founder_fat = 100
+
+// `awake` holds the week that was played last.
+pub type Season = winter | awake(Week)
+
+// What the warden hears of. The events that name a habit are all at places in the village.
+pub type Event =
+  | raid(HabitId, Protection)
+  | taught(HabitId)
+  | forgot(HabitId)
+  | shut_out(BearId, Place)
+
+pub data Entry { date: Date, event: Event }
+
+pub type Valley {
+  pub readonly year: Year,
+  pub readonly season: Season = :winter,
+  pub readonly warden: Warden,
+  // This has the dead too, and is in the same order as `lore.mothers`.
+  pub readonly bears: List<Bear> = [],
+  pub readonly lore: Lore,
+  // The visits of the week that was played last.
+  pub readonly visits: List<Visit> = [],
+  pub readonly journal: List<Entry> = [],
+  pub readonly crops: List<Crop>,
+  rng: Rng,
+}
+
+pub fn Valley.new(seed: u32) -> Valley {
+  var rng = random.new(seed)
+  crops = food.deal_crops(edit rng)
+  var valley = Valley { year: 0, warden: Warden.new(), lore: Lore.new(), crops, rng }
+  for founder in 0..founder_count { valley.settle_founder(founder) }
+
+  // The eldest has had one lucky night already, so the first winter has a habit to deal with.
+  bins = valley.rng.choice(Place.all.filter(place => place.kind is :bins)) else panic("no bins")
+  valley.visit(0, bins, calendar.last_week)
+  valley.start_year()
+  valley
+}
+
+// A founder knows the two nearest places of each wild kind.
+fn Valley.settle_founder(edit self, founder: Size) {
+  den = 2 * founder + 1
+  born = 2 * founder - 9
+  id = @add_bear(Bear { is_female: founder != 2, born, den, fat: founder_fat }, none)
+
+  wild: List<Kind> = [:meadow, :berries, :pines]
+  for kind in wild {
+    nearest = Place.all
+      .filter(place => place.kind == kind)
+      .sorted_by(place => places.distance(bears.den_point(den), place.point()))
+    for place in nearest.first_items(2) {
+      for _ in 0..3 {
+        _ = @lore.eat(id, place, food.spread(kind, :fair).meal, @today())
+      }
+    }
+  }
+}
+
+fn Valley.add_bear(edit self, bear: Bear, mother: BearId?) -> BearId {
+  @bears.push(bear)
+  @lore.add_bear(mother)
+}
+
+fn Valley.start_year(edit self) {
+  @year += 1
+  @season = :winter
+  @visits.clear()
+  @warden.start_year()
+  for edit bear in @bears { (bear.place, bear.raids_this_year) = (none, 0) }
+}
+
+// Winter is dated as the year's first week.
+pub fn Valley.today(self) -> Date {
+  Date { year: @year, week: if @season is :awake(week) { week } else { 0 } }
+}
+
+pub fn Valley.living(self) -> List<BearId> {
+  var ids = List<BearId>()
+  for id, bear in @bears {
+    if bear.is_alive() { ids.push(id) }
+  }
+
+  ids
+}
+
+pub fn Valley.quote(self, place: Place) -> Quote { @warden.quote(place, @season is :winter) }
+
+pub fn Valley.build(edit self, place: Place) -> Quote {
+  @warden.build(place, @year, @season is :winter)
+}
+
+pub fn Valley.sell(edit self, place: Place) -> Size { @warden.sell(place) }
+
+pub fn Valley.stand_watch(edit self, post: Place?) { @warden.post = post }
+
+// Plays the next week.
+pub fn Valley.advance(edit self) {
+  match @season {
+    :winter => @play_week(0)
+    :awake(week) if week < calendar.last_week => @play_week(week + 1)
+    :awake(_) => @start_year()
+  }
+}

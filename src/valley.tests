@@ -1,0 +1,119 @@
+// Returns a valley in its first winter, whose only bear is a female who has eaten at `known`.
+fn lone_bear(known: [Place]) -> Valley {
+  var valley = Valley {
+    year: 0,
+    warden: Warden.new(),
+    lore: Lore.new(),
+    crops: List.filled(calendar.last_year + 1, Crop.fair),
+    rng: random.new(1),
+  }
+
+  id = valley.add_bear(Bear { is_female: true, born: -5, den: 6, fat: 300 }, none)
+  for place in known {
+    for _ in 0..5 {
+      _ = valley.lore.eat(id, place, food.spread(place.kind, :fair).meal, valley.today())
+    }
+  }
+
+  valley.start_year()
+  valley
+}
+
+fn Valley.add_cub(edit self) -> BearId {
+  @add_bear(Bear { is_female: true, born: @year, den: 0, fat: 50 }, 0)
+}
+
+fn Valley.reward_at(self, id: BearId, place: Place) -> Int {
+  if @lore.recall(id, place) is some(habit) { @lore.habits[habit].reward } else { 0 }
+}
+
+fn Valley.favorite(self, week: Week) -> Place? { choice.pick(@prospects(0, week, [])) }
+
+test "a game begins in winter, with a grant and one raid on record" (seed: u32) {
+  valley = Valley.new(seed)
+  expect valley.year == 1
+    and valley.season is :winter
+    and valley.warden.purse == warden.yearly_grant
+  expect valley.living().size == founder_count
+  expect valley.journal.map(entry => entry.event is :raid(_, :open)) == [true]
+}
+
+test "a bear weighs only what it knows, in season, and not where it just was" {
+  var valley = lone_bear([:tarn, :ridge, :inn])
+  expect valley.prospects(0, 0, []) == [
+    Prospect { place: :tarn, reward: 42, distance: 2, disturbance: 0 },
+    Prospect { place: :inn, reward: 98, distance: 12, disturbance: 16 },
+  ]
+  valley.visit(0, :inn, 12)
+  expect valley.prospects(0, 13, []).map(prospect => prospect.place) == [:ridge]
+}
+
+test "the watch, rivals and hunger change the disturbance" {
+  var valley = lone_bear([:inn])
+  valley.stand_watch(:cider)
+  expect valley.prospects(0, 0, [])[0].disturbance == 41
+  valley.stand_watch(:inn)
+  expect valley.prospects(0, 0, [])[0].disturbance == 76
+  valley.bears[0].fat = 0
+  expect valley.prospects(0, 0, [])[0].disturbance == 38
+
+  rival = Visit { bear: 1, from: Place.inn.point(), place: :inn, outcome: :shut_out, is_cub: false }
+  expect valley.prospects(0, 0, [rival, Visit { ..rival, is_cub: true }])[0].disturbance == 48
+}
+
+test "the watch keeps a bear away, but leaves its habit as it was" {
+  var valley = lone_bear([:tarn, :larch, :long_meadow, :inn])
+  expect valley.favorite(0) == :inn
+  valley.stand_watch(:inn)
+  for _ in 0..10 { valley.advance() }
+  expect valley.journal.all(entry => entry.event is not :shut_out(_, _))
+  expect valley.reward_at(0, :inn) == 98
+}
+
+test "a latch breaks a habit, in the mother and in her cub" {
+  var valley = lone_bear([:inn])
+  cub = valley.add_cub()
+  valley.visit(0, :inn, 0)
+  _ = valley.build(:inn)
+  for week in 1..=4 { valley.visit(0, :inn, week) }
+  expect valley.reward_at(0, :inn) == 0 and valley.reward_at(cub, :inn) == 0
+  expect valley.journal.count(entry => entry.event is :forgot(_)) == 2
+  expect valley.bears[0].raids_this_year == 1
+}
+
+test "a cub learns only where it has eaten with its mother" {
+  var valley = lone_bear([:inn, :mill, :farm])
+  cub = valley.add_cub()
+  _ = valley.build(:mill)
+  valley.visit(0, :inn, 0)
+  valley.visit(0, :mill, 1)
+  learned = valley.lore.habits.filter(habit => habit.bear == cub)
+  expect learned.map(habit => (habit.place, habit.taught_by)) == [(:inn, 0)]
+}
+
+test "a failed crop feeds one family at each patch" {
+  var valley = lone_bear([])
+  valley.crops[1] = :failed
+  _ = valley.add_cub()
+  rival = valley.add_bear(valley.bears[0], none)
+  valley.visit(0, :bog, 12)
+  valley.visit(rival, :bog, 12)
+  expect valley.visits.map(visit => visit.outcome) == [:fed(22), :fed(22), :picked_bare]
+  expect valley.lore.recall(rival, :bog) is none
+}
+
+test "a worn latch lets some bears in, and stops others" {
+  var valley = lone_bear([])
+  _ = valley.build(:inn)
+  for _ in 0..5 { valley.warden.wear(:inn) }
+  let_in = List.filled_by(300, _ => valley.try_for_food(:inn)).count(outcome => outcome is :fed(_))
+  expect 70 <= let_in <= 130
+}
+
+test "a clearing has food only once its bushes bear" {
+  var valley = lone_bear([])
+  _ = valley.build(:burn)
+  expect not valley.has_food(:burn, 12)
+  valley.start_year()
+  expect valley.has_food(:burn, 12) and not valley.has_food(:quarry, 12)
+}

@@ -32,7 +32,7 @@ fn Valley.play_week(edit self, week: Week) {
   // The eldest go first, so it's the young that find the berries gone.
   for id in @living() {
     if @bears[id].is_cub(@year) { continue }
-    if @destination(id, week) is some(place) { @visit(id, place, week) } else { @rest(id) }
+    if @destination(id, week) is some(place) { @visit(id, place) } else { @rest(id) }
   }
 
   // Damage waits until the week is over, so that what the warden saw as sound holds all week.
@@ -121,31 +121,26 @@ fn Valley.rest(edit self, id: BearId) {
   }
 }
 
-fn Valley.visit(edit self, id: BearId, place: Place, week: Week) {
+fn Valley.visit(edit self, id: BearId, place: Place) {
   outcome = @try_for_food(place)
-  today = Date { year: @year, week }
   cubs = @cubs(id)
-  @arrive(id, place, outcome, today)
-  for cub in cubs { @arrive(cub, place, outcome, today) }
+  @arrive(id, place, outcome)
+  for cub in cubs { @arrive(cub, place, outcome) }
 
-  if outcome is :shut_out {
-    @journal.push(Entry { date: today, event: :shut_out(id, place) })
-  }
+  if outcome is :shut_out { @note(:shut_out(id, place)) }
 
   :fed(meal) = outcome else return
-  lesson = @lore.eat(id, place, meal, today)
+  lesson = @lore.eat(id, place, meal, @today())
   if place.kind.is_village {
     @bears[id].raids_this_year += 1
-    @journal.push(Entry { date: today, event: :raid(lesson, @warden.protection(place)) })
+    @note(:raid(lesson, @warden.protection(place)))
   }
 
   for cub in cubs {
     next = @lore.habits.size
-    @lore.teach(cub, lesson, meal, today)
+    @lore.teach(cub, lesson, meal, @today())
     is_new = @lore.habits.size > next
-    if is_new and place.kind.is_village {
-      @journal.push(Entry { date: today, event: :taught(next) })
-    }
+    if is_new and place.kind.is_village { @note(:taught(next)) }
   }
 }
 
@@ -164,7 +159,7 @@ fn Valley.try_for_food(edit self, place: Place) -> Outcome {
 }
 
 // Moves one bear to a place, where it eats or else fails to.
-fn Valley.arrive(edit self, id: BearId, place: Place, outcome: Outcome, today: Date) {
+fn Valley.arrive(edit self, id: BearId, place: Place, outcome: Outcome) {
   edit bear = @bears[id]
   @visits.push(Visit { bear: id, from: bear.point(), place, outcome, is_cub: bear.is_cub(@year) })
   bear.place = place
@@ -173,7 +168,5 @@ fn Valley.arrive(edit self, id: BearId, place: Place, outcome: Outcome, today: D
   bear.live_a_week(none)
   habit = @lore.recall(id, place) else return
   @lore.go_hungry(id, place)
-  if place.kind.is_village and not @lore.habits[habit].is_remembered() {
-    @journal.push(Entry { date: today, event: :forgot(habit) })
-  }
+  if place.kind.is_village and not @lore.habits[habit].is_remembered() { @note(:forgot(habit)) }
 }

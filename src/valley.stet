@@ -1,6 +1,6 @@
 // The whole game: the valley, its bears and its warden. It uses no ports, so a seed and the
 // warden's decisions settle everything.
-part foraging
+part foraging, wintering
 
 import random { Rng }
 import ./bears { Bear, Den }
@@ -15,7 +15,7 @@ const founder_count = 5
 const founder_fat = 100
 
 // `awake` holds the week that was played last.
-pub type Season = winter | awake(Week)
+pub type Season = winter | awake(Week) | over
 
 // What the warden hears of. The events that name a habit are all at places in the village.
 pub type Event =
@@ -23,6 +23,9 @@ pub type Event =
   | taught(HabitId)
   | forgot(HabitId)
   | shut_out(BearId, Place)
+  | born(BearId)
+  | arrived(BearId)
+  | died(BearId, bears.Fate)
 
 pub data Entry { date: Date, event: Event }
 
@@ -48,7 +51,8 @@ pub fn Valley.new(seed: u32) -> Valley {
 
   // The eldest has had one lucky night already, so the first winter has a habit to deal with.
   bins = valley.rng.choice(Place.all.filter(place => place.kind is :bins)) else panic("no bins")
-  valley.visit(0, bins, calendar.last_week)
+  valley.season = :awake(calendar.last_week)
+  valley.visit(0, bins)
   valley.start_year()
   valley
 }
@@ -87,7 +91,13 @@ fn Valley.start_year(edit self) {
 
 // Winter is dated as the year's first week.
 pub fn Valley.today(self) -> Date {
-  Date { year: @year, week: if @season is :awake(week) { week } else { 0 } }
+  week = match @season {
+    :winter => 0
+    :awake(played) => played
+    :over => calendar.last_week
+  }
+
+  Date { year: @year, week }
 }
 
 pub fn Valley.living(self) -> List<BearId> {
@@ -109,11 +119,14 @@ pub fn Valley.sell(edit self, place: Place) -> Size { @warden.sell(place) }
 
 pub fn Valley.stand_watch(edit self, post: Place?) { @warden.post = post }
 
-// Plays the next week.
+fn Valley.note(edit self, event: Event) { @journal.push(Entry { date: @today(), event }) }
+
+// Plays the next week, or the winter if the last week has been played.
 pub fn Valley.advance(edit self) {
   match @season {
     :winter => @play_week(0)
     :awake(week) if week < calendar.last_week => @play_week(week + 1)
-    :awake(_) => @start_year()
+    :awake(_) => @end_year()
+    :over => {}
   }
 }

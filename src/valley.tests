@@ -44,7 +44,7 @@ test "a bear weighs only what it knows, in season, and not where it just was" {
     Prospect { place: :tarn, reward: 42, distance: 2, disturbance: 0 },
     Prospect { place: :inn, reward: 98, distance: 12, disturbance: 16 },
   ]
-  valley.visit(0, :inn, 12)
+  valley.visit(0, :inn)
   expect valley.prospects(0, 13, []).map(prospect => prospect.place) == [:ridge]
 }
 
@@ -73,9 +73,9 @@ test "the watch keeps a bear away, but leaves its habit as it was" {
 test "a latch breaks a habit, in the mother and in her cub" {
   var valley = lone_bear([:inn])
   cub = valley.add_cub()
-  valley.visit(0, :inn, 0)
+  valley.visit(0, :inn)
   _ = valley.build(:inn)
-  for week in 1..=4 { valley.visit(0, :inn, week) }
+  for _ in 0..4 { valley.visit(0, :inn) }
   expect valley.reward_at(0, :inn) == 0 and valley.reward_at(cub, :inn) == 0
   expect valley.journal.count(entry => entry.event is :forgot(_)) == 2
   expect valley.bears[0].raids_this_year == 1
@@ -85,8 +85,8 @@ test "a cub learns only where it has eaten with its mother" {
   var valley = lone_bear([:inn, :mill, :farm])
   cub = valley.add_cub()
   _ = valley.build(:mill)
-  valley.visit(0, :inn, 0)
-  valley.visit(0, :mill, 1)
+  valley.visit(0, :inn)
+  valley.visit(0, :mill)
   learned = valley.lore.habits.filter(habit => habit.bear == cub)
   expect learned.map(habit => (habit.place, habit.taught_by)) == [(:inn, 0)]
 }
@@ -96,8 +96,8 @@ test "a failed crop feeds one family at each patch" {
   valley.crops[1] = :failed
   _ = valley.add_cub()
   rival = valley.add_bear(valley.bears[0], none)
-  valley.visit(0, :bog, 12)
-  valley.visit(rival, :bog, 12)
+  valley.visit(0, :bog)
+  valley.visit(rival, :bog)
   expect valley.visits.map(visit => visit.outcome) == [:fed(22), :fed(22), :picked_bare]
   expect valley.lore.recall(rival, :bog) is none
 }
@@ -116,4 +116,68 @@ test "a clearing has food only once its bushes bear" {
   expect not valley.has_food(:burn, 12)
   valley.start_year()
   expect valley.has_food(:burn, 12) and not valley.has_food(:quarry, 12)
+}
+
+fn Valley.events(self) -> List<Event> { @journal.map(entry => entry.event) }
+
+test "a fat female has cubs every other winter, and they know nothing at birth" {
+  var valley = lone_bear([:inn]), birth_years = List<Int>()
+  for _ in 0..4 {
+    for edit bear in valley.bears {
+      bear.fat = if bear.born < 0 { bears.max_fat } else { 220 }
+    }
+
+    valley.end_year()
+    for id, bear in valley.bears {
+      if valley.lore.mothers[id] == 0 { birth_years.push_unique(bear.born) }
+    }
+  }
+
+  expect birth_years == [2, 4] and valley.lore.habits.size == 1
+}
+
+test "the last free den goes to the fattest mother's cub" {
+  var valley = lone_bear([])
+  for den in 0..bears.den_count - 1 {
+    if den != 6 {
+      _ = valley.add_bear(Bear { ..valley.bears[0], den, fat: 400 + den }, none)
+    }
+  }
+
+  valley.end_year()
+  expect valley.events() == [:born(11)] and valley.lore.mothers[11] == 10
+}
+
+test "a raider is shot, and her cub lives on with the habit" {
+  var valley = lone_bear([:inn])
+  cub = valley.add_cub()
+  for _ in 0..bears.fatal_raids {
+    valley.visits.clear()
+    valley.visit(0, :inn)
+  }
+
+  valley.end_year()
+  expect valley.events().has(:died(0, :shot)) and valley.living().has(cub)
+  expect valley.lore.recall(cub, :inn) is some(habit) and valley.lore.discovery(habit) == 0
+}
+
+test "a thin bear starves, and a stranger comes to the empty valley" {
+  var valley = lone_bear([:bog])
+  valley.bears[0].fat = bears.winter_burn - 1
+  valley.end_year()
+  expect valley.events() == [:died(0, :starved), :arrived(1)]
+  expect valley.lore.recall(1, :bog) is none
+}
+
+test "the game is over after twenty years, and then nothing moves" {
+  var valley = Valley.new(7), weeks = 0
+  while valley.season is not :over {
+    valley.advance()
+    if valley.season is :awake(_) { weeks += 1 }
+  }
+
+  expect weeks == 20 * 28 and valley.year == 20
+  ended = copy valley
+  valley.advance()
+  expect valley.journal == ended.journal and valley.bears == ended.bears and valley.year == 20
 }

@@ -10,8 +10,8 @@ pub const max_fat = 600
 pub const winter_burn = 220
 const weekly_burn = 12
 
-// The village has a bear shot after a year with this many raids.
-pub const fatal_raids = 10
+// The village has a bear shot in the winter after it has made this many raids in its life.
+pub const fatal_raids = 25
 
 const breeding_age = 3
 const breeding_fat = 100
@@ -37,7 +37,8 @@ pub data Bear {
   fat: Fat,
   // Where it went this week, or none if it's at its den.
   place: Place? = none,
-  raids_this_year: Size = 0,
+  has_missed_meal: Bool = false,
+  raids: Size = 0,
   fate: Fate? = none,
 }
 
@@ -57,19 +58,21 @@ pub fn Bear.is_alive(self) -> Bool { @fate is none }
 // A cub follows its mother for its first year.
 pub fn Bear.is_cub(self, year: Year) -> Bool { @born == year }
 
-// A bear is hungry if it's behind on the fat that it needs for the winter.
+// A bear is hungry if it went without last week, or is behind on the fat that it needs for the
+// winter.
 pub fn Bear.is_hungry(self, week: Week) -> Bool {
-  @fat * (calendar.last_week + 1) < winter_burn * (week + 1)
+  @has_missed_meal or @fat * (calendar.last_week + 1) < winter_burn * (week + 1)
 }
 
 // A bear can get only so fat or so thin, and none starves while it's awake.
 pub fn Bear.live_a_week(edit self, meal: Meal?) {
   @fat = (@fat + (meal else 0) - weekly_burn).clamp(0, max_fat)
+  @has_missed_meal = meal is none
 }
 
 // Returns what this winter would do to the bear, leaving aside old age.
 pub fn Bear.peril(self) -> Fate? {
-  if @raids_this_year >= fatal_raids { return :shot }
+  if @raids >= fatal_raids { return :shot }
   if @fat < winter_burn { :starved } else { none }
 }
 

@@ -7,7 +7,7 @@ test "a meal adds fat, and a week without one burns it" {
   bear.live_a_week(30)
   expect bear.fat == 238
   bear.live_a_week(none)
-  expect bear.fat == 226
+  expect bear.fat == 226 and bear.is_hungry(0)
 }
 
 test "the same fat is plenty in spring, and too little in autumn" {
@@ -17,8 +17,8 @@ test "the same fat is plenty in spring, and too little in autumn" {
 }
 
 test "a bear is lost to too little fat, or to too many raids" {
-  expect Bear { ..sow, raids_this_year: 9 }.peril() is none
-  expect Bear { ..sow, raids_this_year: 10 }.peril() == :shot
+  expect Bear { ..sow, raids: 24 }.peril() is none
+  expect Bear { ..sow, raids: 25 }.peril() == :shot
   expect Bear { ..sow, fat: winter_burn - 1 }.peril() == :starved
 }
 

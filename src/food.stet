@@ -9,11 +9,11 @@ pub data Spread { meal: Meal, portions: Size }
 
 // `years` is how many of a game's twenty years have that berry crop.
 pub table Crop | meal: Meal | portions: Size | years: Size {
-  failed       | 22         | 1              | 3
-  poor         | 24         | 2              | 4
-  fair         | 30         | 2              | 6
-  good         | 32         | 3              | 4
-  bumper       | 36         | 4              | 3
+  failed       | 18         | 1              | 3
+  poor         | 22         | 2              | 4
+  fair         | 30         | 3              | 6
+  good         | 33         | 4              | 4
+  bumper       | 36         | 5              | 3
 }
 
 // Returns the crop of each year from 0 to the last. Every game has the same crops in a different
@@ -45,11 +45,11 @@ pub fn is_in_season(kind: Kind, week: Week) -> Bool {
 // Returns what a place offers while it's in season.
 pub fn spread(kind: Kind, crop: Crop) -> Spread {
   match kind {
-    :meadow => Spread { meal: 22, portions: 3 }
+    :meadow => Spread { meal: 22, portions: 4 }
     :berries => Spread { meal: crop.meal, portions: crop.portions }
     // The warden waters the planted bushes, so they bear in any year.
-    :clearing => Spread { meal: 32, portions: 2 }
-    :pines => Spread { meal: 32, portions: 4 }
+    :clearing => Spread { meal: 30, portions: 3 }
+    :pines => Spread { meal: 32, portions: 5 }
     :orchard => Spread { meal: 44, portions: 3 }
     :bins => Spread { meal: 50, portions: 2 }
   }

@@ -2,8 +2,8 @@
 part of valley
 
 // What adds to a place's disturbance.
-const bins_bustle = 16
-const orchard_bustle = 10
+const bins_bustle = 30
+const orchard_bustle = 26
 const per_rival = 10
 const at_the_post = 60
 const near_the_post = 25
@@ -12,11 +12,11 @@ const near_the_post = 25
 pub const watch_range = 13
 
 // A wandering bear smells each place at random, up to this strongly.
-const strongest_scent = 60
+const strongest_scent = 45
 
 // Each of these happens one time in so many.
 const wanders_when_fed = 12
-const wanders_when_hungry = 4
+const wanders_when_hungry = 3
 const worn_gives_way = 3
 const shut_out_does_damage = 4
 
@@ -132,7 +132,7 @@ fn Valley.visit(edit self, id: BearId, place: Place) {
   :fed(meal) = outcome else return
   lesson = @lore.eat(id, place, meal, @today())
   if place.kind.is_village {
-    @bears[id].raids_this_year += 1
+    @bears[id].raids += 1
     @note(:raid(lesson, @warden.protection(place)))
   }
 

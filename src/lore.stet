@@ -93,7 +93,11 @@ pub fn Lore.eat(edit self, bear: BearId, place: Place, meal: Meal, today: Date) 
   claim @habits[result].bear == bear and @habits[result].place == place
   claim if (old self).recall(bear, place) is none { @habits[result].taught_by is none }
 
-  remember(edit @habits, Habit { bear, place, learned: today, taught_by: none, reward: meal }, meal)
+  remember(
+    edit @habits,
+    Habit { bear, place, learned: today, taught_by: none, reward: first_impression(meal) },
+    meal,
+  )
 }
 
 // Records a meal that a cub shares with its mother, whose habit is `lesson`.
@@ -103,7 +107,14 @@ pub fn Lore.teach(edit self, cub: BearId, lesson: HabitId, meal: Meal, today: Da
   claim every id in (old @habits).size..@habits.size { @habits[id].taught_by == lesson }
 
   place = @habits[lesson].place
-  habit = Habit { bear: cub, place, learned: today, taught_by: lesson, reward: meal }
+  habit = Habit {
+    bear: cub,
+    place,
+    learned: today,
+    taught_by: lesson,
+    reward: first_impression(meal),
+  }
+
   _ = remember(edit @habits, habit, meal)
 }
 
@@ -122,7 +133,11 @@ fn remember(edit habits: List<Habit>, fresh: Habit, meal: Meal) -> HabitId {
   id
 }
 
-// Each meal adds a quarter of its worth, up to twice its worth. A poor one takes nothing away.
+// One meal goes a long way.
+fn first_impression(meal: Meal) -> Reward { meal + meal / 2 }
+
+// Each later meal adds a quarter of its worth, up to twice its worth. A poor one takes nothing
+// away.
 fn deepened(reward: Reward, meal: Meal) -> Reward {
   max(reward, min(max(reward + meal / 4, meal), 2 * meal))
 }

@@ -18,7 +18,7 @@ test "meals deepen a habit up to twice their worth, and a poor one doesn't weake
     rewards.push(known.reward_at(0, :inn))
   }
 
-  expect rewards == [40, 50, 60, 70, 80, 80, 80] and known.habits.size == 1
+  expect rewards == [60, 70, 80, 80, 80, 80, 80] and known.habits.size == 1
 }
 
 test "four failed visits break the deepest habit" {
@@ -34,21 +34,21 @@ test "four failed visits break the deepest habit" {
 
 test "a habit outlives its finder's, and still traces to her discovery" {
   var known = three_generations()
-  first = known.eat(0, :inn, 25, today)
-  known.teach(1, first, 25, today)
+  first = known.eat(0, :inn, 18, today)
+  known.teach(1, first, 18, today)
   known.go_hungry(0, :inn)
-  known.teach(2, known.eat(1, :inn, 25, today), 25, today)
+  known.teach(2, known.eat(1, :inn, 18, today), 18, today)
   expect known.recall(0, :inn) is none and known.recall(2, :inn) == 2
   expect known.lineage(2) == [2, 1, 0] and known.discovery(2) == first
 }
 
 test "a place that's found again is a new discovery, and a cub keeps its old lesson" {
   var known = three_generations()
-  first = known.eat(0, :inn, 25, today)
-  known.teach(1, first, 25, today)
+  first = known.eat(0, :inn, 18, today)
+  known.teach(1, first, 18, today)
   known.go_hungry(0, :inn)
-  second = known.eat(0, :inn, 25, today)
-  known.teach(1, second, 25, today)
+  second = known.eat(0, :inn, 18, today)
+  known.teach(1, second, 18, today)
   expect second != first and known.discovery(second) == second
   expect known.recall(1, :inn) is some(id) and known.discovery(id) == first
 }

@@ -86,7 +86,7 @@ fn Valley.start_year(edit self) {
   @season = :winter
   @visits.clear()
   @warden.start_year()
-  for edit bear in @bears { (bear.place, bear.raids_this_year) = (none, 0) }
+  for edit bear in @bears { (bear.place, bear.has_missed_meal) = (none, false) }
 }
 
 // Winter is dated as the year's first week.

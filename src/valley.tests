@@ -41,8 +41,8 @@ test "a game begins in winter, with a grant and one raid on record" (seed: u32) 
 test "a bear weighs only what it knows, in season, and not where it just was" {
   var valley = lone_bear([:tarn, :ridge, :inn])
   expect valley.prospects(0, 0, []) == [
-    Prospect { place: :tarn, reward: 42, distance: 2, disturbance: 0 },
-    Prospect { place: :inn, reward: 98, distance: 12, disturbance: 16 },
+    Prospect { place: :tarn, reward: 44, distance: 2, disturbance: 0 },
+    Prospect { place: :inn, reward: 100, distance: 12, disturbance: 30 },
   ]
   valley.visit(0, :inn)
   expect valley.prospects(0, 13, []).map(prospect => prospect.place) == [:ridge]
@@ -51,14 +51,14 @@ test "a bear weighs only what it knows, in season, and not where it just was" {
 test "the watch, rivals and hunger change the disturbance" {
   var valley = lone_bear([:inn])
   valley.stand_watch(:cider)
-  expect valley.prospects(0, 0, [])[0].disturbance == 41
+  expect valley.prospects(0, 0, [])[0].disturbance == 55
   valley.stand_watch(:inn)
-  expect valley.prospects(0, 0, [])[0].disturbance == 76
+  expect valley.prospects(0, 0, [])[0].disturbance == 90
   valley.bears[0].fat = 0
-  expect valley.prospects(0, 0, [])[0].disturbance == 38
+  expect valley.prospects(0, 0, [])[0].disturbance == 45
 
   rival = Visit { bear: 1, from: Place.inn.point(), place: :inn, outcome: :shut_out, is_cub: false }
-  expect valley.prospects(0, 0, [rival, Visit { ..rival, is_cub: true }])[0].disturbance == 48
+  expect valley.prospects(0, 0, [rival, Visit { ..rival, is_cub: true }])[0].disturbance == 55
 }
 
 test "the watch keeps a bear away, but leaves its habit as it was" {
@@ -67,7 +67,7 @@ test "the watch keeps a bear away, but leaves its habit as it was" {
   valley.stand_watch(:inn)
   for _ in 0..10 { valley.advance() }
   expect valley.journal.all(entry => entry.event is not :shut_out(_, _))
-  expect valley.reward_at(0, :inn) == 98
+  expect valley.reward_at(0, :inn) == 100
 }
 
 test "a latch breaks a habit, in the mother and in her cub" {
@@ -78,7 +78,7 @@ test "a latch breaks a habit, in the mother and in her cub" {
   for _ in 0..4 { valley.visit(0, :inn) }
   expect valley.reward_at(0, :inn) == 0 and valley.reward_at(cub, :inn) == 0
   expect valley.journal.count(entry => entry.event is :forgot(_)) == 2
-  expect valley.bears[0].raids_this_year == 1
+  expect valley.bears[0].raids == 1
 }
 
 test "a cub learns only where it has eaten with its mother" {
@@ -98,14 +98,14 @@ test "a failed crop feeds one family at each patch" {
   rival = valley.add_bear(valley.bears[0], none)
   valley.visit(0, :bog)
   valley.visit(rival, :bog)
-  expect valley.visits.map(visit => visit.outcome) == [:fed(22), :fed(22), :picked_bare]
+  expect valley.visits.map(visit => visit.outcome) == [:fed(18), :fed(18), :picked_bare]
   expect valley.lore.recall(rival, :bog) is none
 }
 
 test "a worn latch lets some bears in, and stops others" {
   var valley = lone_bear([])
   _ = valley.build(:inn)
-  for _ in 0..5 { valley.warden.wear(:inn) }
+  for _ in 0..4 { valley.warden.wear(:inn) }
   let_in = List.filled_by(300, _ => valley.try_for_food(:inn)).count(outcome => outcome is :fed(_))
   expect 70 <= let_in <= 130
 }

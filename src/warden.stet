@@ -2,13 +2,13 @@
 import ./calendar { Year }
 import ./places { Place }
 
-pub const yearly_grant = 70
-pub const planting_price = 60
+pub const yearly_grant = 65
+pub const planting_price = 36
 
-pub const like_new = 8
+pub const like_new = 6
 
 // A latch or a fence that's in a worse condition than this may give way.
-pub const least_sound = 4
+pub const least_sound = 3
 
 // The condition of a latch or a fence. At 0, there isn't one.
 pub type Condition = Int where 0 <= it <= like_new
@@ -52,7 +52,7 @@ pub fn Warden.has_bushes_in_fruit(self, place: Place, year: Year) -> Bool {
 
 // What one point of condition costs in winter.
 fn rate(place: Place) -> Int {
-  if place.kind is :orchard { 6 } else { 3 }
+  if place.kind is :orchard { 8 } else { 4 }
 }
 
 // Returns the job that this place needs, whether or not the warden can afford it.

@@ -9,11 +9,11 @@ test "each job has its price, and costs half as much again out of winter" {
   expect keeper.quote(:inn, true) == Quote { job: :latch, price: 24 }
   expect keeper.quote(:inn, false) == Quote { job: :latch, price: 36 }
   expect keeper.quote(:cider, true) == Quote { job: :fence, price: 48 }
-  expect keeper.quote(:burn, true) == Quote { job: :plant, price: 60 }
+  expect keeper.quote(:burn, true) == Quote { job: :plant, price: 36 }
 }
 
 test "a job is refused with its reason" {
-  var keeper = after_grants(2)
+  var keeper = after_grants(1)
   _ = keeper.build(:inn, 1, true)
   _ = keeper.build(:burn, 1, true)
   expect keeper.build(:inn, 1, true) fails :already_new
@@ -30,15 +30,15 @@ test "the last coin can be spent" {
   expect keeper.purse == 0
 }
 
-test "a latch is sound for five summers, worn for three, and then gone" {
+test "a latch is sound for four summers, worn for two, and then gone" {
   var keeper = after_grants(1), summers = List<Protection>()
   _ = keeper.build(:inn, 1, true)
-  for _ in 0..9 {
+  for _ in 0..7 {
     summers.push(keeper.protection(:inn))
     keeper.start_year()
   }
 
-  expect summers == [:sound, :sound, :sound, :sound, :sound, :worn, :worn, :worn, :open]
+  expect summers == [:sound, :sound, :sound, :sound, :worn, :worn, :open]
 }
 
 test "mending costs only what has worn away" {
@@ -46,7 +46,7 @@ test "mending costs only what has worn away" {
   _ = keeper.build(:cider, 1, true)
   keeper.wear(:cider)
   keeper.wear(:cider)
-  expect keeper.build(:cider, 1, true) == Quote { job: :mend, price: 12 }
+  expect keeper.build(:cider, 1, true) == Quote { job: :mend, price: 16 }
 }
 
 test "bushes fruit from the year after they're planted" {

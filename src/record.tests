@@ -1,0 +1,29 @@
+import ./wardens { Strategy }
+
+test "the years add up to the total" {
+  game = wardens.play(3, :idle)
+  years = List.filled_by(calendar.last_year, at => year_tally(game, at + 1))
+  expect total(game).raids == years.sum(year => year.raids) and year_tally(game, 0).raids == 1
+  expect total(game).raids + 1 == game.bears.sum(bear => bear.raids)
+  expect total(game).shot == game.bears.count(bear => bear.fate == :shot)
+  expect total(game).born == game.lore.mothers.count(mother => mother is not none)
+}
+
+fn over_ten_games(strategy: Strategy, amount: fn(Tally) -> Int) -> Int {
+  List.filled_by(10, seed => total(wardens.play(u32(seed), strategy))).sum(amount)
+}
+
+// These keep the game worth playing when its numbers are tuned.
+test "no one tool is enough" {
+  set_time_limit(120s)
+  raids = over_ten_games(:balanced, sum => sum.raids)
+  expect 2 * raids < over_ten_games(:barriers_only, sum => sum.raids)
+  expect 5 * raids < over_ten_games(:berries_only, sum => sum.raids)
+  expect 5 * raids < over_ten_games(:idle, sum => sum.raids)
+}
+
+test "bears that are shut out of the village need berries" {
+  set_time_limit(120s)
+  expect over_ten_games(:balanced, sum => sum.starved)
+    < over_ten_games(:barriers_only, sum => sum.starved)
+}

@@ -1,0 +1,61 @@
+// Simple ways to play a whole game, for other tests to use.
+import ./places { Place }
+import ./valley { Valley }
+
+pub type Strategy = idle | barriers_only | berries_only | balanced
+
+// Spends what it can on the places in the village that most need it.
+fn protect(edit game: Valley, is_thorough: Bool) {
+  village = Place.all.filter(place => place.kind.is_village).sorted_by(place => -pull(game, place))
+  for place in village {
+    is_due = game.warden.protection(place) is not :sound and (is_thorough or pull(game, place) > 0)
+    if is_due {
+      _ = game.build(place) catch _ { continue }
+    }
+  }
+}
+
+// Returns how strongly the living bears remember this place.
+fn pull(game: Valley, place: Place) -> Int {
+  game.lore.habits
+    .filter(habit => habit.place == place and game.bears[habit.bear].is_alive())
+    .sum(habit => Int(habit.reward))
+}
+
+fn plant(edit game: Valley) {
+  for place in Place.all {
+    if place.kind is :clearing {
+      _ = game.build(place) catch _ { continue }
+    }
+  }
+}
+
+pub fn take_turn(edit game: Valley, strategy: Strategy) {
+  is_winter = game.season is :winter
+  match strategy {
+    :idle => {}
+    :barriers_only => protect(edit game, is_winter)
+    :berries_only => plant(edit game)
+    :balanced => {
+      protect(edit game, false)
+      plant(edit game)
+      if is_winter and game.warden.plantings.size >= 2 { protect(edit game, true) }
+      exposed = Place.all.filter(place => {
+        place.kind.is_village and game.warden.protection(place) is not :sound
+      })
+
+      game.stand_watch(exposed.max_by(place => pull(game, place)))
+    }
+  }
+}
+
+// Plays until the winter that begins that year, or to the end.
+pub fn play(seed: u32, strategy: Strategy, until_year: Int? = none) -> Valley {
+  var game = Valley.new(seed)
+  while game.season is not :over and game.year != until_year {
+    take_turn(edit game, strategy)
+    game.advance()
+  }
+
+  game
+}

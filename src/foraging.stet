@@ -26,11 +26,18 @@ pub type Outcome = fed(Meal) | shut_out | picked_bare
 pub data Visit { bear: BearId, from: Point, place: Place, outcome: Outcome, is_cub: Bool }
 
 fn Valley.play_week(edit self, week: Week) {
+  claim fades_only_by_failure(old @lore, @lore, @visits)
+  claim sound_barriers_hold(old @warden, @visits)
+
   @season = :awake(week)
   @visits.clear()
 
   // The eldest go first, so it's the young that find the berries gone.
   for id in @living() {
+    invariant identical(@warden, old @warden) and sound_barriers_hold(@warden, @visits)
+    invariant lore.keeps_history(old @lore, @lore)
+    invariant fades_only_by_failure(old @lore, @lore, @visits)
+
     if @bears[id].is_cub(@year) { continue }
     if @destination(id, week) is some(place) { @visit(id, place) } else { @rest(id) }
   }
@@ -122,6 +129,10 @@ fn Valley.rest(edit self, id: BearId) {
 }
 
 fn Valley.visit(edit self, id: BearId, place: Place) {
+  claim (old @visits).size <= @visits.size and @visits[..(old @visits).size] == old @visits
+  claim fades_only_by_failure(old @lore, @lore, @visits)
+  claim if sound_barriers_hold(@warden, old @visits) { sound_barriers_hold(@warden, @visits) }
+
   outcome = @try_for_food(place)
   cubs = @cubs(id)
   @arrive(id, place, outcome)
@@ -160,6 +171,13 @@ fn Valley.try_for_food(edit self, place: Place) -> Outcome {
 
 // Moves one bear to a place, where it eats or else fails to.
 fn Valley.arrive(edit self, id: BearId, place: Place, outcome: Outcome) {
+  claim @visits.size == (old @visits).size + 1 and @visits[..(old @visits).size] == old @visits
+  claim @visits.last() is some(last)
+    and last.bear == id
+    and last.place == place
+    and last.outcome == outcome
+  claim fades_only_by_failure(old @lore, @lore, @visits)
+
   edit bear = @bears[id]
   @visits.push(Visit { bear: id, from: bear.point(), place, outcome, is_cub: bear.is_cub(@year) })
   bear.place = place

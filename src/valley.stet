@@ -42,6 +42,28 @@ pub type Valley {
   pub readonly crops: List<Crop>,
   rng: Rng,
 }
+  claim every method { lore.keeps_history(old @lore, @lore) }
+  claim every method except [advance, play_week, visit, arrive] {
+    lore.nothing_fades(old @lore, @lore)
+  }
+
+// Each habit that's weaker than it was has a visit to blame: one on which its own bear went to that
+// place, and got nothing.
+spec fn fades_only_by_failure(was: Lore, now: Lore, visits: [Visit]) -> Bool {
+  was.habits.size <= now.habits.size and every id in 0..was.habits.size {
+    now.habits[id].reward >= was.habits[id].reward or any visit in visits {
+      visit.bear == was.habits[id].bear
+        and visit.place == was.habits[id].place
+        and visit.outcome is not :fed(_)
+    }
+  }
+}
+
+spec fn sound_barriers_hold(keeper: Warden, visits: [Visit]) -> Bool {
+  every visit in visits {
+    keeper.condition(visit.place) < warden.least_sound or visit.outcome is :shut_out
+  }
+}
 
 pub fn Valley.new(seed: u32) -> Valley {
   var rng = random.new(seed)
@@ -123,6 +145,9 @@ fn Valley.note(edit self, event: Event) { @journal.push(Entry { date: @today(), 
 
 // Plays the next week, or the winter if the last week has been played.
 pub fn Valley.advance(edit self) {
+  claim fades_only_by_failure(old @lore, @lore, @visits)
+  claim if @season is :awake(_) { sound_barriers_hold(old @warden, @visits) }
+
   match @season {
     :winter => @play_week(0)
     :awake(week) if week < calendar.last_week => @play_week(week + 1)

@@ -1,0 +1,86 @@
+// Whole games with any decisions at all, checked week by week against the rules in NOTES.md.
+import ./lore { Habit }
+import ./places { Place }
+import ./valley { Valley }
+import ./warden
+
+type Decision = build(Place) | sell(Place) | watch(Place?) | wait
+
+// Finds a discovery by going up through the mothers, and not by the links between habits.
+fn finder_by_mothers(game: Valley, habit: Habit) -> Habit {
+  var heir = habit
+  while heir.taught_by is not none {
+    mother = game.lore.mothers[heir.bear] else panic("a bear with no mother was taught")
+    heir = game.lore.habits.last_where(hers => {
+      hers.bear == mother
+        and hers.place == habit.place
+        and (hers.learned.year, hers.learned.week) <= (heir.learned.year, heir.learned.week)
+    }) else panic("a mother taught what she never knew")
+  }
+
+  heir
+}
+
+fn check_week(was: Valley, now: Valley) {
+  for id, habit in now.lore.habits {
+    before = if id < was.lore.habits.size { Int(was.lore.habits[id].reward) } else { 0 }
+    if habit.reward == before { continue }
+
+    // Nothing but the bear's own visit changes a habit, and only a meal strengthens one.
+    visit = now.visits.first_where(each => each.bear == habit.bear) else panic("it didn't go out")
+    expect visit.place == habit.place and (visit.outcome is :fed(_)) == (habit.reward > before)
+    if before == 0 {
+      expect habit.learned == now.today() and (habit.taught_by is not none) == visit.is_cub
+    }
+  }
+
+  for visit in now.visits {
+    expect now.bears[visit.bear].is_alive()
+      and now.visits.count(each => each.bear == visit.bear) == 1
+    if was.warden.protection(visit.place) is :sound { expect visit.outcome is :shut_out }
+    if visit.outcome is :fed(_) { expect now.lore.recall(visit.bear, visit.place) is not none }
+    if visit.is_cub {
+      expect now.visits.any(
+        hers => now.lore.mothers[visit.bear] == hers.bear and hers.place == visit.place
+      )
+    }
+  }
+
+  expect Set.of(now.living().map(id => now.bears[id].den)).size == now.living().size
+}
+
+// The decisions are repeated, one before each week, until the game is over.
+fn play(seed: u32, decisions: [Decision], is_checked: Bool) -> Valley {
+  var game = Valley.new(seed), turn = 0, spent = 0
+  while game.season is not :over {
+    match if decisions.is_empty() { Decision.wait } else { decisions[turn % decisions.size] } {
+      :build(place) => spent += (game.build(place).price catch _ { 0 })
+      :sell(place) => spent -= (game.sell(place) catch _ { 0 })
+      :watch(post) => game.stand_watch(post)
+      :wait => {}
+    }
+
+    expect game.warden.purse == game.year * warden.yearly_grant - spent
+    was = copy game
+    game.advance()
+    if is_checked { check_week(was, game) }
+    turn += 1
+  }
+
+  game
+}
+
+test "every week of a game keeps the rules" (seed: u32, decisions: List<Decision>) {
+  set_time_limit(120s)
+  game = play(seed, decisions, true)
+  for id, habit in game.lore.habits {
+    expect game.lore.habits[game.lore.discovery(id)] == finder_by_mothers(game, habit)
+  }
+}
+
+test "the same seed and decisions give the same game" {
+  decisions: List<Decision> = [:build(:inn), :watch(:mill), :build(:burn), :wait, :sell(:inn)]
+  first = play(5, decisions, false)
+  expect first.journal == play(5, decisions, false).journal
+  expect first.journal != play(6, decisions, false).journal
+}

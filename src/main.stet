@@ -10,7 +10,11 @@ import ./app { App }
 import ./view
 
 // Prepares a mountain village for its bears.
-data Options is cli.Cli {}
+data Options {
+  seed: u32?,  // play the valley with this number, and not a random one
+}
+
+Options is cli.Cli { seed as "--seed N" }
 
 // How long the program has to finish after a signal such as SIGTERM.
 const time_to_stop = 5s
@@ -29,8 +33,8 @@ fn run_on_screen(edit app: App) -> ui.Ending {
 }
 
 fn main() -> u8 {
-  _ = cli.read<Options>("bears") catch e { return cli.report(e) }
-  var app = App {}
+  options = cli.read<Options>("bears") catch e { return cli.report(e) }
+  var app = App.new(options.seed else u32(Random.below(100_000)))
   ending = run_on_screen(edit app) catch e {
     return io.report(1, "bears: can't use the terminal: {e}")
   }

@@ -131,6 +131,13 @@ pub fn Valley.living(self) -> List<BearId> {
   ids
 }
 
+// Returns the habits by which living bears know this place.
+pub fn Valley.regulars(self, place: Place) -> List<lore.Habit> {
+  @lore.habits.filter(habit => {
+    habit.place == place and habit.is_remembered() and @bears[habit.bear].is_alive()
+  })
+}
+
 pub fn Valley.quote(self, place: Place) -> Quote { @warden.quote(place, @season is :winter) }
 
 pub fn Valley.build(edit self, place: Place) -> Quote {

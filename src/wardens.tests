@@ -16,11 +16,7 @@ fn protect(edit game: Valley, is_thorough: Bool) {
 }
 
 // Returns how strongly the living bears remember this place.
-fn pull(game: Valley, place: Place) -> Int {
-  game.lore.habits
-    .filter(habit => habit.place == place and game.bears[habit.bear].is_alive())
-    .sum(habit => Int(habit.reward))
-}
+fn pull(game: Valley, place: Place) -> Int { game.regulars(place).sum(habit => Int(habit.reward)) }
 
 fn plant(edit game: Valley) {
   for place in Place.all {

@@ -1,0 +1,89 @@
+// The panel beside the map, which describes the place under the cursor.
+import extra/term_ui as ui
+import extra/tui { Run }
+import ./bears
+import ./calendar
+import ./food
+import ./lore
+import ./places { Place }
+import ./styles
+import ./valley { Valley }
+import ./warden
+import ./words
+
+pub fn show(game: Valley, place: Place) {
+  ui.column(width: :fixed(26), padding: (1, 0), () => {
+    ui.label(words.capitalized(place.title), style: styles.heading)
+    describe_food(game, place)
+    if place.kind.is_village { describe_barrier(game, place) }
+    ui.label("Disturbance {game.human_disturbance(place)}", style: styles.muted)
+    ui.separator()
+    list_jobs(game, place)
+    ui.separator()
+    list_regulars(game, place)
+  })
+}
+
+fn describe_food(game: Valley, place: Place) {
+  (first, last) = food.season(place.kind)
+  months = "{calendar.month(first)[..3]}-{calendar.month(last)[..3]}"
+  planted = game.warden.plantings.get(place)
+  if place.kind is :clearing and not game.warden.has_bushes_in_fruit(place, game.year) {
+    ui.label(if planted is none { place.kind.title } else { "Young bushes" })
+    ui.label(if planted is none { "Berries would grow here" } else { "They fruit next year" })
+    return
+  }
+
+  ui.label("{if planted is none { place.kind.title } else { "Your berries" }}, {months}")
+  if place.kind is :berries and game.season is :winter {
+    return ui.label("The crop shows in April")
+  }
+
+  spread = food.spread(place.kind, game.crops[game.year])
+  ui.label("{spread.portions.with_noun("meal", "meals")} a week, worth {spread.meal}")
+}
+
+fn describe_barrier(game: Valley, place: Place) {
+  barrier = words.barrier(place)
+  bar = words.bar(game.warden.condition(place), warden.like_new, warden.like_new)
+  match game.warden.protection(place) {
+    :open => ui.label("No {barrier}", style: styles.trouble)
+    :worn => ui.label("Worn {barrier} {bar}", style: styles.warning)
+    :sound => ui.label("Sound {barrier} {bar}", style: styles.good)
+  }
+}
+
+fn list_jobs(game: Valley, place: Place) {
+  quote: warden.Quote? = game.quote(place) catch _ { none }
+  if quote is some(offer) {
+    job_line("Enter", "{offer.job.name} for ${offer.price}", offer.price <= game.warden.purse)
+  }
+
+  if game.warden.protection(place) is not :open {
+    job_line("x", "sell for ${game.warden.resale_price(place)}", true)
+  }
+
+  job_line("w", if game.warden.post == place { "end your watch" } else { "stand watch" }, true)
+}
+
+fn job_line(key: Str, job: Str, is_affordable: Bool) {
+  ui.styled_text([
+    Run { text: key.pad_end(6), style: if is_affordable { styles.key } else { styles.muted } },
+    Run { text: job, style: if is_affordable { styles.plain } else { styles.muted } },
+  ])
+}
+
+fn list_regulars(game: Valley, place: Place) {
+  regulars = game.regulars(place).sorted_by(habit => -habit.reward)
+  if regulars.is_empty() { return ui.label("No bear knows it", style: styles.muted) }
+
+  ui.label("Known to {regulars.size.with_noun("bear", "bears")}", style: styles.heading)
+  style = if place.kind.is_village { styles.trouble } else { styles.good }
+  for habit in regulars {
+    ui.styled_text([
+      Run { text: bears.name(habit.bear).pad_end(10) },
+      Run { text: words.bar(habit.reward, 2 * lore.max_meal, 10), style },
+      Run { text: "{habit.reward}".pad_start(4) },
+    ])
+  }
+}

@@ -3,6 +3,18 @@ import ./places { Direction, Place }
 import ./valley { Valley }
 import ./words
 
+// Each week is shown as this many ticks. The bears walk for the first few, and then eat.
+pub const ticks_per_week = 8
+pub const walking_ticks = 5
+
+pub type Tick = Int where 0 <= it <= ticks_per_week
+
+pub table Pace | tick: Duration {
+  slow         | 150ms
+  steady       | 70ms
+  fast         | 20ms
+}
+
 pub data App {
   seed: u32,
   game: Valley,
@@ -10,6 +22,10 @@ pub data App {
   undo: List<Frozen<Valley>> = [],
   cursor: Place = :inn,
   notice: Text = "",
+  is_running: Bool = false,
+  pace: Pace = :steady,
+  // How much of the latest week has been shown.
+  tick: Tick = ticks_per_week,
 }
 
 pub fn App.new(seed: u32) -> App { App { seed, game: Valley.new(seed) } }
@@ -58,4 +74,45 @@ pub fn App.toggle_watch(edit self) {
     @game.stand_watch(@cursor)
     @notice = "You stand watch at {@cursor.title}. That puts bears off, but they won't forget."
   }
+}
+
+// Winter ends by a key of its own, so that a late press of the pause key can't skip it.
+pub fn App.wake_bears(edit self) {
+  if @game.season is not :winter { return }
+  @is_running = true
+  @play_week()
+}
+
+pub fn App.toggle_running(edit self) {
+  if not @can_pass_time() { return }
+  @is_running = not @is_running
+  @notice.clear()
+}
+
+pub fn App.step(edit self) {
+  if not @can_pass_time() { return }
+  @is_running = false
+  @play_week()
+}
+
+fn App.can_pass_time(edit self) -> Bool {
+  if @game.season is :winter { @notice = "The bears sleep until you press s." }
+  @game.season is :awake(_)
+}
+
+pub fn App.cycle_pace(edit self) { @pace = Pace.all[(Int(@pace) + 1) % Pace.all.size] }
+
+pub fn App.is_animating(self) -> Bool { @is_running or @tick < ticks_per_week }
+
+pub fn App.on_tick(edit self) {
+  if @tick < ticks_per_week { @tick += 1 }
+  if @tick == ticks_per_week and @is_running { @play_week() }
+}
+
+fn App.play_week(edit self) {
+  @game.advance()
+  @undo.clear()
+  @notice.clear()
+  @tick = 0
+  if @game.season is not :awake(_) { @is_running = false }
 }

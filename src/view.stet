@@ -1,16 +1,57 @@
 // What the screen shows, and what each key does.
 import extra/term_ui as ui
+import extra/tui { Run }
 import ./app { App }
+import ./calendar
 import ./map_view
 import ./place_view
 import ./styles
 
 // This runs again after every key or timer, so the state changes only inside a handler.
 pub fn show(edit state: App) {
-  ui.label("Year {state.game.year} · ${state.game.warden.purse}", style: styles.heading)
+  header(state)
   valley_page(edit state)
-  if ui.is_pressed(:char('q'), help: "quit") { ui.quit() }
-  ui.key_help()
+  if ui.is_pressed(:char('q')) { ui.quit() }
+}
+
+fn header(state: App) {
+  game = state.game
+  var runs: List<Run> = [Run { text: " Year {game.year}", style: styles.heading }]
+  match game.season {
+    :winter => runs.push(Run { text: " · Winter" })
+    :awake(week) => {
+      crop = game.crops[game.year]
+      runs.push(Run { text: " · {calendar.month(week)[..3]} week {week % 4 + 1} · " })
+      runs.push(Run { text: "{crop.name} crop", style: styles.of_crop(crop) })
+    }
+    :over => runs.push(Run { text: " · The end" })
+  }
+
+  runs.push(Run { text: " · " })
+  runs.push(Run { text: "${game.warden.purse}", style: styles.heading })
+  ui.styled_text(runs, wraps: false)
+}
+
+// Time passes only while the valley is on the screen.
+fn pass_time(edit state: App) {
+  if ui.is_pressed(:char('s')) { state.wake_bears() }
+  if ui.is_pressed(:char(' ')) { state.toggle_running() }
+  if ui.is_pressed(:char('n')) { state.step() }
+  if ui.is_pressed(:char('f')) { state.cycle_pace() }
+  if state.is_animating() and ui.every("tick", state.pace.tick) { state.on_tick() }
+}
+
+fn valley_keys(state: App) {
+  if state.game.season is :winter {
+    return styles.key_line([("arrows", "pick a place"), ("u", "undo"), ("s", "start spring")])
+  }
+
+  styles.key_line([
+    ("arrows", "pick"),
+    ("Space", if state.is_running { "pause" } else { "go on" }),
+    ("n", "one week"),
+    ("f", "pace: {state.pace.name}"),
+  ])
 }
 
 fn valley_page(edit state: App) {
@@ -19,7 +60,8 @@ fn valley_page(edit state: App) {
     place_view.show(state.game, state.cursor)
   })
 
-  ui.label(state.notice, style: styles.heading)
+  ui.label(" {state.notice}", style: styles.heading)
+  valley_keys(state)
 
   if ui.is_pressed(:up) { state.move_cursor(:north) }
   if ui.is_pressed(:down) { state.move_cursor(:south) }
@@ -28,5 +70,6 @@ fn valley_page(edit state: App) {
   if ui.is_pressed(:enter) { state.build() }
   if ui.is_pressed(:char('x')) { state.sell() }
   if ui.is_pressed(:char('w')) { state.toggle_watch() }
-  if ui.is_pressed(:char('u'), help: "undo") { state.undo_last() }
+  if ui.is_pressed(:char('u')) { state.undo_last() }
+  pass_time(edit state)
 }

@@ -43,3 +43,55 @@ test "u takes back a sale and a purchase, and leaves the watch where it is" {
   expect player.press("u").contains("$65") and player.state.game.warden.post == :inn
   expect player.press("u").contains("There's nothing to undo.")
 }
+
+fn Player.wait(edit self, time: Duration) -> Text {
+  for _ in 0..time.ms() / 10 {
+    @session.advance(10ms)
+    _ = @press("")
+  }
+
+  @press("")
+}
+
+test "the map shows barriers, bushes, the watch and an open place that a bear knows" {
+  expect screen_after("\rw").contains("@[■]Inn")
+  expect screen_after("").count("!") == 1
+
+  var player = Player.new()
+  player.state.cursor = :burn
+  expect player.press("").contains("○ Burn") and player.press("\r").contains("• Burn")
+}
+
+test "only s ends the winter, and then the weeks pass until Space" {
+  var player = Player.new()
+  expect player.press(" n").contains("The bears sleep until you press s.")
+  expect player.wait(2s).contains("Winter")
+  expect player.press("s").contains("Apr week 1 · fair crop")
+  expect player.wait(600ms).contains("Apr week 2")
+  _ = player.press(" ")
+  expect player.wait(2s).contains("Apr week 2")
+  _ = player.press("n")
+  expect player.wait(2s).contains("Apr week 3")
+}
+
+test "a week that has been played can't be undone" {
+  expect screen_after("\rsu").contains("There's nothing to undo.")
+}
+
+test "every bear is on the map once it has arrived" {
+  var player = Player.new()
+  _ = player.press("s ")
+  map = player.wait(1s)
+    .lines()[1..18]
+    .map(line => line.char_list().first_items(54).map(char => "{char}").join(""))
+    .join("\n")
+  var unlabeled = map
+  for place in Place.all { unlabeled = unlabeled.replace(place.label, "") }
+  for initial in "ABCDE".chars { expect unlabeled.count("{initial}") == 1 }
+}
+
+test "time stops for the next winter" {
+  var player = Player.new()
+  _ = player.press("s{"n".repeat(27)} ")
+  expect player.wait(2s).contains("Year 2 · Winter") and not player.state.is_running
+}

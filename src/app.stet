@@ -1,5 +1,7 @@
 // The state of the interface, and what the player can do to it.
+import ./bears
 import ./places { Direction, Place }
+import ./record
 import ./valley { Valley }
 import ./words
 
@@ -110,9 +112,18 @@ pub fn App.on_tick(edit self) {
 }
 
 fn App.play_week(edit self) {
+  heard = @game.journal.size
   @game.advance()
   @undo.clear()
   @notice.clear()
   @tick = 0
   if @game.season is not :awake(_) { @is_running = false }
+
+  // A new habit is easiest to break at once, so time stops for it.
+  id = @game.journal[heard..].filter_map(entry => record.first_meal(@game, entry)).first()
+    else return
+  habit = @game.lore.habits[id]
+  @is_running = false
+  @cursor = habit.place
+  @notice = "{bears.name(habit.bear)} has a new habit at {habit.place.title}. Space goes on."
 }

@@ -145,6 +145,7 @@ fn Valley.visit(edit self, id: BearId, place: Place) {
   if place.kind.is_village {
     @bears[id].raids += 1
     @note(:raid(lesson, @warden.protection(place)))
+    if @bears[id].raids == bears.fatal_raids { @note(:condemned(id)) }
   }
 
   for cub in cubs {

@@ -9,6 +9,7 @@ pub const muted = Style { dim: true }
 pub const good = Style { color: :green }
 pub const warning = Style { color: :yellow }
 pub const trouble = Style { color: :red }
+pub const alarm = Style { color: :red, bold: true }
 pub const key = Style { color: :cyan, bold: true }
 
 pub table of_crop(crop: Crop) -> Style {

@@ -23,6 +23,7 @@ pub type Event =
   | taught(HabitId)
   | forgot(HabitId)
   | shut_out(BearId, Place)
+  | condemned(BearId)
   | born(BearId)
   | arrived(BearId)
   | died(BearId, bears.Fate)

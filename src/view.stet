@@ -4,8 +4,12 @@ import extra/tui { Run }
 import ./app { App }
 import ./calendar
 import ./map_view
+import ./news
 import ./place_view
 import ./styles
+import ./valley { Valley }
+
+const news_rows = 4
 
 // This runs again after every key or timer, so the state changes only inside a handler.
 pub fn show(edit state: App) {
@@ -30,6 +34,13 @@ fn header(state: App) {
   runs.push(Run { text: " · " })
   runs.push(Run { text: "${game.warden.purse}", style: styles.heading })
   ui.styled_text(runs, wraps: false)
+}
+
+fn news_box(game: Valley) {
+  ui.column(height: :fixed(news_rows), padding: (1, 0), () => {
+    if game.season is :winter { return ui.styled_text(news.winter_report(game)) }
+    for line in news.latest(game, news_rows) { ui.styled_text(line, wraps: false) }
+  })
 }
 
 // Time passes only while the valley is on the screen.
@@ -61,6 +72,7 @@ fn valley_page(edit state: App) {
   })
 
   ui.label(" {state.notice}", style: styles.heading)
+  news_box(state.game)
   valley_keys(state)
 
   if ui.is_pressed(:up) { state.move_cursor(:north) }

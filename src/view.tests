@@ -95,3 +95,11 @@ test "time stops for the next winter" {
   _ = player.press("s{"n".repeat(27)} ")
   expect player.wait(2s).contains("Year 2 · Winter") and not player.state.is_running
 }
+
+test "time stops at a first meal, with the cursor on the place" {
+  var player = Player.new()
+  _ = player.press("fs")
+  screen = player.wait(5s)
+  expect screen.contains("A first meal!") and not player.state.is_running
+  expect screen.contains("has a new habit at {player.state.cursor.title}.")
+}

@@ -1,0 +1,28 @@
+import ./wardens
+
+fn plain_text(runs: [Run]) -> Text { runs.map(run => run.text).join("") }
+
+test "the first winter tells of the first raid" {
+  expect plain_text(winter_report(Valley.new(1))).starts_with("Last autumn Alder got into the ")
+}
+
+test "a winter's report has its deaths and births, and the bears in danger" {
+  var all_reports = ""
+  for year in 2..=8 {
+    game = wardens.play(1, :idle, year)
+    report = plain_text(winter_report(game))
+    expect report.count("was shot") == record.year_tally(game, year - 1).shot
+    expect report.count("was born to") == record.year_tally(game, year).born
+    all_reports.add(report)
+  }
+
+  expect all_reports.contains("was shot") and all_reports.contains("from being shot")
+}
+
+test "each discovery in the village is announced once, and so is each shooting" {
+  game = wardens.play(2, :barriers_only)
+  lines = game.journal.map(entry => describe(game, entry).text)
+  expect lines.count(line => line.starts_with("A first meal!"))
+    == game.lore.habits.count(habit => habit.place.kind.is_village and habit.taught_by is none)
+  expect lines.count(line => line.contains("shot this winter")) == record.total(game).shot
+}

@@ -4,16 +4,21 @@ import extra/tui { Color, Frame, Style }
 import ./app { App }
 import ./bears
 import ./lore { BearId }
-import ./places { Place, Point }
+import ./places { Kind, Place, Point }
+import ./scenery
 import ./valley { Valley, Visit }
 
 const brown = Color.numbered(94)
 const red = Color.numbered(160)
 const gray = Color.numbered(243)
+const amber = Color.numbered(220)
+const green = Color.numbered(83)
+const pale = Color.numbered(247)
 const white = Color.numbered(231)
 
 pub fn show(state: App) {
   ui.canvas((edit frame) => {
+    scenery.draw(edit frame, scenery.palette(state.game.season))
     for place in Place.all { draw_place(edit frame, state, place) }
     draw_dens(edit frame, state.game)
     for visit in state.game.visits { draw_visitor(edit frame, state, visit) }
@@ -37,36 +42,58 @@ fn symbol(game: Valley, place: Place) -> Str {
   }
 }
 
+table ripe_color(kind: Kind) -> Color {
+  :meadow               => :numbered(118)
+  :berries or :clearing => :numbered(171)
+  :pines                => :numbered(42)
+  :orchard              => :numbered(209)
+  :bins                 => :numbered(153)
+}
+
 fn draw_place(edit frame: Frame, state: App, place: Place) {
   game = state.game
   (x, y) = cell_of(frame, place.point())
+  put(edit frame, game, x - 1, y, " ".repeat(place.label.size + 4), white)
   protection = game.warden.protection(place)
-  match protection {
-    :open => {}
-    :worn => frame.put(x - 1, y, "( )", Style {})
-    :sound => frame.put(x - 1, y, "[ ]", Style {})
-  }
+  if protection is :worn { put(edit frame, game, x - 1, y, "( )", amber) }
+  if protection is :sound { put(edit frame, game, x - 1, y, "[ ]", green) }
 
-  frame.put(x, y, symbol(game, place), Style {})
-  frame.put(x + 2, y, place.label, Style { reverse: place == state.cursor })
+  // In winter every place is in color, since that's when the player plans.
+  is_bare = game.season is :awake(week) and not game.has_food(place, week)
+  color = if is_bare { gray } else { ripe_color(place.kind) }
+  put(edit frame, game, x, y, symbol(game, place), color)
+
+  is_picked = place == state.cursor
+  label = ink(frame, game, y, if is_bare and not is_picked { pale } else { white })
+  frame.put(x + 2, y, place.label, Style { ..label, reverse: is_picked, bold: is_picked })
   if place.kind.is_village and protection is not :sound and not game.regulars(place).is_empty() {
-    frame.put(x + 2 + place.label.size, y, "!", Style { color: red, bold: true })
+    frame.put(x + 2 + place.label.size, y, "!", Style { color: white, background: red, bold: true })
   }
 
-  if game.warden.post == place { frame.put(x - 2, y, "@", Style { bold: true }) }
+  if game.warden.post == place {
+    frame.put(x - 2, y, "@", Style { color: :numbered(16), background: amber, bold: true })
+  }
+}
+
+fn ink(frame: Frame, game: Valley, y: Int, color: Color) -> Style {
+  Style { color, background: scenery.ground(frame, scenery.palette(game.season), y) }
+}
+
+fn put(edit frame: Frame, game: Valley, x: Int, y: Int, text: Str, color: Color) {
+  frame.put(x, y, text, ink(frame, game, y, color))
 }
 
 fn draw_dens(edit frame: Frame, game: Valley) {
   for den in 0..bears.den_count {
     (x, y) = cell_of(frame, bears.den_point(den))
-    frame.put(x, y, "∩", Style {})
+    put(edit frame, game, x, y, "∩", pale)
   }
 
   for id in game.living() {
     if game.bears[id].place is not none { continue }
     (x, y) = cell_of(frame, game.bears[id].point())
     draw_bear(edit frame, game, id, x, y, brown)
-    if game.season is not :awake(_) { frame.put(x + 1, y - 1, "z", Style {}) }
+    if game.season is not :awake(_) { put(edit frame, game, x + 1, y, "z", white) }
   }
 }
 

@@ -31,7 +31,7 @@ test "Enter buys what the panel offers, until the money runs out" {
   var player = Player.new()
   expect player.press("").contains("Enter latch for $24")
   screen = player.press("\r")
-  expect screen.contains("Sound latch ██████") and screen.contains("$41")
+  expect screen.contains("Sound latch ■■■■■■") and screen.contains("$41")
   expect player.press("{right}\r\x1b[A\r").contains("You can't afford that.")
   expect player.state.game.warden.purse == 17
 }
@@ -102,4 +102,13 @@ test "time stops at a first meal, with the cursor on the place" {
   screen = player.wait(5s)
   expect screen.contains("A first meal!") and not player.state.is_running
   expect screen.contains("has a new habit at {player.state.cursor.title}.")
+}
+
+test "the map stretches to a larger terminal, with the dens below the sky" {
+  var player = Player.new()
+  player.session.resize((each(80, 131), each(24, 25, 31, 50)))
+  screen = player.press("")
+  for place in Place.all { expect screen.contains(place.label) }
+  dens = screen.lines().first_where(line => line.contains("∩")) else panic("no dens")
+  expect dens.count("∩") == 7 and not dens.contains("▄")
 }

@@ -20,8 +20,8 @@ pub fn bar(amount: Size, full: Size, width: Size) -> Text {
   require amount <= full and full > 0
 
   filled = (amount * width).ceil_div(full)
-  "█".repeat(filled) + "·".repeat(width - filled)
+  "■".repeat(filled) + "·".repeat(width - filled)
 }
 
 expect capitalized("the inn") == "The inn"
-expect bar(0, 100, 4) == "····" and bar(1, 100, 4) == "█···" and bar(100, 100, 4) == "████"
+expect bar(0, 100, 4) == "····" and bar(1, 100, 4) == "■···" and bar(100, 100, 4) == "■■■■"

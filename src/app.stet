@@ -1,5 +1,6 @@
 // The state of the interface, and what the player can do to it.
 import ./bears
+import ./lore { HabitId }
 import ./places { Direction, Place }
 import ./record
 import ./valley { Valley }
@@ -17,12 +18,20 @@ pub table Pace | tick: Duration {
   fast         | 20ms
 }
 
+pub table Page | key: Char | title: Str {
+  valley       | '1'       | "Valley"
+  habits       | '2'       | "Habits"
+}
+
 pub data App {
   seed: u32,
   game: Valley,
   // The game before each thing that was bought or sold since time last moved.
   undo: List<Frozen<Valley>> = [],
+  page: Page = :valley,
   cursor: Place = :inn,
+  // The discovery that's picked on the page of habits, or none for the first.
+  traced: HabitId? = none,
   notice: Text = "",
   is_running: Bool = false,
   pace: Pace = :steady,
@@ -76,6 +85,23 @@ pub fn App.toggle_watch(edit self) {
     @game.stand_watch(@cursor)
     @notice = "You stand watch at {@cursor.title}. That puts bears off, but they won't forget."
   }
+}
+
+// Opens the story of the worst habit at the place under the cursor.
+pub fn App.trace_here(edit self) {
+  stories = record.stories(@game)
+  worst = stories.first_where(story => @game.lore.habits[story.discovery].place == @cursor) else {
+    @notice = if @cursor.kind.is_village {
+      "No bear has had a meal at {@cursor.title}."
+    } else {
+      "Meals in the wild trouble nobody."
+    }
+
+    return
+  }
+
+  @traced = worst.discovery
+  @page = :habits
 }
 
 // Winter ends by a key of its own, so that a late press of the pause key can't skip it.

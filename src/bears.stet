@@ -27,7 +27,12 @@ const names = [
 
 pub type Den = Int where 0 <= it < den_count
 pub type Fat = Int where 0 <= it <= max_fat
-pub type Fate = old_age | starved | shot
+
+pub table Fate | label: Str | phrase: Str {
+  old_age      | "died old" | "died of old age"
+  starved      | "starved"  | "starved"
+  shot         | "shot"     | "was shot"
+}
 
 pub data Bear {
   is_female: Bool,

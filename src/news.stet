@@ -1,6 +1,6 @@
 // The journal, put into words.
 import extra/tui { Run }
-import ./bears { Fate }
+import ./bears
 import ./calendar
 import ./food
 import ./lore { HabitId }
@@ -13,12 +13,6 @@ import ./words
 
 // The warden is warned about a bear with this many raids.
 const worrying_raids = 15
-
-pub table death(fate: Fate) -> Str {
-  :old_age => "died of old age"
-  :starved => "starved"
-  :shot    => "was shot"
-}
 
 // Says what state a place was in when a bear got its first meal there.
 pub fn way_in(place: Place, protection: Protection) -> Text {
@@ -70,7 +64,7 @@ pub fn describe(game: Valley, entry: Entry) -> Run {
     :born(id) => ("{bears.name(id)} was born to {mother_name(game, id)}.", styles.good)
     :arrived(id) => ("{bears.name(id)} came over the pass.", styles.plain)
     :died(id, fate) => (
-      "{bears.name(id)} {death(fate)}.",
+      "{bears.name(id)} {fate.phrase}.",
       if fate is :old_age { styles.plain } else { styles.trouble },
     )
   }

@@ -4,7 +4,6 @@ import extra/tui { Run }
 import ./bears
 import ./calendar
 import ./food
-import ./lore
 import ./places { Place }
 import ./styles
 import ./valley { Valley }
@@ -63,6 +62,10 @@ fn list_jobs(game: Valley, place: Place) {
     job_line("x", "sell for ${game.warden.resale_price(place)}", true)
   }
 
+  if place.kind.is_village and game.lore.habits.any(habit => habit.place == place) {
+    job_line("t", "trace its habits", true)
+  }
+
   job_line("w", if game.warden.post == place { "end your watch" } else { "stand watch" }, true)
 }
 
@@ -82,8 +85,8 @@ fn list_regulars(game: Valley, place: Place) {
   for habit in regulars {
     ui.styled_text([
       Run { text: bears.name(habit.bear).pad_end(10) },
-      Run { text: words.bar(habit.reward, 2 * lore.max_meal, 10), style },
-      Run { text: "{habit.reward}".pad_start(4) },
+      Run { text: words.reward_bar(habit.reward), style },
+      Run { text: words.number(habit.reward, 4) },
     ])
   }
 }

@@ -2,6 +2,7 @@
 import ./calendar { Year }
 import ./lore { HabitId }
 import ./valley { Entry, Valley }
+import ./warden { Protection }
 
 pub data Tally { raids: Size = 0, born: Size = 0, shot: Size = 0, starved: Size = 0 }
 
@@ -34,4 +35,46 @@ pub fn first_meal(game: Valley, entry: Entry) -> HabitId? {
   :raid(id, _) = entry.event else return none
   habit = game.lore.habits[id]
   if habit.taught_by is none and habit.learned == entry.date { id } else { none }
+}
+
+// One bear's part in a story. `generation` is 0 for the finder, 1 for her cubs, and so on.
+pub data Heir { habit: HabitId, generation: Size, raids: Size }
+
+// All that came of one first meal in the village.
+pub data Story {
+  discovery: HabitId,
+  // The state that the latch or fence was in that night.
+  protection: Protection,
+  // The finder is first, and each bear is followed by those that learned from her.
+  heirs: List<Heir>,
+  // How many living bears still have the habit.
+  carriers: Size,
+}
+
+pub fn Story.raids(self) -> Int { @heirs.sum(heir => heir.raids) }
+
+// Returns a story for each first meal. The living habits are first, and then the costliest.
+pub fn stories(game: Valley) -> List<Story> {
+  var raids = List.filled(game.lore.habits.size, 0), by_discovery = Map<HabitId, Story>()
+  for entry in game.journal {
+    :raid(id, protection) = entry.event else continue
+    raids[id] += 1
+    if first_meal(game, entry) is not none {
+      by_discovery[id] = Story { discovery: id, protection, heirs: [], carriers: 0 }
+    }
+  }
+
+  var lines = List<List<HabitId>>()
+  for id, habit in game.lore.habits {
+    if habit.place.kind.is_village { lines.push(game.lore.lineage(id).reversed()) }
+  }
+
+  for line in lines.sorted() {
+    id = line[line.size - 1]
+    edit story = by_discovery.get(line[0]) else panic("a discovery in the village is a raid")
+    story.heirs.push(Heir { habit: id, generation: line.size - 1, raids: raids[id] })
+    if game.is_carried(game.lore.habits[id]) { story.carriers += 1 }
+  }
+
+  by_discovery.values().sorted_by(story => (story.carriers == 0, -story.raids()))
 }

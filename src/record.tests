@@ -27,3 +27,28 @@ test "bears that are shut out of the village need berries" {
   expect over_ten_games(:balanced, sum => sum.starved)
     < over_ten_games(:barriers_only, sum => sum.starved)
 }
+
+test "every raid and every habit in the village is in exactly one story" {
+  game = wardens.play(each(1, 2, 3), each(Strategy.all))
+  all = stories(game)
+  expect all.sum(story => story.raids()) == total(game).raids + 1
+
+  for id, habit in game.lore.habits {
+    homes = all.filter(story => story.heirs.any(heir => heir.habit == id))
+    expected: List<HabitId> = if habit.place.kind.is_village {
+      [game.lore.discovery(id)]
+    } else {
+      []
+    }
+
+    expect homes.map(story => story.discovery) == expected
+  }
+
+  // In the tree, the nearest bear above of the generation before is the one that did the teaching.
+  for story in all {
+    for at, heir in story.heirs {
+      above = story.heirs[..at].last_where(other => other.generation == heir.generation - 1)
+      expect above?.habit == game.lore.habits[heir.habit].taught_by
+    }
+  }
+}

@@ -10,6 +10,7 @@ pub const good = Style { color: :green }
 pub const warning = Style { color: :yellow }
 pub const trouble = Style { color: :red }
 pub const alarm = Style { color: :red, bold: true }
+pub const open_tab = Style { bold: true, reverse: true }
 pub const key = Style { color: :cyan, bold: true }
 
 pub table of_crop(crop: Crop) -> Style {

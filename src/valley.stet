@@ -134,9 +134,11 @@ pub fn Valley.living(self) -> List<BearId> {
 
 // Returns the habits by which living bears know this place.
 pub fn Valley.regulars(self, place: Place) -> List<lore.Habit> {
-  @lore.habits.filter(habit => {
-    habit.place == place and habit.is_remembered() and @bears[habit.bear].is_alive()
-  })
+  @lore.habits.filter(habit => habit.place == place and @is_carried(habit))
+}
+
+pub fn Valley.is_carried(self, habit: lore.Habit) -> Bool {
+  habit.is_remembered() and @bears[habit.bear].is_alive()
 }
 
 pub fn Valley.quote(self, place: Place) -> Quote { @warden.quote(place, @season is :winter) }

@@ -1,8 +1,9 @@
 // What the screen shows, and what each key does.
 import extra/term_ui as ui
 import extra/tui { Run }
-import ./app { App }
+import ./app { App, Page }
 import ./calendar
+import ./habits_view
 import ./map_view
 import ./news
 import ./place_view
@@ -13,9 +14,28 @@ const news_rows = 4
 
 // This runs again after every key or timer, so the state changes only inside a handler.
 pub fn show(edit state: App) {
-  header(state)
-  valley_page(edit state)
+  ui.row(() => {
+    header(state)
+    ui.spacer()
+    page_tabs(edit state)
+  })
+
+  match state.page {
+    :valley => valley_page(edit state)
+    :habits => habits_view.show(edit state)
+  }
+
+  if ui.is_pressed(:escape) { state.page = :valley }
   if ui.is_pressed(:char('q')) { ui.quit() }
+}
+
+fn page_tabs(edit state: App) {
+  for page in Page.all {
+    is_open = page == state.page
+    ui.label(" {page.key} ", style: styles.key)
+    ui.label(page.title, style: if is_open { styles.open_tab } else { styles.muted })
+    if ui.is_pressed(:char(page.key)) { state.page = page }
+  }
 }
 
 fn header(state: App) {
@@ -82,6 +102,7 @@ fn valley_page(edit state: App) {
   if ui.is_pressed(:enter) { state.build() }
   if ui.is_pressed(:char('x')) { state.sell() }
   if ui.is_pressed(:char('w')) { state.toggle_watch() }
+  if ui.is_pressed(:char('t')) { state.trace_here() }
   if ui.is_pressed(:char('u')) { state.undo_last() }
   pass_time(edit state)
 }

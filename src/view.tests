@@ -1,5 +1,7 @@
 // A Session runs the view with no terminal.
 import ./places { Place }
+import ./record
+import ./wardens
 
 const right = "\x1b[C"
 
@@ -111,4 +113,32 @@ test "the map stretches to a larger terminal, with the dens below the sky" {
   for place in Place.all { expect screen.contains(place.label) }
   dens = screen.lines().first_where(line => line.contains("∩")) else panic("no dens")
   expect dens.count("∩") == 7 and not dens.contains("▄")
+}
+
+test "t traces the habit at this place back to its first meal" {
+  var player = Player.new()
+  expect player.press("t").contains("No bear has had a meal at the inn's bins.")
+  player.state.cursor = :camp
+  screen = player.press("t")
+  expect screen.contains("Alder and the campsite bins")
+    and screen.contains("It began before you came")
+  expect player.press("\x1b").contains("Bakery")
+}
+
+test "Down picks the next habit, and its tree is shown" {
+  var player = Player.new()
+  player.state.game = wardens.play(1, :idle, 9)
+  var screens = player.press("2")
+  for story in record.stories(player.state.game)[1..] {
+    screens.add(player.press("\x1b[B"))
+    expect player.state.traced == story.discovery
+  }
+
+  expect screens.contains("└ ") and screens.contains("shot")
+}
+
+test "time stands still on another page" {
+  var player = Player.new()
+  _ = player.press("s2")
+  expect player.wait(2s).contains("Apr week 1")
 }

@@ -1,4 +1,5 @@
 // Phrases that several screens share.
+import ./lore
 import ./places { Place }
 import ./warden { Job }
 
@@ -22,6 +23,11 @@ pub fn bar(amount: Size, full: Size, width: Size) -> Text {
   filled = (amount * width).ceil_div(full)
   "■".repeat(filled) + "·".repeat(width - filled)
 }
+
+pub fn reward_bar(reward: lore.Reward) -> Text { bar(reward, 2 * lore.max_meal, 10) }
+
+// Returns a number aligned to the right of a column.
+pub fn number(value: Int, width: Size) -> Text { "{value}".pad_start(width) }
 
 expect capitalized("the inn") == "The inn"
 expect bar(0, 100, 4) == "····" and bar(1, 100, 4) == "■···" and bar(100, 100, 4) == "■■■■"

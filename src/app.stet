@@ -1,6 +1,6 @@
 // The state of the interface, and what the player can do to it.
 import ./bears
-import ./lore { HabitId }
+import ./lore { BearId, HabitId }
 import ./places { Direction, Place }
 import ./record
 import ./valley { Valley }
@@ -21,6 +21,7 @@ pub table Pace | tick: Duration {
 pub table Page | key: Char | title: Str {
   valley       | '1'       | "Valley"
   habits       | '2'       | "Habits"
+  bears        | '3'       | "Bears"
 }
 
 pub data App {
@@ -32,6 +33,8 @@ pub data App {
   cursor: Place = :inn,
   // The discovery that's picked on the page of habits, or none for the first.
   traced: HabitId? = none,
+  // Likewise for the page of bears.
+  followed: BearId? = none,
   notice: Text = "",
   is_running: Bool = false,
   pace: Pace = :steady,

@@ -2,6 +2,7 @@
 import extra/term_ui as ui
 import extra/tui { Run }
 import ./app { App, Page }
+import ./bears_view
 import ./calendar
 import ./habits_view
 import ./map_view
@@ -23,6 +24,7 @@ pub fn show(edit state: App) {
   match state.page {
     :valley => valley_page(edit state)
     :habits => habits_view.show(edit state)
+    :bears => bears_view.show(edit state)
   }
 
   if ui.is_pressed(:escape) { state.page = :valley }

@@ -142,3 +142,20 @@ test "time stands still on another page" {
   _ = player.press("s2")
   expect player.wait(2s).contains("Apr week 1")
 }
+
+test "the page of bears shows the sum behind a bear's choice" {
+  screen = screen_after("3")
+  expect screen.contains("Alder, a female of 10")
+  expect screen.contains("Camp        75   13    30    32  Alder, yr 0")
+  expect screen.contains("Larch       43    5     0    38  Alder, yr 0")
+  expect screen.contains("Its first choice next is Larch Meadow.")
+  expect screen_after("3\x1b[B").contains("Bramble, a female of 8")
+}
+
+test "a cub's places are credited to the bear that found them" {
+  var player = Player.new()
+  player.state.game = wardens.play(1, :idle, 2)
+  screen = player.press("snnnn3\x1b[F")
+  expect screen.contains("cub, born to Ember") and screen.contains("Ember, yr 0")
+  expect not screen.contains("…")
+}

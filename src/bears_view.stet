@@ -1,0 +1,121 @@
+// The page that shows what each bear knows, and how it will weigh that next week.
+import extra/term_ui as ui
+import extra/tui { Run }
+import ./app { App }
+import ./bears
+import ./calendar { Week }
+import ./choice { Prospect }
+import ./lore { BearId, HabitId }
+import ./places { Place }
+import ./styles
+import ./valley { Valley }
+import ./words
+
+pub fn show(edit state: App) {
+  living = state.game.living()
+  was = living.find_where(id => id == state.followed) else 0
+  ui.row(height: :fill, () => {
+    ui.panel("Bears", width: :fixed(26), () => {
+      ui.label("Name      Fat     Raids", style: styles.muted)
+      now = ui.list("bears", living.size, was, at => bear_line(state.game, living[at]))
+      if now != was { state.followed = living[now] }
+    })
+
+    ui.panel("What it knows", width: :fill, padding: (1, 0), () => {
+      id = living.get(was) else return ui.label("No bears are left.")
+      ui.component("{id}", () => ui.scroll("knowledge", () => describe(state.game, id)))
+    })
+  })
+
+  styles.key_line([("↑↓", "pick a bear"), ("Tab", "scroll its places"), ("Esc", "back")])
+}
+
+fn bear_line(game: Valley, id: BearId) {
+  bear = game.bears[id]
+  is_hungry = next_week(game) is some(week) and bear.is_hungry(week)
+  is_raider = known_habits(game, id).any(habit => game.lore.habits[habit].place.kind.is_village)
+  ui.styled_text(
+    [
+      Run {
+        text: bears.name(id).pad_end(10),
+        style: if is_raider { styles.trouble } else { styles.plain },
+      },
+      Run {
+        text: words.bar(bear.fat, bears.max_fat, 9),
+        style: if is_hungry { styles.warning } else { styles.good },
+      },
+      Run { text: words.number(bear.raids, 4) },
+    ],
+    wraps: false,
+  )
+}
+
+fn next_week(game: Valley) -> Week? {
+  match game.season {
+    :winter => 0
+    :awake(week) => Week.of(week + 1)
+    :over => none
+  }
+}
+
+// The strongest is first.
+fn known_habits(game: Valley, id: BearId) -> List<HabitId> {
+  Place.all
+    .filter_map(place => game.lore.recall(id, place))
+    .sorted_by(habit => -game.lore.habits[habit].reward)
+}
+
+fn describe(game: Valley, id: BearId) {
+  bear = game.bears[id]
+  is_cub = bear.is_cub(game.year)
+  sex = if bear.is_female { "female" } else { "male" }
+  age = if is_cub { "a {sex} cub" } else { "a {sex} of {game.year - bear.born}" }
+  mother = if game.lore.mothers[id] is some(her) { ", born to {bears.name(her)}" } else { "" }
+  ui.label("{bears.name(id)}, {age}{mother}", style: styles.heading)
+
+  week = next_week(game)
+  hunger = if week is some(next) and bear.is_hungry(next) { " Hungry, so bold." } else { "" }
+  ui.label("Fat {bear.fat}, and a winter burns {bears.winter_burn}.{hunger}")
+
+  prospects = if week is some(next) and not is_cub {
+    game.prospects(id, next, [])
+  } else {
+    List<Prospect>()
+  }
+
+  if is_cub {
+    ui.label("It goes where its mother goes, and learns.")
+  } else if choice.pick(prospects) is some(place) {
+    ui.label("Its first choice next is {place.title}.")
+  } else if week is not none {
+    ui.label("It has nowhere in mind, so it will wander.")
+  }
+
+  ui.label("")
+  ui.label("Place   Reward -Far -Fear =Pull  First found by", style: styles.muted)
+  for habit in known_habits(game, id) { habit_line(game, habit, prospects) }
+}
+
+fn habit_line(game: Valley, id: HabitId, prospects: [Prospect]) {
+  habit = game.lore.habits[id]
+  first = game.lore.habits[game.lore.discovery(id)]
+  weighing = if prospects.first_where(prospect => prospect.place == habit.place) is some(weighed) {
+    Run {
+      text: words.number(weighed.distance, 5)
+        + words.number(weighed.disturbance, 6)
+        + words.number(weighed.appeal(), 6),
+    }
+  } else {
+    Run { text: "not next week".pad_start(17), style: styles.muted }
+  }
+
+  style = if habit.place.kind.is_village { styles.trouble } else { styles.plain }
+  ui.styled_text(
+    [
+      Run { text: habit.place.label.pad_end(10) + words.number(habit.reward, 4), style },
+      weighing,
+      Run { text: "  {bears.name(first.bear)}, yr {first.learned.year}" },
+    ],
+    wraps: false,
+  )
+}

@@ -1,5 +1,6 @@
 // The state of the interface, and what the player can do to it.
 import ./bears
+import ./calendar { Year }
 import ./lore { BearId, HabitId }
 import ./places { Direction, Place }
 import ./record
@@ -22,6 +23,7 @@ pub table Page | key: Char | title: Str {
   valley       | '1'       | "Valley"
   habits       | '2'       | "Habits"
   bears        | '3'       | "Bears"
+  years        | '4'       | "Years"
 }
 
 pub data App {
@@ -35,6 +37,8 @@ pub data App {
   traced: HabitId? = none,
   // Likewise for the page of bears.
   followed: BearId? = none,
+  // The year that's picked on the page of years, or none for this one.
+  reviewed: Year? = none,
   notice: Text = "",
   is_running: Bool = false,
   pace: Pace = :steady,
@@ -145,8 +149,10 @@ fn App.play_week(edit self) {
   @game.advance()
   @undo.clear()
   @notice.clear()
+  @reviewed = none
   @tick = 0
   if @game.season is not :awake(_) { @is_running = false }
+  if @game.season is :over { (@page, @tick) = (:years, ticks_per_week) }
 
   // A new habit is easiest to break at once, so time stops for it.
   id = @game.journal[heard..].filter_map(entry => record.first_meal(@game, entry)).first()

@@ -16,8 +16,11 @@ pub fn show(game: Valley, place: Place) {
     describe_food(game, place)
     if place.kind.is_village { describe_barrier(game, place) }
     ui.label("Disturbance {game.human_disturbance(place)}", style: styles.muted)
-    ui.separator()
-    list_jobs(game, place)
+    if game.season is not :over {
+      ui.separator()
+      list_jobs(game, place)
+    }
+
     ui.separator()
     list_regulars(game, place)
   })

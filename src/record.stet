@@ -78,3 +78,22 @@ pub fn stories(game: Valley) -> List<Story> {
 
   by_discovery.values().sorted_by(story => (story.carriers == 0, -story.raids()))
 }
+
+// Losing a bear counts as this many raids.
+pub const raids_per_loss = 25
+
+pub fn Tally.trouble(self) -> Int { @raids + raids_per_loss * (@shot + @starved) }
+
+pub table Verdict | title: Str            | epilogue: Str {
+  keeper          | "Keeper of the peace" | "There are children here who have only seen bears far off, among the berries."
+  neighbor        | "A good neighbor"     | "There were bad summers, but the village and its bears are at ease."
+  uneasy          | "An uneasy truce"     | "People still look out of the window before they take out the rubbish."
+  overrun         | "Overrun"             | "The cubs here learn the way to the bins before the way to the berries."
+}
+
+pub table verdict(trouble: Int) -> Verdict {
+  0..150   => :keeper
+  150..350 => :neighbor
+  350..900 => :uneasy
+  else     => :overrun
+}

@@ -52,3 +52,6 @@ test "every raid and every habit in the village is in exactly one story" {
     }
   }
 }
+
+expect Tally { raids: 7, born: 9, shot: 1, starved: 2 }.trouble() == 82
+expect [0, 149, 150, 350, 900].map(verdict) == [:keeper, :keeper, :neighbor, :uneasy, :overrun]

@@ -10,6 +10,7 @@ import ./news
 import ./place_view
 import ./styles
 import ./valley { Valley }
+import ./years_view
 
 const news_rows = 4
 
@@ -25,6 +26,7 @@ pub fn show(edit state: App) {
     :valley => valley_page(edit state)
     :habits => habits_view.show(edit state)
     :bears => bears_view.show(edit state)
+    :years => years_view.show(edit state)
   }
 
   if ui.is_pressed(:escape) { state.page = :valley }
@@ -75,6 +77,7 @@ fn pass_time(edit state: App) {
 }
 
 fn valley_keys(state: App) {
+  if state.game.season is :over { return styles.key_line([("arrows", "pick a place")]) }
   if state.game.season is :winter {
     return styles.key_line([("arrows", "pick a place"), ("u", "undo"), ("s", "start spring")])
   }
@@ -101,10 +104,12 @@ fn valley_page(edit state: App) {
   if ui.is_pressed(:down) { state.move_cursor(:south) }
   if ui.is_pressed(:left) { state.move_cursor(:west) }
   if ui.is_pressed(:right) { state.move_cursor(:east) }
+  if ui.is_pressed(:char('t')) { state.trace_here() }
+  if state.game.season is :over { return }
+
   if ui.is_pressed(:enter) { state.build() }
   if ui.is_pressed(:char('x')) { state.sell() }
   if ui.is_pressed(:char('w')) { state.toggle_watch() }
-  if ui.is_pressed(:char('t')) { state.trace_here() }
   if ui.is_pressed(:char('u')) { state.undo_last() }
   pass_time(edit state)
 }

@@ -159,3 +159,22 @@ test "a cub's places are credited to the bear that found them" {
   expect screen.contains("cub, born to Ember") and screen.contains("Ember, yr 0")
   expect not screen.contains("…")
 }
+
+test "the page of years has each year's crop and raids, and keeps the coming crop secret" {
+  var player = Player.new()
+  player.state.game = wardens.play(1, :idle, 4)
+  screen = player.press("4")
+  raids = record.year_tally(player.state.game, 1).raids
+  expect screen.contains(" 1 fair   {"{raids}".pad_start(3)} ■") and screen.contains(" 4 to come")
+  expect player.press("\x1b[H").contains("A first meal!") and player.state.reviewed == 1
+}
+
+test "the game ends on its verdict, and then nothing can be bought" {
+  var player = Player.new()
+  player.state.game = wardens.play(1, :idle, 20)
+  screen = player.press("s{"n".repeat(28)}")
+  expect screen.contains("After twenty years in valley 1") and screen.contains("Overrun")
+
+  purse = player.state.game.warden.purse
+  expect player.press("1\rsn ").contains("The end") and player.state.game.warden.purse == purse
+}

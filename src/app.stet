@@ -26,12 +26,15 @@ pub table Page | key: Char | title: Str {
   years        | '4'       | "Years"
 }
 
+pub type Dialog = help | quit
+
 pub data App {
   seed: u32,
   game: Valley,
   // The game before each thing that was bought or sold since time last moved.
   undo: List<Frozen<Valley>> = [],
   page: Page = :valley,
+  dialog: Dialog? = :help,
   cursor: Place = :inn,
   // The discovery that's picked on the page of habits, or none for the first.
   traced: HabitId? = none,
@@ -137,7 +140,9 @@ fn App.can_pass_time(edit self) -> Bool {
 
 pub fn App.cycle_pace(edit self) { @pace = Pace.all[(Int(@pace) + 1) % Pace.all.size] }
 
-pub fn App.is_animating(self) -> Bool { @is_running or @tick < ticks_per_week }
+pub fn App.is_animating(self) -> Bool {
+  @dialog is none and (@is_running or @tick < ticks_per_week)
+}
 
 pub fn App.on_tick(edit self) {
   if @tick < ticks_per_week { @tick += 1 }

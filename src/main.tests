@@ -10,11 +10,11 @@ with Env = FakeEnv.new(),
   Stdout, Console = FakeStdout.new(),
   Terminal = FakeTerminal.new()
 
-test "q quits, and the terminal is put back" {
+test "q and y quit, and the terminal is put back" {
   // If the q were lost, the program would rightly keep running.
   run_as_written()
-  Stdin.after(1s, "\x1b[C")
-  Stdin.after(2s, "q")
+  Stdin.after(1s, "\r")
+  Stdin.after(2s, "qy")
   expect main() == 0 and Terminal.mode is :normal
   expect Stdout.out.contains("Bakery")
 }
@@ -35,4 +35,16 @@ test "the terminal is put back after SIGTERM" {
 test "it says so if there's no terminal" {
   Terminal.attached = false
   expect main() == 1 and Log.lines.any(line => line.contains("can't use the terminal"))
+}
+
+test "--seed picks the valley" {
+  run_as_written()
+  Env.arguments = ["--seed", "4294967295"]
+  Stdin.after(1s, "qy")
+  expect main() == 0 and Stdout.out.contains("valley 4294967295")
+}
+
+test "a seed that's out of range is refused" {
+  Env.arguments = ["--seed", each("-1", "4294967296", "bear")]
+  expect main() == 2
 }

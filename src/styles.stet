@@ -23,7 +23,7 @@ pub table of_crop(crop: Crop) -> Style {
 // Shows the bottom row: these keys with what they do, and then those that work everywhere.
 pub fn key_line(keys: [(Text, Text)]) {
   var runs = List<Run>()
-  for (name, action) in keys + [("q", "quit")] {
+  for (name, action) in keys + [("?", "help"), ("q", "quit")] {
     runs.push(Run { text: " {name} ", style: key })
     runs.push(Run { text: "{action} ", style: muted })
   }

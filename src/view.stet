@@ -4,6 +4,7 @@ import extra/tui { Run }
 import ./app { App, Page }
 import ./bears_view
 import ./calendar
+import ./dialogs
 import ./habits_view
 import ./map_view
 import ./news
@@ -13,9 +14,29 @@ import ./valley { Valley }
 import ./years_view
 
 const news_rows = 4
+const least_columns = 80
+const least_rows = 24
 
 // This runs again after every key or timer, so the state changes only inside a handler.
 pub fn show(edit state: App) {
+  ui.with_size((columns, rows) => {
+    if columns >= least_columns and rows >= least_rows {
+      open_page(edit state)
+    } else {
+      ui.text(
+        "The valley needs a terminal of {least_columns} by {least_rows}. Enlarge this one, or press q."
+      )
+    }
+
+    if ui.is_pressed(:char('q')) {
+      if state.game.season is :over { ui.quit() } else { state.dialog = :quit }
+    }
+
+    if state.dialog == :quit { dialogs.confirm_quit(edit state) }
+  })
+}
+
+fn open_page(edit state: App) {
   ui.row(() => {
     header(state)
     ui.spacer()
@@ -30,7 +51,8 @@ pub fn show(edit state: App) {
   }
 
   if ui.is_pressed(:escape) { state.page = :valley }
-  if ui.is_pressed(:char('q')) { ui.quit() }
+  if ui.is_pressed(:char('?')) { state.dialog = :help }
+  if state.dialog == :help { dialogs.help(edit state) }
 }
 
 fn page_tabs(edit state: App) {

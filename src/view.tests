@@ -8,7 +8,7 @@ const right = "\x1b[C"
 type Player { state: App, session: ui.Session }
 
 fn Player.new() -> Player {
-  Player { state: App.new(1), session: ui.Session.new((80, 24)) }
+  Player { state: App { ..App.new(1), dialog: none }, session: ui.Session.new((80, 24)) }
 }
 
 // Returns the text on the screen after these keys are typed.
@@ -177,4 +177,57 @@ test "the game ends on its verdict, and then nothing can be bought" {
 
   purse = player.state.game.warden.purse
   expect player.press("1\rsn ").contains("The end") and player.state.game.warden.purse == purse
+}
+
+test "the help fits the screen, and time waits for it" {
+  var player = Player.new()
+  screen = player.press("s?")
+  expect screen.contains("You're the warden") and screen.contains("Press Enter to play valley 1")
+  _ = player.wait(2s)
+  expect player.press("\r").contains("Apr week 1") and player.state.game.warden.purse == 65
+}
+
+test "q asks first, on every page" {
+  var player = Player.new()
+  expect player.press("{each(Page.all).key}q").contains("The game isn't saved.")
+  expect not player.press("n").contains("The game isn't saved.") and not player.session.has_quit()
+  _ = player.press("qy")
+  expect player.session.has_quit()
+}
+
+test "a terminal that's too small holds the game until it's enlarged" {
+  var player = Player.new()
+  _ = player.press("s")
+  player.session.resize(each((79, 24), (80, 23)))
+  expect player.wait(2s).contains("needs a terminal of 80 by 24")
+  player.session.resize((80, 24))
+  expect player.press("").contains("Apr week 1")
+}
+
+type Move = key(u8) | wait | resize(u8, u8)
+
+test "no keys break the screen, in any year" (
+  seed: u32,
+  strategy: wardens.Strategy,
+  year: calendar.Year,
+  moves: List<Move>,
+) {
+  set_time_limit(120s)
+  var player = Player.new()
+  player.state.game = wardens.play(seed, strategy, year)
+  _ = player.press("")
+  for move in moves {
+    match move {
+      :key(choice) => {
+        events = player.session.active_events()
+        player.session.send_event(events[choice % events.size])
+      }
+      :wait => player.session.advance(100ms)
+      :resize(columns, rows) => player.session.resize((Int(columns) + 1, Int(rows) / 4 + 1))
+    }
+
+    _ = player.press("")
+    if player.session.has_quit() { break }
+    expect player.state.game.warden.purse >= 0
+  }
 }

@@ -93,7 +93,7 @@ pub fn App.toggle_watch(edit self) {
     @notice = "You go home."
   } else {
     @game.stand_watch(@cursor)
-    @notice = "You stand watch at {@cursor.title}. That puts bears off, but they won't forget."
+    @notice = "You stand watch at {@cursor.title}. Bears are put off, but won't forget."
   }
 }
 

@@ -92,7 +92,7 @@ fn describe(game: Valley, id: BearId) {
   }
 
   ui.label("")
-  ui.label("Place   Reward -Far -Fear =Pull  First found by", style: styles.muted)
+  ui.label("Place   Reward -Far -Busy =Pull  First found by", style: styles.muted)
   for habit in known_habits(game, id) { habit_line(game, habit, prospects) }
 }
 

@@ -9,7 +9,7 @@ const at_the_post = 60
 const near_the_post = 25
 
 // How far from the post the warden's lantern and dog still unsettle a bear.
-pub const watch_range = 13
+const watch_range = 13
 
 // A wandering bear smells each place at random, up to this strongly.
 const strongest_scent = 45

@@ -51,7 +51,7 @@ fn tell(game: Valley, story: Story) {
   }
 
   way_in = news.way_in(first.place, story.protection)
-  ui.text("It began {first.learned.text()}{crop}, when {finder} found a meal there {way_in}.")
+  ui.text("It began {first.learned.text()}{crop}, when {finder} found the place {way_in}.")
 
   cubs = story.heirs.size - 1
   handed = if cubs == 0 { "" } else { ", and was handed down to {cubs.with_noun("cub", "cubs")}" }

@@ -26,3 +26,8 @@ test "each discovery in the village is announced once, and so is each shooting" 
     == game.lore.habits.count(habit => habit.place.kind.is_village and habit.taught_by is none)
   expect lines.count(line => line.contains("shot this winter")) == record.total(game).shot
 }
+
+test "every line of news fits beside its date on 80 columns" {
+  game = wardens.play(each(1, 2, 3), each(wardens.Strategy.all))
+  for entry in game.journal { expect describe(game, entry).text.size <= 72 }
+}

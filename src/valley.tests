@@ -65,9 +65,22 @@ test "the watch keeps a bear away, but leaves its habit as it was" {
   var valley = lone_bear([:tarn, :larch, :long_meadow, :inn])
   expect valley.favorite(0) == :inn
   valley.stand_watch(:inn)
+  expect valley.favorite(0) == :tarn
   for _ in 0..10 { valley.advance() }
   expect valley.journal.all(entry => entry.event is not :shut_out(_, _))
   expect valley.reward_at(0, :inn) == 100
+}
+
+// Returns how many times in 1,200 the bear sets out for the place that it favors.
+fn Valley.times_by_memory(edit self) -> Int {
+  List.filled_by(1200, _ => @destination(0, 0)).count(place => place == @favorite(0))
+}
+
+test "a bear goes by memory most weeks, and wanders more when it's hungry" {
+  var valley = lone_bear([:tarn, :inn])
+  expect valley.favorite(0) == :inn and 1050 <= valley.times_by_memory() <= 1150
+  valley.bears[0].has_missed_meal = true
+  expect 740 <= valley.times_by_memory() <= 860
 }
 
 test "a latch breaks a habit, in the mother and in her cub" {

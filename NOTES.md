@@ -13,3 +13,34 @@
 4. I never spend money that I don't have, and a job that's refused costs me nothing.
 5. A sound latch or fence always keeps a bear out.
 6. A game lasts twenty years, and the same seed and the same decisions give the same game.
+
+## Other rules
+### Memory
+- A first meal is remembered at one and a half times its worth. Each later one adds a quarter of its worth, up to twice its worth.
+- A failed visit takes a third off the reward, and the place is forgotten if that leaves less than 20.
+- A cub follows its mother for its first year. It learns the places where they eat, and shares her failures. If it knows a place already, it keeps the lesson that it had.
+- The five founders each know six wild places, and the eldest has raided one set of bins. Those are their own discoveries, dated year 0.
+
+### Foraging
+- A bear makes one visit a week, from April to October, never to the same place twice running, and only to places in season. The eldest go first.
+- Distance is from where the bear was last week.
+- Disturbance is 30 at bins, 26 at an orchard, 60 more at the warden's post and 25 more near it. A hungry bear counts half of that. Each family that went there earlier in the week adds 10.
+- A bear is hungry if it missed its last meal, or is behind on its fat for the winter.
+- A bear wanders one week in twelve, one in three if it's hungry, and whenever nothing that it knows is worth the trouble. It then picks in the same way, with a random scent in place of the reward. If nothing appeals, it rests at its den.
+- A place has only so many meals a week. A mother and her cubs take one between them.
+- A raid is a meal at bins or an orchard. It counts against the mother, and not her cubs.
+- Every game has three failed, four poor, six fair, four good and three bumper crops. The first is fair, and each is known only from April.
+
+### The warden
+- The grant is $65 each winter, and what's left is kept.
+- A latch costs $24 and a fence $48. Mending costs the share that has worn away. Out of winter, each costs half as much again. Selling returns half of what's left of the winter price.
+- A latch or a fence has six points, and is sound at three or more. It loses one each winter, and one for every fourth bear that it shuts out, on average. A worn one gives way one time in three.
+- Berries cost $36, and are planted only in winter. They bear from the next year, whatever the crop, and never wear out.
+- The watch stays where it's put, through the winter too.
+- Anything bought or sold can be undone until time next moves.
+- Time stops at each first meal in the village, at each winter, and while the map is hidden.
+
+### Winter
+- A bear that has made 25 raids in its life is shot. Otherwise, one with less than 220 fat starves. From the age of 12, one in three dies of old age, which costs no points.
+- A female of three or more with 100 fat to spare has one or two cubs, but not in two years running. There are twelve dens, and the fattest mothers get the free ones.
+- A young female that knows nothing arrives if there are fewer than four bears or no females, and a den is free.

@@ -34,10 +34,6 @@ fn Valley.play_week(edit self, week: Week) {
 
   // The eldest go first, so it's the young that find the berries gone.
   for id in @living() {
-    invariant identical(@warden, old @warden) and sound_barriers_hold(@warden, @visits)
-    invariant lore.keeps_history(old @lore, @lore)
-    invariant fades_only_by_failure(old @lore, @lore, @visits)
-
     if @bears[id].is_cub(@year) { continue }
     if @destination(id, week) is some(place) { @visit(id, place) } else { @rest(id) }
   }

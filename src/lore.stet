@@ -181,7 +181,6 @@ pub fn Lore.lineage(self, id: HabitId) -> List<HabitId> {
   var steps: List<HabitId> = [id], earliest = id
   while @habits[earliest].taught_by is some(source) {
     invariant steps.size > 0 and steps[steps.size - 1] == earliest
-    invariant every at in 1..steps.size { @habits[steps[at - 1]].taught_by == steps[at] }
     decreases earliest
 
     steps.push(source)

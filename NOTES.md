@@ -16,7 +16,7 @@
 
 ## Other rules
 ### Memory
-- A first meal is remembered at one and a half times its worth. Each later one adds a quarter of its worth, up to twice its worth.
+- A first meal is remembered at one and a half times its worth. Each later one adds a quarter of its worth, up to twice its worth, and leaves the reward at no less than its worth.
 - A failed visit takes a third off the reward, and the place is forgotten if that leaves less than 20.
 - A cub follows its mother for its first year. It learns the places where they eat, and shares her failures. If it knows a place already, it keeps the lesson that it had.
 - The five founders each know six wild places, and the eldest has raided one set of bins. Those are their own discoveries, dated year 0.
@@ -25,7 +25,8 @@
 - A bear makes one visit a week, from April to October, never to the same place twice running, and only to places in season. The eldest go first.
 - Distance is from where the bear was last week.
 - Disturbance is 30 at bins, 26 at an orchard, 60 more at the warden's post and 25 more near it. A hungry bear counts half of that. Each family that went there earlier in the week adds 10.
-- A bear is hungry if it missed its last meal, or is behind on its fat for the winter.
+- A bear burns 12 fat a week, gains what it eats, and holds from 0 to 600.
+- A bear is hungry if it went without last week, or is behind on its fat for the winter.
 - A bear wanders one week in twelve, one in three if it's hungry, and whenever nothing that it knows is worth the trouble. It then picks in the same way, with a random scent in place of the reward. If nothing appeals, it rests at its den.
 - A place has only so many meals a week. A mother and her cubs take one between them.
 - A raid is a meal at bins or an orchard. It counts against the mother, and not her cubs.

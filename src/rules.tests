@@ -3,6 +3,8 @@ import ./lore { Habit }
 import ./places { Place }
 import ./valley { Valley }
 import ./warden
+import ./wardens
+import ./weeks
 
 type Decision = build(Place) | sell(Place) | watch(Place?) | wait
 
@@ -47,6 +49,7 @@ fn check_week(was: Valley, now: Valley) {
   }
 
   expect Set.of(now.living().map(id => now.bears[id].den)).size == now.living().size
+  if now.season is :awake(_) { weeks.check(was, now) }
 }
 
 // The decisions are repeated, one before each week, until the game is over.
@@ -75,6 +78,19 @@ test "every week of a game keeps the rules" (seed: u32, decisions: List<Decision
   game = play(seed, decisions, true)
   for id, habit in game.lore.habits {
     expect game.lore.habits[game.lore.discovery(id)] == finder_by_mothers(game, habit)
+  }
+}
+
+// Decisions at random seldom keep the village shut, so these wardens meet more failed visits.
+test "every week keeps the rules under each simple warden" {
+  set_time_limit(120s)
+  strategy = each(wardens.Strategy.all)
+  var game = Valley.new(each(1, 2, 3))
+  while game.season is not :over {
+    wardens.take_turn(edit game, strategy)
+    was = copy game
+    game.advance()
+    check_week(was, game)
   }
 }
 

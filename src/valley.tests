@@ -94,6 +94,26 @@ test "a latch breaks a habit, in the mother and in her cub" {
   expect valley.bears[0].raids == 1
 }
 
+test "a family that's shut out loses fat, and makes no raid" {
+  place: Place = each(:inn, :cider)
+  var valley = lone_bear([place])
+  _ = valley.add_cub()
+  _ = valley.build(place)
+  valley.visit(0, place)
+  expect valley.bears.map(bear => (bear.fat, bear.raids)) == [(288, 0), (38, 0)]
+}
+
+test "a place that's picked bare weakens the habit, in the village as in the wild" {
+  (place, faded): (Place, Int) = each((:inn, 66), (:cider, 58), (:bog, 40))
+  var valley = lone_bear([place])
+  for _ in 0..food.spread(place.kind, :fair).portions {
+    valley.visit(valley.add_bear(valley.bears[0], none), place)
+  }
+
+  valley.visit(0, place)
+  expect valley.visits.last()?.outcome == :picked_bare and valley.reward_at(0, place) == faded
+}
+
 test "a cub learns only where it has eaten with its mother" {
   var valley = lone_bear([:inn, :mill, :farm])
   cub = valley.add_cub()

@@ -1,0 +1,108 @@
+// What NOTES.md says a week of foraging does, for other tests to check each week against.
+//
+// The rules and their numbers are written out again here on purpose. Don't share them with the
+// game, or one slip would change both.
+import ./bears { Bear }
+import ./food
+import ./lore { BearId }
+import ./places { Place }
+import ./valley { Event, Outcome, Valley, Visit }
+
+fn visit_of(now: Valley, id: BearId) -> Visit? { now.visits.first_where(visit => visit.bear == id) }
+
+fn meal_of(visit: Visit?) -> Int {
+  if visit?.outcome is some(:fed(meal)) { meal } else { 0 }
+}
+
+fn is_raid(visit: Visit) -> Bool {
+  visit.outcome is :fed(_) and visit.place.kind is :bins | :orchard and not visit.is_cub
+}
+
+// Returns 0 for a place that the bear doesn't know.
+fn reward_at(game: Valley, id: BearId, place: Place) -> Int {
+  game.lore.habits.sum(habit => {
+    if habit.bear == id and habit.place == place { Int(habit.reward) } else { 0 }
+  })
+}
+
+fn reward_after(reward: Int, outcome: Outcome) -> Int {
+  :fed(meal) = outcome else return if reward * 2 / 3 < 20 { 0 } else { reward * 2 / 3 }
+  if reward == 0 { return meal * 3 / 2 }
+  if reward >= 2 * meal { reward } else { (reward + meal / 4).clamp(meal, 2 * meal) }
+}
+
+fn check_outcome(was: Valley, visit: Visit, earlier: [Visit]) {
+  condition = was.warden.condition(visit.place)
+  if visit.outcome is :shut_out {
+    expect condition > 0
+    return
+  }
+
+  spread = food.spread(visit.place.kind, was.crops[was.year])
+  meals = earlier.count(other => other.place == visit.place and other.outcome is :fed(_))
+  expected: Outcome = if meals < spread.portions { :fed(spread.meal) } else { :picked_bare }
+  expect condition < 3 and visit.outcome == expected
+}
+
+fn check_bear(was: Valley, now: Valley, id: BearId) {
+  (before, visit) = (was.bears[id], visit_of(now, id))
+  if before.fate is not none {
+    expect now.bears[id] == before and visit is none
+    return
+  }
+
+  expect now.bears[id] == Bear {
+    ..before,
+    fat: (before.fat + meal_of(visit) - 12).clamp(0, 600),
+    place: visit?.place,
+    has_missed_meal: meal_of(visit) == 0,
+    raids: before.raids + if visit is some(made) and is_raid(made) { 1 } else { 0 },
+  }
+
+  if before.born == was.year {
+    hers = visit_of(now, was.lore.mothers[id] else panic("a cub has a mother"))
+    expect visit?.place == hers?.place and visit?.outcome == hers?.outcome
+  }
+
+  made = visit else return
+  expect made.is_cub == (before.born == was.year) and made.from == before.point()
+  expect reward_at(now, id, made.place)
+    == reward_after(reward_at(was, id, made.place), made.outcome)
+}
+
+// Returns what the warden should hear of one visit.
+fn news_of(was: Valley, now: Valley, visit: Visit) -> List<Event> {
+  if not visit.place.kind.is_village { return [] }
+  known = was.lore.recall(visit.bear, visit.place)
+  kept = now.lore.recall(visit.bear, visit.place)
+
+  var events = List<Event>()
+  if known is some(habit) and kept is none { events.push(:forgot(habit)) }
+  if visit.is_cub {
+    if known is none and kept is some(habit) { events.push(:taught(habit)) }
+  } else if visit.outcome is :shut_out {
+    events.push(:shut_out(visit.bear, visit.place))
+  } else if is_raid(visit) and kept is some(habit) {
+    events.push(:raid(habit, was.warden.protection(visit.place)))
+    if now.bears[visit.bear].raids == 25 { events.push(:condemned(visit.bear)) }
+  }
+
+  events
+}
+
+fn check_news(was: Valley, now: Valley) {
+  entries = now.journal[was.journal.size..]
+  expected = now.visits.flat_map(visit => news_of(was, now, visit))
+  expect entries.size == expected.size and entries.all(entry => entry.date == now.today())
+  for event in expected { expect entries.any(entry => entry.event == event) }
+}
+
+// `now` is the game one week after `was`.
+pub fn check(was: Valley, now: Valley) {
+  expect now.bears.size == was.bears.size
+  for id in 0..was.bears.size { check_bear(was, now, id) }
+
+  families = now.visits.filter(visit => not visit.is_cub)
+  for at, visit in families { check_outcome(was, visit, families[..at]) }
+  check_news(was, now)
+}

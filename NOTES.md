@@ -23,11 +23,11 @@
 
 ### Foraging
 - A bear makes one visit a week, from April to October, never to the same place twice running, and only to places in season. The eldest go first.
-- Distance is from where the bear was last week.
-- Disturbance is 30 at bins, 26 at an orchard, 60 more at the warden's post and 25 more near it. A hungry bear counts half of that. Each family that went there earlier in the week adds 10.
+- Distance is from where the bear was last week, or from its den after a rest or a winter. It's half the columns between them on the smallest map, where a row counts as two columns.
+- Disturbance is 30 at bins, 26 at an orchard, 60 more at the warden's post and 25 more within 13 columns of it. A hungry bear counts half of that. Each family that went there earlier in the week adds 10.
 - A bear burns 12 fat a week, gains what it eats, and holds from 0 to 600.
 - A bear is hungry if it went without last week, or is behind on its fat for the winter.
-- A bear wanders one week in twelve, one in three if it's hungry, and whenever nothing that it knows is worth the trouble. It then picks in the same way, with a random scent in place of the reward. If nothing appeals, it rests at its den.
+- A bear wanders one week in twelve, one in three if it's hungry, and whenever nothing that it knows is worth the trouble. It then picks in the same way, with a random scent of up to 45 in place of the reward. If nothing appeals, it rests at its den.
 - A place has only so many meals a week. A mother and her cubs take one between them.
 - A raid is a meal at bins or an orchard. It counts against the mother, and not her cubs.
 - Every game has three failed, four poor, six fair, four good and three bumper crops. The first is fair, and each is known only from April.

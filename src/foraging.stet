@@ -22,8 +22,18 @@ const shut_out_does_damage = 4
 
 pub type Outcome = fed(Meal) | shut_out | picked_bare
 
-// A cub's visit has the same place and outcome as its mother's.
-pub data Visit { bear: BearId, from: Point, place: Place, outcome: Outcome, is_cub: Bool }
+// What led a bear to a place. One that wanders goes by scent.
+pub type Guide = memory | scent
+
+// A cub's visit has the same place, guide and outcome as its mother's.
+pub data Visit {
+  bear: BearId,
+  from: Point,
+  place: Place,
+  guide: Guide,
+  outcome: Outcome,
+  is_cub: Bool,
+}
 
 fn Valley.play_week(edit self, week: Week) {
   claim fades_only_by_failure(old @lore, @lore, @visits)
@@ -35,7 +45,11 @@ fn Valley.play_week(edit self, week: Week) {
   // The eldest go first, so it's the young that find the berries gone.
   for id in @living() {
     if @bears[id].is_cub(@year) { continue }
-    if @destination(id, week) is some(place) { @visit(id, place) } else { @rest(id) }
+    if @destination(id, week) is some((place, guide)) {
+      @visit(id, place, guide)
+    } else {
+      @rest(id)
+    }
   }
 
   // Damage waits until the week is over, so that what the warden saw as sound holds all week.
@@ -46,10 +60,12 @@ fn Valley.play_week(edit self, week: Week) {
   }
 }
 
-fn Valley.destination(edit self, id: BearId, week: Week) -> Place? {
+fn Valley.destination(edit self, id: BearId, week: Week) -> (Place, Guide)? {
   odds = if @bears[id].is_hungry(week) { wanders_when_hungry } else { wanders_when_fed }
   is_restless = @rng.below(odds) == 0
-  if not is_restless and choice.pick(@prospects(id, week, @visits)) is some(place) { return place }
+  if not is_restless and choice.pick(@prospects(id, week, @visits)) is some(place) {
+    return (place, :memory)
+  }
 
   var scents = List<Prospect>()
   for place in Place.all {
@@ -58,7 +74,7 @@ fn Valley.destination(edit self, id: BearId, week: Week) -> Place? {
     scents.push(@prospect(id, place, scent, week, @visits))
   }
 
-  choice.pick(scents)
+  (try choice.pick(scents), :scent)
 }
 
 // Returns the remembered places that the bear would weigh, if it went after the `earlier` visits.
@@ -124,15 +140,15 @@ fn Valley.rest(edit self, id: BearId) {
   }
 }
 
-fn Valley.visit(edit self, id: BearId, place: Place) {
+fn Valley.visit(edit self, id: BearId, place: Place, guide: Guide) {
   claim (old @visits).size <= @visits.size and @visits[..(old @visits).size] == old @visits
   claim fades_only_by_failure(old @lore, @lore, @visits)
   claim if sound_barriers_hold(@warden, old @visits) { sound_barriers_hold(@warden, @visits) }
 
   outcome = @try_for_food(place)
   cubs = @cubs(id)
-  @arrive(id, place, outcome)
-  for cub in cubs { @arrive(cub, place, outcome) }
+  @arrive(id, place, guide, outcome)
+  for cub in cubs { @arrive(cub, place, guide, outcome) }
 
   if outcome is :shut_out { @note(:shut_out(id, place)) }
 
@@ -167,7 +183,7 @@ fn Valley.try_for_food(edit self, place: Place) -> Outcome {
 }
 
 // Moves one bear to a place, where it eats or else fails to.
-fn Valley.arrive(edit self, id: BearId, place: Place, outcome: Outcome) {
+fn Valley.arrive(edit self, id: BearId, place: Place, guide: Guide, outcome: Outcome) {
   claim @visits.size == (old @visits).size + 1 and @visits[..(old @visits).size] == old @visits
   claim @visits.last() is some(last)
     and last.bear == id
@@ -176,7 +192,15 @@ fn Valley.arrive(edit self, id: BearId, place: Place, outcome: Outcome) {
   claim fades_only_by_failure(old @lore, @lore, @visits)
 
   edit bear = @bears[id]
-  @visits.push(Visit { bear: id, from: bear.point(), place, outcome, is_cub: bear.is_cub(@year) })
+  @visits.push(Visit {
+    bear: id,
+    from: bear.point(),
+    place,
+    guide,
+    outcome,
+    is_cub: bear.is_cub(@year),
+  })
+
   bear.place = place
   if outcome is :fed(meal) { return bear.live_a_week(meal) }
 

@@ -49,7 +49,7 @@ fn check_week(was: Valley, now: Valley) {
   }
 
   expect Set.of(now.living().map(id => now.bears[id].den)).size == now.living().size
-  if now.season is :awake(_) { weeks.check(was, now) }
+  if now.season is :awake(week) { weeks.check(was, now, week) }
 }
 
 // The decisions are repeated, one before each week, until the game is over.
@@ -81,17 +81,45 @@ test "every week of a game keeps the rules" (seed: u32, decisions: List<Decision
   }
 }
 
-// Decisions at random seldom keep the village shut, so these wardens meet more failed visits.
-test "every week keeps the rules under each simple warden" {
-  set_time_limit(120s)
-  strategy = each(wardens.Strategy.all)
-  var game = Valley.new(each(1, 2, 3))
+fn each_week(seed: u32, strategy: wardens.Strategy, look: fn(Valley, Valley)) {
+  var game = Valley.new(seed)
   while game.season is not :over {
     wardens.take_turn(edit game, strategy)
     was = copy game
     game.advance()
-    check_week(was, game)
+    look(was, game)
   }
+}
+
+// Decisions at random seldom keep the village shut, so these wardens meet more failed visits.
+test "every week keeps the rules under each simple warden" {
+  set_time_limit(120s)
+  each_week(each(1, 2, 3), each(wardens.Strategy.all), (was, now) => check_week(was, now))
+}
+
+// Passes if about one in `odds` is true, to within three standard deviations.
+fn expect_one_in(odds: Int, trials: [Bool]) {
+  (hits, total) = (trials.count(is_hit => is_hit), trials.size)
+  expect total >= 100 * odds and (hits * odds - total).pow(2) <= 9 * total * (odds - 1)
+}
+
+test "a bear with somewhere to go wanders one week in twelve, or in three if it's hungry" {
+  set_time_limit(120s)
+  var fed = List<Bool>(), hungry = List<Bool>()
+  for seed in 0..3 {
+    each_week(u32(seed), :balanced, (was, now) => {
+      for choice in weeks.free_choices(was, now) {
+        if choice.is_hungry {
+          hungry.push(choice.has_wandered)
+        } else {
+          fed.push(choice.has_wandered)
+        }
+      }
+    })
+  }
+
+  expect_one_in(12, fed)
+  expect_one_in(3, hungry)
 }
 
 test "the same seed and decisions give the same game" {

@@ -75,7 +75,7 @@ pub fn Valley.new(seed: u32) -> Valley {
   // The eldest has had one lucky night already, so the first winter has a habit to deal with.
   bins = valley.rng.choice(Place.all.filter(place => place.kind is :bins)) else panic("no bins")
   valley.season = :awake(calendar.last_week)
-  valley.visit(0, bins)
+  valley.visit(0, bins, :scent)
   valley.start_year()
   valley
 }

@@ -23,6 +23,8 @@ fn Valley.add_cub(edit self) -> BearId {
   @add_bear(Bear { is_female: true, born: @year, den: 0, fat: 50 }, 0)
 }
 
+fn Valley.send(edit self, id: BearId, place: Place) { @visit(id, place, :scent) }
+
 fn Valley.reward_at(self, id: BearId, place: Place) -> Int {
   if @lore.recall(id, place) is some(habit) { @lore.habits[habit].reward } else { 0 }
 }
@@ -44,7 +46,7 @@ test "a bear weighs only what it knows, in season, and not where it just was" {
     Prospect { place: :tarn, reward: 44, distance: 2, disturbance: 0 },
     Prospect { place: :inn, reward: 100, distance: 12, disturbance: 30 },
   ]
-  valley.visit(0, :inn)
+  valley.send(0, :inn)
   expect valley.prospects(0, 13, []).map(prospect => prospect.place) == [:ridge]
 }
 
@@ -57,7 +59,15 @@ test "the watch, rivals and hunger change the disturbance" {
   valley.bears[0].fat = 0
   expect valley.prospects(0, 0, [])[0].disturbance == 45
 
-  rival = Visit { bear: 1, from: Place.inn.point(), place: :inn, outcome: :shut_out, is_cub: false }
+  rival = Visit {
+    bear: 1,
+    from: Place.inn.point(),
+    place: :inn,
+    guide: :scent,
+    outcome: :shut_out,
+    is_cub: false,
+  }
+
   expect valley.prospects(0, 0, [rival, Visit { ..rival, is_cub: true }])[0].disturbance == 55
 }
 
@@ -73,7 +83,7 @@ test "the watch keeps a bear away, but leaves its habit as it was" {
 
 // Returns how many times in 1,200 the bear sets out for the place that it favors.
 fn Valley.times_by_memory(edit self) -> Int {
-  List.filled_by(1200, _ => @destination(0, 0)).count(place => place == @favorite(0))
+  List.filled_by(1200, _ => @destination(0, 0)).count(route => route?.0 == @favorite(0))
 }
 
 test "a bear goes by memory most weeks, and wanders more when it's hungry" {
@@ -83,12 +93,42 @@ test "a bear goes by memory most weeks, and wanders more when it's hungry" {
   expect 740 <= valley.times_by_memory() <= 860
 }
 
+// Returns where bear `id` goes by memory, in many tries at the next week.
+fn Valley.places_by_memory(self, id: BearId) -> List<Place> {
+  var found = List<Place>()
+  for seed in 0..40 {
+    var trial = Valley { ..self, rng: random.new(seed) }
+    trial.advance()
+    for visit in trial.visits {
+      if visit.bear == id and visit.guide is :memory { found.push_unique(visit.place) }
+    }
+  }
+
+  found
+}
+
+test "distance is from where the bear was last week, and not from its den" {
+  var valley = lone_bear([:larch, :long_meadow])
+  expect valley.places_by_memory(0) == [:long_meadow]
+  valley.send(0, :widow)
+  expect valley.places_by_memory(0) == [:larch]
+}
+
+test "a family that went earlier in the week turns a bear to its second choice" {
+  var valley = lone_bear([:tarn, :long_meadow])
+  expect valley.favorite(0) == :tarn
+  valley.visits.clear()
+  valley.send(valley.add_bear(valley.bears[0], none), :tarn)
+  routes = List.filled_by(40, _ => valley.destination(0, 0))
+  expect routes.has((:long_meadow, :memory)) and not routes.has((:tarn, :memory))
+}
+
 test "a latch breaks a habit, in the mother and in her cub" {
   var valley = lone_bear([:inn])
   cub = valley.add_cub()
-  valley.visit(0, :inn)
+  valley.send(0, :inn)
   _ = valley.build(:inn)
-  for _ in 0..4 { valley.visit(0, :inn) }
+  for _ in 0..4 { valley.send(0, :inn) }
   expect valley.reward_at(0, :inn) == 0 and valley.reward_at(cub, :inn) == 0
   expect valley.journal.count(entry => entry.event is :forgot(_)) == 2
   expect valley.bears[0].raids == 1
@@ -99,7 +139,7 @@ test "a family that's shut out loses fat, and makes no raid" {
   var valley = lone_bear([place])
   _ = valley.add_cub()
   _ = valley.build(place)
-  valley.visit(0, place)
+  valley.send(0, place)
   expect valley.bears.map(bear => (bear.fat, bear.raids)) == [(288, 0), (38, 0)]
 }
 
@@ -107,10 +147,10 @@ test "a place that's picked bare weakens the habit, in the village as in the wil
   (place, faded): (Place, Int) = each((:inn, 66), (:cider, 58), (:bog, 40))
   var valley = lone_bear([place])
   for _ in 0..food.spread(place.kind, :fair).portions {
-    valley.visit(valley.add_bear(valley.bears[0], none), place)
+    valley.send(valley.add_bear(valley.bears[0], none), place)
   }
 
-  valley.visit(0, place)
+  valley.send(0, place)
   expect valley.visits.last()?.outcome == :picked_bare and valley.reward_at(0, place) == faded
 }
 
@@ -118,8 +158,8 @@ test "a cub learns only where it has eaten with its mother" {
   var valley = lone_bear([:inn, :mill, :farm])
   cub = valley.add_cub()
   _ = valley.build(:mill)
-  valley.visit(0, :inn)
-  valley.visit(0, :mill)
+  valley.send(0, :inn)
+  valley.send(0, :mill)
   learned = valley.lore.habits.filter(habit => habit.bear == cub)
   expect learned.map(habit => (habit.place, habit.taught_by)) == [(:inn, 0)]
 }
@@ -129,8 +169,8 @@ test "a failed crop feeds one family at each patch" {
   valley.crops[1] = :failed
   _ = valley.add_cub()
   rival = valley.add_bear(valley.bears[0], none)
-  valley.visit(0, :bog)
-  valley.visit(rival, :bog)
+  valley.send(0, :bog)
+  valley.send(rival, :bog)
   expect valley.visits.map(visit => visit.outcome) == [:fed(18), :fed(18), :picked_bare]
   expect valley.lore.recall(rival, :bog) is none
 }
@@ -186,7 +226,7 @@ test "a raider is shot, and her cub lives on with the habit" {
   cub = valley.add_cub()
   for _ in 0..bears.fatal_raids {
     valley.visits.clear()
-    valley.visit(0, :inn)
+    valley.send(0, :inn)
   }
 
   valley.end_year()

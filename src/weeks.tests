@@ -3,6 +3,7 @@
 // The rules and their numbers are written out again here on purpose. Don't share them with the
 // game, or one slip would change both.
 import ./bears { Bear }
+import ./calendar { Week }
 import ./food
 import ./lore { BearId }
 import ./places { Place }
@@ -29,6 +30,77 @@ fn reward_after(reward: Int, outcome: Outcome) -> Int {
   :fed(meal) = outcome else return if reward * 2 / 3 < 20 { 0 } else { reward * 2 / 3 }
   if reward == 0 { return meal * 3 / 2 }
   if reward >= 2 * meal { reward } else { (reward + meal / 4).clamp(meal, 2 * meal) }
+}
+
+fn is_hungry(bear: Bear, week: Week) -> Bool {
+  bear.has_missed_meal or bear.fat * 28 < 220 * (week + 1)
+}
+
+fn may_visit(was: Valley, bear: Bear, place: Place, week: Week) -> Bool {
+  (first, last) = food.season(place.kind)
+  has_fruit = was.warden.plantings.get(place) is some(planted) and planted < was.year
+  first <= week <= last and bear.place != place and (has_fruit or place.kind is not :clearing)
+}
+
+// Returns the distance and the disturbance together. `earlier` has one visit for each family.
+fn trouble(was: Valley, bear: Bear, place: Place, week: Week, earlier: [Visit]) -> Int {
+  var people = match place.kind {
+    :bins => 30
+    :orchard => 26
+    else => 0
+  }
+
+  if was.warden.post is some(post) {
+    if post == place {
+      people += 60
+    } else if places.distance(post.point(), place.point()) <= 13 {
+      people += 25
+    }
+  }
+
+  if is_hungry(bear, week) { people /= 2 }
+  from = if bear.place is some(last) { last.point() } else { bears.den_point(bear.den) }
+  places.distance(from, place.point()) / 2
+    + people
+    + 10 * earlier.count(visit => visit.place == place)
+}
+
+// Returns the known places that are worth the trouble, each with what it's worth.
+fn options(was: Valley, id: BearId, week: Week, earlier: [Visit]) -> List<(Place, Int)> {
+  bear = was.bears[id]
+  was.lore.habits
+    .filter(habit => habit.bear == id and may_visit(was, bear, habit.place, week))
+    .map(habit => (habit.place, habit.reward - trouble(was, bear, habit.place, week, earlier)))
+    .filter(((_, worth)) => worth > 0)
+}
+
+fn check_choice(was: Valley, visit: Visit, week: Week, earlier: [Visit]) {
+  bear = was.bears[visit.bear]
+  expect may_visit(was, bear, visit.place, week)
+  match visit.guide {
+    :memory => {
+      known = options(was, visit.bear, week, earlier)
+      best = known.map(((_, worth)) => worth).max() else panic("nothing was worth the trouble")
+      expect known.has((visit.place, best))
+    }
+    :scent => expect trouble(was, bear, visit.place, week, earlier) < 45
+  }
+}
+
+pub data Choice { is_hungry: Bool, has_wandered: Bool }
+
+// Returns what each grown bear did this week, if it knew a place that was worth the trouble
+// whichever families went before it.
+pub fn free_choices(was: Valley, now: Valley) -> List<Choice> {
+  :awake(week) = now.season else return []
+  families = now.visits.filter(visit => not visit.is_cub)
+  was.living()
+    .filter(id => was.bears[id].born < was.year)
+    .filter(id => not options(was, id, week, families.filter(visit => visit.bear != id)).is_empty())
+    .map(id => Choice {
+      is_hungry: is_hungry(was.bears[id], week),
+      has_wandered: visit_of(now, id)?.guide != :memory,
+    })
 }
 
 fn check_outcome(was: Valley, visit: Visit, earlier: [Visit]) {
@@ -61,7 +133,9 @@ fn check_bear(was: Valley, now: Valley, id: BearId) {
 
   if before.born == was.year {
     hers = visit_of(now, was.lore.mothers[id] else panic("a cub has a mother"))
-    expect visit?.place == hers?.place and visit?.outcome == hers?.outcome
+    expect visit?.place == hers?.place
+      and visit?.guide == hers?.guide
+      and visit?.outcome == hers?.outcome
   }
 
   made = visit else return
@@ -98,11 +172,15 @@ fn check_news(was: Valley, now: Valley) {
 }
 
 // `now` is the game one week after `was`.
-pub fn check(was: Valley, now: Valley) {
+pub fn check(was: Valley, now: Valley, week: Week) {
   expect now.bears.size == was.bears.size
   for id in 0..was.bears.size { check_bear(was, now, id) }
 
   families = now.visits.filter(visit => not visit.is_cub)
-  for at, visit in families { check_outcome(was, visit, families[..at]) }
+  for at, visit in families {
+    check_choice(was, visit, week, families[..at])
+    check_outcome(was, visit, families[..at])
+  }
+
   check_news(was, now)
 }

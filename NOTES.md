@@ -22,7 +22,7 @@
 - The five founders each know six wild places, and the eldest has raided one set of bins. Those are their own discoveries, dated year 0.
 
 ### Foraging
-- A bear makes one visit a week, from April to October, never to the same place twice running, and only to places in season. The eldest go first.
+- A bear makes one visit a week, from April to October, never to the same place twice running, and only to places in season. The eldest go first, and of two the same age, the one that was in the valley first.
 - Distance is from where the bear was last week, or from its den after a rest or a winter. It's half the columns between them on the smallest map, where a row counts as two columns.
 - Disturbance is 30 at bins, 26 at an orchard, 60 more at the warden's post and 25 more within 13 columns of it. A hungry bear counts half of that. Each family that went there earlier in the week adds 10.
 - A bear burns 12 fat a week, gains what it eats, and holds from 0 to 600.

@@ -42,9 +42,7 @@ fn Valley.play_week(edit self, week: Week) {
   @season = :awake(week)
   @visits.clear()
 
-  // The eldest go first, so it's the young that find the berries gone.
-  for id in @living() {
-    if @bears[id].is_cub(@year) { continue }
+  for id in @foragers() {
     if @destination(id, week) is some((place, guide)) {
       @visit(id, place, guide)
     } else {
@@ -58,6 +56,12 @@ fn Valley.play_week(edit self, week: Week) {
       @warden.wear(visit.place)
     }
   }
+}
+
+// Returns the bears that choose for themselves. The eldest go first, so it's the young that find
+// the berries gone.
+fn Valley.foragers(self) -> List<BearId> {
+  @living().filter(id => not @bears[id].is_cub(@year)).sorted_by(id => @bears[id].born)
 }
 
 fn Valley.destination(edit self, id: BearId, week: Week) -> (Place, Guide)? {

@@ -10,7 +10,7 @@ pub const max_meal = 50
 // A habit whose reward would fall below this is forgotten.
 const faintest_reward = 20
 
-pub type BearId = Size   // A position in `Lore.mothers`, so older bears have lower ids.
+pub type BearId = Size   // A position in `Lore.mothers`, in order of birth or arrival.
 pub type HabitId = Size  // A position in `Lore.habits`.
 pub type Meal = Int where 1 <= it <= max_meal
 pub type Reward = Int where 0 <= it <= 2 * max_meal

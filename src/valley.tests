@@ -242,6 +242,16 @@ test "a thin bear starves, and a stranger comes to the empty valley" {
   expect valley.lore.recall(1, :bog) is none
 }
 
+test "a newcomer goes before the younger bears that were born in the valley" {
+  var valley = lone_bear([:tarn])
+  yearling = valley.add_cub()
+  valley.bears[yearling].fat = 300
+  valley.end_year()
+  expect valley.events() == [:arrived(2)]
+  valley.advance()
+  expect valley.visits.map(visit => visit.bear) == [0, 2, yearling]
+}
+
 test "the game is over after twenty years, and then nothing moves" {
   var valley = Valley.new(7), weeks = 0
   while valley.season is not :over {

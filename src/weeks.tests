@@ -177,6 +177,7 @@ pub fn check(was: Valley, now: Valley, week: Week) {
   for id in 0..was.bears.size { check_bear(was, now, id) }
 
   families = now.visits.filter(visit => not visit.is_cub)
+  expect families.map(visit => (was.bears[visit.bear].born, visit.bear)).is_sorted()
   for at, visit in families {
     check_choice(was, visit, week, families[..at])
     check_outcome(was, visit, families[..at])

@@ -35,7 +35,7 @@
 ### The warden
 - The grant is $65 each winter, and what's left is kept.
 - A latch costs $24 and a fence $48. Mending costs the share that has worn away. Out of winter, each costs half as much again. Selling returns half of what's left of the winter price.
-- A latch or a fence has six points, and is sound at three or more. It loses one each winter, and one for every fourth bear that it shuts out, on average. A worn one gives way one time in three.
+- A latch or a fence has six points, and is sound at three or more. It loses one each winter, and one for every fourth family that it shuts out, on average, once the week is over. A worn one gives way one time in three.
 - Berries cost $36, and are planted only in winter. They bear from the next year, whatever the crop, and never wear out.
 - The watch stays where it's put, through the winter too.
 - Anything bought or sold can be undone until time next moves.

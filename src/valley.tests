@@ -175,12 +175,50 @@ test "a failed crop feeds one family at each patch" {
   expect valley.lore.recall(rival, :bog) is none
 }
 
-test "a worn latch lets some bears in, and stops others" {
+test "a worn latch or fence lets some bears in, and stops others" {
+  place: Place = each(:inn, :cider)
   var valley = lone_bear([])
-  _ = valley.build(:inn)
-  for _ in 0..4 { valley.warden.wear(:inn) }
-  let_in = List.filled_by(300, _ => valley.try_for_food(:inn)).count(outcome => outcome is :fed(_))
+  _ = valley.build(place)
+  for _ in 0..each(4, 5) { valley.warden.wear(place) }
+  let_in = List.filled_by(300, _ => valley.try_for_food(place)).count(outcome => outcome is :fed(_))
   expect 70 <= let_in <= 130
+}
+
+test "every fourth family that's shut out costs a latch or a fence a point, sound or worn" {
+  place: Place = each(:inn, :cider)
+  var valley = lone_bear([place])
+  if each(false, true) { _ = valley.add_cub() }
+  _ = valley.build(place)
+  for _ in 0..each(0, 3, 4, 5) { valley.warden.wear(place) }
+  valley.season = :awake(19)
+
+  var shut_out = 0, lost = 0, seed = 0
+  while shut_out < 800 and seed < 4000 {
+    var trial = Valley { ..valley, rng: random.new(seed) }
+    trial.advance()
+    if trial.visits.first()?.outcome == :shut_out { shut_out += 1 }
+    lost += valley.warden.condition(place) - trial.warden.condition(place)
+    seed += 1
+  }
+
+  expect shut_out == 800 and 165 <= lost <= 235
+}
+
+test "a barrier that's barely sound holds all week, however many bears try it" (seed: u32) {
+  place: Place = each(:inn, :cider)
+  var valley = Valley { ..lone_bear([place]), rng: random.new(seed) }
+  for _ in 0..5 {
+    id = valley.add_bear(valley.bears[0], none)
+    for _ in 0..5 {
+      _ = valley.lore.eat(id, place, lore.max_meal, valley.today())
+    }
+  }
+
+  _ = valley.build(place)
+  for _ in 0..3 { valley.warden.wear(place) }
+  valley.season = :awake(19)
+  valley.advance()
+  expect valley.visits.all(visit => visit.place != place or visit.outcome is :shut_out)
 }
 
 test "a clearing has food only once its bushes bear" {

@@ -171,6 +171,23 @@ fn check_news(was: Valley, now: Valley) {
   for event in expected { expect entries.any(entry => entry.event == event) }
 }
 
+// Only a family that's shut out does damage, and a point at most.
+fn check_warden(was: Valley, now: Valley) {
+  expect now.warden.purse == was.warden.purse
+    and now.warden.post == was.warden.post
+    and now.warden.plantings == was.warden.plantings
+  for place in Place.all {
+    lost = was.warden.condition(place) - now.warden.condition(place)
+    expect 0 <= lost <= families_shut_out(now, place)
+  }
+}
+
+fn families_shut_out(now: Valley, place: Place) -> Int {
+  now.visits.count(
+    visit => visit.place == place and visit.outcome is :shut_out and not visit.is_cub
+  )
+}
+
 // `now` is the game one week after `was`.
 pub fn check(was: Valley, now: Valley, week: Week) {
   expect now.bears.size == was.bears.size
@@ -184,4 +201,5 @@ pub fn check(was: Valley, now: Valley, week: Week) {
   }
 
   check_news(was, now)
+  check_warden(was, now)
 }

@@ -5,6 +5,7 @@ import ./valley { Valley }
 import ./warden
 import ./wardens
 import ./weeks
+import ./winters
 
 type Decision = build(Place) | sell(Place) | watch(Place?) | wait
 
@@ -49,7 +50,7 @@ fn check_week(was: Valley, now: Valley) {
   }
 
   expect Set.of(now.living().map(id => now.bears[id].den)).size == now.living().size
-  if now.season is :awake(week) { weeks.check(was, now, week) }
+  if now.season is :awake(week) { weeks.check(was, now, week) } else { winters.check(was, now) }
 }
 
 // The decisions are repeated, one before each week, until the game is over.

@@ -272,6 +272,40 @@ test "a raider is shot, and her cub lives on with the habit" {
   expect valley.lore.recall(cub, :inn) is some(habit) and valley.lore.discovery(habit) == 0
 }
 
+// Returns what the next winter leaves, for each of 600 runs of luck.
+fn Valley.possible_winters(self) -> List<Valley> {
+  List.filled_by(600, seed => {
+    var trial = Valley { ..self, rng: random.new(seed) }
+    trial.end_year()
+    trial
+  })
+}
+
+test "old age takes one bear in three from the age of twelve, and none before" {
+  var valley = lone_bear([])
+  valley.bears[0].born = valley.year - 11
+  expect valley.possible_winters().all(after => after.bears[0].is_alive())
+  valley.bears[0].born -= 1
+  expect 165 <= valley.possible_winters().count(after => after.bears[0].fate == :old_age) <= 235
+}
+
+test "a litter is one cub or two" {
+  var valley = lone_bear([])
+  valley.bears[0].fat = 320
+  litters = valley.possible_winters().map(after => after.cubs(0).size)
+  expect Set.of(litters).keys().sorted() == [1, 2]
+}
+
+test "a valley of males gets a female, unless every den is taken" {
+  males = each(4, 11, 12)
+  var valley = lone_bear([])
+  valley.bears[0] = Bear { ..valley.bears[0], is_female: false, den: 0 }
+  for den in 1..males { _ = valley.add_bear(Bear { ..valley.bears[0], den }, none) }
+  valley.end_year()
+  expected: List<Event> = if males < 12 { [:arrived(males)] } else { [] }
+  expect valley.events() == expected
+}
+
 test "a thin bear starves, and a stranger comes to the empty valley" {
   var valley = lone_bear([:bog])
   valley.bears[0].fat = bears.winter_burn - 1

@@ -1,0 +1,206 @@
+// Games that are played through the keys, beside the same decisions made straight on a valley.
+// Whatever else the player does, the two have to stay the same game.
+import random
+import extra/term_ui as ui
+import ./app { App }
+import ./calendar
+import ./places { Place }
+import ./valley { Valley }
+import ./view
+import ./wardens
+
+table Move | keys: Str {
+  build    | "\r"
+  sell     | "x"
+  undo     | "u"
+  watch    | "w"
+  spring   | "s"
+  step     | "n"
+  pause    | " "
+  pace     | "f"
+  up       | "\x1b[A"
+  down     | "\x1b[B"
+  right    | "\x1b[C"
+  left     | "\x1b[D"
+  trace    | "t"
+  tab      | "\t"
+  valley   | "1"
+  habits   | "2"
+  bears    | "3"
+  years    | "4"
+  help     | "?"
+  quit     | "q"
+  escape   | "\x1b"
+  wait     | ""
+  shrink   | ""
+}
+
+type Job = build(Place) | sell(Place)
+
+// A game as its decisions. Undo takes a job off the list, as if it had never been done.
+type Decisions {
+  // The game as it was when time last moved.
+  settled: Valley,
+  jobs: List<Job> = [],
+  post: Place?,
+}
+
+fn do_job(edit game: Valley, job: Job) -> Bool {
+  match job {
+    :build(place) => _ = game.build(place) catch _ { return false }
+    :sell(place) => _ = game.sell(place) catch _ { return false }
+  }
+
+  true
+}
+
+fn Decisions.game(self) -> Valley {
+  var game = copy @settled
+  for job in @jobs { _ = do_job(edit game, job) }
+  game.stand_watch(@post)
+  game
+}
+
+fn Decisions.decide(edit self, job: Job) {
+  var game = @game()
+  if do_job(edit game, job) { @jobs.push(job) }
+}
+
+fn Decisions.advance(edit self) {
+  @settled = @game()
+  @settled.advance()
+  @jobs.clear()
+}
+
+// A valley's luck is private, and a difference in it shows in the weeks that follow.
+fn expect_same(played: Valley, decided: Valley) {
+  expect played.year == decided.year and played.season == decided.season
+  expect played.warden == decided.warden
+    and played.bears == decided.bears
+    and played.lore == decided.lore
+  expect played.visits == decided.visits
+    and played.journal == decided.journal
+    and played.crops == decided.crops
+}
+
+type Match { state: App, session: ui.Session, decisions: Decisions, is_small: Bool = false }
+
+fn Match.new(game: Valley) -> Match {
+  var played = Match {
+    state: App { ..App.new(0), game, dialog: none },
+    session: ui.Session.new((80, 24)),
+    decisions: Decisions { settled: game, post: game.warden.post },
+  }
+
+  played.draw()
+  played
+}
+
+fn Match.draw(edit self) {
+  _ = @session.render((edit provider) => with ui.View = edit provider { view.show(edit @state) })
+}
+
+fn Match.is_on_map(self) -> Bool {
+  @state.page is :valley and @state.dialog is none and not @is_small
+}
+
+fn Match.decide(edit self, move: Move) {
+  (place, season) = (@state.cursor, @decisions.settled.season)
+  if not @is_on_map() or season is :over { return }
+  match move {
+    :build => @decisions.decide(:build(place))
+    :sell => @decisions.decide(:sell(place))
+    :undo => _ = @decisions.jobs.pop()
+    :watch => @decisions.post = if @decisions.post == place { none } else { place }
+    :spring if season is :winter => @decisions.advance()
+    :step if season is :awake(_) => @decisions.advance()
+    else => {}
+  }
+}
+
+// Lets the clock run for a week at the slowest pace. It plays weeks only while the map is showing
+// and time isn't paused, and it never ends a winter.
+fn Match.wait(edit self) {
+  for _ in 0..app.ticks_per_week {
+    season = @decisions.settled.season
+    may_run = @is_on_map() and @state.is_running and season is :awake(_)
+    @session.advance(app.Pace.slow.tick)
+    @draw()
+    if may_run and @state.game.season != season { @decisions.advance() }
+    expect_same(@state.game, @decisions.game())
+  }
+}
+
+fn Match.play(edit self, move: Move) {
+  @decide(move)
+  match move {
+    :wait => return @wait()
+    :shrink => {
+      @is_small = not @is_small
+      @session.resize(if @is_small { (60, 20) } else { (80, 24) })
+    }
+    else => @session.send_keys(move.keys, uses_alt: false)
+  }
+
+  @draw()
+  expect_same(@state.game, @decisions.game())
+}
+
+test "only the decisions make the game, whatever keys come between them" (
+  seed: u32,
+  year: calendar.Year,
+  moves: List<Move>,
+) {
+  set_time_limit(120s)
+  var played = Match.new(wardens.play(seed, :balanced, year))
+  for move in moves { played.play(move) }
+
+  var by_keys = played.state.game, decided = played.decisions.game()
+  for _ in 0..10 {
+    by_keys.advance()
+    decided.advance()
+    expect_same(by_keys, decided)
+  }
+}
+
+test "a purchase can be undone after any move that doesn't let time pass" {
+  set_time_limit(120s)
+  var played = Match.new(Valley.new(1))
+  if each(false, true) {
+    played.play(:spring)
+    played.play(:pause)
+  }
+
+  between = List.filled(each(1, 2), each(Move.all))
+  moves: List<Move> = [:watch, :build] + between + [:escape, :undo]
+  for move in moves { played.play(move) }
+}
+
+// Returns any move, but mostly one that spends money, moves time or leads back to the map.
+fn Match.restless_move(self, edit rng: random.Rng) -> Move {
+  if not @is_on_map() and rng.below(3) > 0 {
+    return if @is_small and @state.dialog != :quit { :shrink } else { :escape }
+  }
+
+  if not @decisions.jobs.is_empty() and rng.below(3) == 0 { return :undo }
+
+  common: List<Move> = [:build, :build, :sell, :spring, :step, :pause, :wait]
+  moves = common + common + Move.all
+  moves[rng.below(moves.size)]
+}
+
+// Generated lists are too short to get far, or to undo much.
+test "the first and last two years of restless keys give the game that their decisions do" {
+  set_time_limit(120s)
+  year = each(1, 19)
+  var played = Match.new(wardens.play(3, :idle, year)), rng = random.new(3), undone = 0, clocked = 0
+  while played.state.game.season is not :over and played.state.game.year < year + 2 {
+    move = played.restless_move(edit rng)
+    (jobs, season) = (played.decisions.jobs.size, played.state.game.season)
+    played.play(move)
+    if move is :undo and played.decisions.jobs.size < jobs { undone += 1 }
+    if move is :wait and played.state.game.season != season { clocked += 1 }
+  }
+
+  expect undone >= 5 and clocked >= 5
+}

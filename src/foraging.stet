@@ -38,11 +38,27 @@ pub data Visit {
 fn Valley.play_week(edit self, week: Week) {
   claim fades_only_by_failure(old @lore, @lore, @visits)
   claim sound_barriers_hold(old @warden, @visits)
+  claim every visit in @visits { leaves_its_mark(old self, self, visit) }
+  claim absent_bears_gain_nothing(old self, self)
 
   @season = :awake(week)
   @visits.clear()
 
-  for id in @foragers() {
+  order = @foragers()
+  for turn, id in order {
+    invariant has_same_families(old self, self)
+    invariant every visit in @visits { leaves_its_mark(old self, self, visit) }
+    invariant absent_bears_gain_nothing(old self, self)
+    invariant every visit in @visits {
+      every later in turn..order.size { leader(old self, visit.bear) != order[later] }
+    }
+
+    invariant every other: BearId {
+      every later in turn..order.size {
+        if leader(old self, other) == order[later] { is_untouched(old self, self, other) }
+      }
+    }
+
     if @destination(id, week) is some((place, guide)) {
       @visit(id, place, guide)
     } else {
@@ -61,6 +77,11 @@ fn Valley.play_week(edit self, week: Week) {
 // Returns the bears that choose for themselves. The eldest go first, so it's the young that find
 // the berries gone.
 fn Valley.foragers(self) -> List<BearId> {
+  claim every id in result { leader(self, id) == id }
+  claim every a in 0..result.size {
+    every b in 0..a { result[b] != result[a] }
+  }
+
   @living().filter(id => not @bears[id].is_cub(@year)).sorted_by(id => @bears[id].born)
 }
 
@@ -134,10 +155,21 @@ pub fn Valley.human_disturbance(self, place: Place) -> Size {
 
 // Returns the cubs that follow this bear.
 fn Valley.cubs(self, id: BearId) -> List<BearId> {
+  claim every cub in result { leader(self, cub) == id and @bears[cub].born == @year }
+  claim every a in 0..result.size {
+    every b in 0..a { result[b] != result[a] }
+  }
+
   @living().filter(cub => @lore.mothers[cub] == id and @bears[cub].is_cub(@year))
 }
 
 fn Valley.rest(edit self, id: BearId) {
+  claim every other in 0..@bears.size { gains_nothing(old self, self, other) }
+  claim has_same_families(old self, self)
+  claim every other: BearId {
+    other == id or leader(old self, other) == id or is_untouched(old self, self, other)
+  }
+
   for member in [id] + @cubs(id) {
     @bears[member].place = none
     @bears[member].live_a_week(none)
@@ -148,11 +180,45 @@ fn Valley.visit(edit self, id: BearId, place: Place, guide: Guide) {
   claim (old @visits).size <= @visits.size and @visits[..(old @visits).size] == old @visits
   claim fades_only_by_failure(old @lore, @lore, @visits)
   claim if sound_barriers_hold(@warden, old @visits) { sound_barriers_hold(@warden, @visits) }
+  claim has_same_families(old self, self)
+  claim every other: BearId {
+    other == id or leader(old self, other) == id or is_untouched(old self, self, other)
+  }
+
+  claim every other: BearId {
+    is_untouched(old self, self, other) or any visit in @visits { visit.bear == other }
+  }
+
+  claim if leader(old self, id) == id {
+    every at in (old @visits).size..@visits.size {
+      leader(old self, @visits[at].bear) == id and leaves_its_mark(old self, self, @visits[at])
+    }
+  }
 
   outcome = @try_for_food(place)
   cubs = @cubs(id)
   @arrive(id, place, guide, outcome)
-  for cub in cubs { @arrive(cub, place, guide, outcome) }
+  for done, cub in cubs {
+    invariant has_same_families(old self, self)
+    invariant @visits.size == (old @visits).size + 1 + done
+    invariant @visits[(old @visits).size].bear == id
+    invariant every at in 0..done { @visits[(old @visits).size + 1 + at].bear == cubs[at] }
+    invariant every other: BearId {
+      other == id or cubs[..done].has(other) or is_untouched(old self, self, other)
+    }
+
+    invariant every at in (old @visits).size..@visits.size {
+      @visits[at].place == place
+        and @visits[at].outcome == outcome
+        and (@visits[at].bear == id or cubs[..done].has(@visits[at].bear))
+    }
+
+    invariant if leader(old self, id) == id {
+      every at in (old @visits).size..@visits.size { leaves_its_mark(old self, self, @visits[at]) }
+    }
+
+    @arrive(cub, place, guide, outcome)
+  }
 
   if outcome is :shut_out { @note(:shut_out(id, place)) }
 
@@ -164,7 +230,18 @@ fn Valley.visit(edit self, id: BearId, place: Place, guide: Guide) {
     if @bears[id].raids == bears.fatal_raids { @note(:condemned(id)) }
   }
 
+  spec fed = self
   for cub in cubs {
+    invariant @lore.mothers == fed.lore.mothers
+      and lesson < @lore.habits.size
+      and @lore.habits[lesson].place == place
+    invariant every other: BearId {
+      every spot: Place {
+        (cubs.has(other) and spot == place)
+          or lore.memory(@lore, other, spot) == lore.memory(fed.lore, other, spot)
+      }
+    }
+
     next = @lore.habits.size
     @lore.teach(cub, lesson, meal, @today())
     is_new = @lore.habits.size > next
@@ -194,6 +271,9 @@ fn Valley.arrive(edit self, id: BearId, place: Place, guide: Guide, outcome: Out
     and last.place == place
     and last.outcome == outcome
   claim fades_only_by_failure(old @lore, @lore, @visits)
+  claim has_same_families(old self, self)
+    and leaves_its_mark(old self, self, @visits[@visits.size - 1])
+  claim every other: BearId { other == id or is_untouched(old self, self, other) }
 
   edit bear = @bears[id]
   @visits.push(Visit {

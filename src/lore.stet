@@ -70,6 +70,26 @@ pub spec fn nothing_fades(was: Lore, now: Lore) -> Bool {
     and every id in 0..was.habits.size { now.habits[id].reward >= was.habits[id].reward }
 }
 
+// How strongly a bear remembers a place, which is 0 if it doesn't know it.
+pub spec fn memory(known: Lore, bear: BearId, place: Place) -> Int {
+  opaque
+
+  claim 0 <= result <= 2 * max_meal
+
+  id = known.habits.find_where(
+    habit => habit.bear == bear and habit.place == place and habit.reward > 0
+  ) else return 0
+  known.habits[id].reward
+}
+
+pub spec fn changes_only(was: Lore, now: Lore, bear: BearId, place: Place) -> Bool {
+  every other: BearId {
+    every spot: Place {
+      (other == bear and spot == place) or memory(now, other, spot) == memory(was, other, spot)
+    }
+  }
+}
+
 pub fn Lore.new() -> Lore { Lore {} }
 
 // A new bear knows nothing, even if its mother does.
@@ -92,6 +112,7 @@ pub fn Lore.eat(edit self, bear: BearId, place: Place, meal: Meal, today: Date) 
   claim result < @habits.size and @habits[result].reward >= meal
   claim @habits[result].bear == bear and @habits[result].place == place
   claim if (old self).recall(bear, place) is none { @habits[result].taught_by is none }
+  claim @mothers == old @mothers and changes_only(old self, self, bear, place)
 
   remember(
     edit @habits,
@@ -105,6 +126,7 @@ pub fn Lore.teach(edit self, cub: BearId, lesson: HabitId, meal: Meal, today: Da
   require lesson < @habits.size and cub < @mothers.size and @mothers[cub] == @habits[lesson].bear
   claim @recall(cub, @habits[lesson].place) is not none
   claim every id in (old @habits).size..@habits.size { @habits[id].taught_by == lesson }
+  claim @mothers == old @mothers and changes_only(old self, self, cub, (old @habits)[lesson].place)
 
   place = @habits[lesson].place
   habit = Habit {
@@ -155,6 +177,9 @@ pub fn Lore.go_hungry(edit self, bear: BearId, place: Place) {
       @habits[id] == was
     }
   }
+
+  claim changes_only(old self, self, bear, place)
+  claim memory(self, bear, place) <= memory(old self, bear, place) * 2 / 3
 
   id = @recall(bear, place) else return
   left = @habits[id].reward * 2 / 3

@@ -1,6 +1,6 @@
 // The whole game: the valley, its bears and its warden. It uses no ports, so a seed and the
 // warden's decisions settle everything.
-part foraging, wintering
+part foraging, wintering, promises
 
 import random { Rng }
 import ./bears { Bear, Den }
@@ -47,24 +47,6 @@ pub type Valley {
   claim every method except [advance, play_week, visit, arrive] {
     lore.nothing_fades(old @lore, @lore)
   }
-
-// Each habit that's weaker than it was has a visit to blame: one on which its own bear went to that
-// place, and got nothing.
-spec fn fades_only_by_failure(was: Lore, now: Lore, visits: [Visit]) -> Bool {
-  was.habits.size <= now.habits.size and every id in 0..was.habits.size {
-    now.habits[id].reward >= was.habits[id].reward or any visit in visits {
-      visit.bear == was.habits[id].bear
-        and visit.place == was.habits[id].place
-        and visit.outcome is not :fed(_)
-    }
-  }
-}
-
-spec fn sound_barriers_hold(keeper: Warden, visits: [Visit]) -> Bool {
-  every visit in visits {
-    keeper.condition(visit.place) < warden.least_sound or visit.outcome is :shut_out
-  }
-}
 
 pub fn Valley.new(seed: u32) -> Valley {
   var rng = random.new(seed)
@@ -124,8 +106,18 @@ pub fn Valley.today(self) -> Date {
 }
 
 pub fn Valley.living(self) -> List<BearId> {
+  claim every id in result { id < @bears.size }
+  claim every a in 0..result.size {
+    every b in 0..a { result[b] < result[a] }
+  }
+
   var ids = List<BearId>()
   for id, bear in @bears {
+    invariant every other in ids { other < id }
+    invariant every a in 0..ids.size {
+      every b in 0..a { ids[b] < ids[a] }
+    }
+
     if bear.is_alive() { ids.push(id) }
   }
 
@@ -157,6 +149,11 @@ fn Valley.note(edit self, event: Event) { @journal.push(Entry { date: @today(), 
 pub fn Valley.advance(edit self) {
   claim fades_only_by_failure(old @lore, @lore, @visits)
   claim if @season is :awake(_) { sound_barriers_hold(old @warden, @visits) }
+  claim if @season is :awake(_) {
+    every visit in @visits { leaves_its_mark(old self, self, visit) }
+  }
+
+  claim if @season is :awake(_) { absent_bears_gain_nothing(old self, self) }
 
   match @season {
     :winter => @play_week(0)

@@ -1,0 +1,75 @@
+// The terms in which a week's claims are stated. None of this is built into the game.
+part of valley
+
+// Each habit that's weaker than it was has a visit to blame: one on which its own bear went to that
+// place, and got nothing.
+spec fn fades_only_by_failure(was: Lore, now: Lore, visits: [Visit]) -> Bool {
+  was.habits.size <= now.habits.size and every id in 0..was.habits.size {
+    now.habits[id].reward >= was.habits[id].reward or any visit in visits {
+      visit.bear == was.habits[id].bear
+        and visit.place == was.habits[id].place
+        and visit.outcome is not :fed(_)
+    }
+  }
+}
+
+spec fn sound_barriers_hold(keeper: Warden, visits: [Visit]) -> Bool {
+  every visit in visits {
+    keeper.condition(visit.place) < warden.least_sound or visit.outcome is :shut_out
+  }
+}
+
+// The bear is at the place, and remembers every other place as it did. If it didn't eat, it's no
+// fatter, has made no raid, and has lost a third or more of its habit.
+spec fn leaves_its_mark(was: Valley, now: Valley, visit: Visit) -> Bool {
+  id = visit.bear
+  id < was.bears.size
+    and id < now.bears.size
+    and now.bears[id].place == visit.place
+    and (every other: Place {
+      other == visit.place or lore.memory(now.lore, id, other) == lore.memory(was.lore, id, other)
+    })
+    and if visit.outcome is not :fed(_) {
+      now.bears[id].fat <= was.bears[id].fat
+        and now.bears[id].raids == was.bears[id].raids
+        and lore.memory(now.lore, id, visit.place) <= lore.memory(was.lore, id, visit.place) * 2 / 3
+    }
+}
+
+// A bear that made no visit is no fatter, has made no raid, and remembers just what it did.
+spec fn absent_bears_gain_nothing(was: Valley, now: Valley) -> Bool {
+  was.bears.size == now.bears.size and every id in 0..was.bears.size {
+    gains_nothing(was, now, id) or any visit in now.visits { visit.bear == id }
+  }
+}
+
+spec fn gains_nothing(was: Valley, now: Valley, id: BearId) -> Bool {
+  id < was.bears.size
+    and id < now.bears.size
+    and now.bears[id].fat <= was.bears[id].fat
+    and now.bears[id].raids == was.bears[id].raids
+    and every place: Place {
+      lore.memory(now.lore, id, place) == lore.memory(was.lore, id, place)
+    }
+}
+
+spec fn is_untouched(was: Valley, now: Valley, id: BearId) -> Bool {
+  now.bears.get(id) == was.bears.get(id) and every place: Place {
+    lore.memory(now.lore, id, place) == lore.memory(was.lore, id, place)
+  }
+}
+
+// The same bears, born in the same years to the same mothers.
+spec fn has_same_families(was: Valley, now: Valley) -> Bool {
+  now.year == was.year
+    and now.lore.mothers == was.lore.mothers
+    and now.bears.size == was.bears.size
+    and every id in 0..was.bears.size { now.bears[id].born == was.bears[id].born }
+}
+
+// The bear that chooses where this one goes, which is itself unless it's a cub.
+spec fn leader(valley: Valley, id: BearId) -> BearId? {
+  if id >= valley.bears.size { return none }
+  if valley.bears[id].born != valley.year { return id }
+  if id < valley.lore.mothers.size { valley.lore.mothers[id] } else { none }
+}

@@ -40,6 +40,7 @@ fn Valley.play_week(edit self, week: Week) {
   claim sound_barriers_hold(old @warden, @visits)
   claim every visit in @visits { leaves_its_mark(old self, self, visit) }
   claim absent_bears_gain_nothing(old self, self)
+  claim @season == :awake(week) and memory_leads_to_the_best(old self, week, @visits)
 
   @season = :awake(week)
   @visits.clear()
@@ -49,6 +50,7 @@ fn Valley.play_week(edit self, week: Week) {
     invariant has_same_families(old self, self)
     invariant every visit in @visits { leaves_its_mark(old self, self, visit) }
     invariant absent_bears_gain_nothing(old self, self)
+    invariant memory_leads_to_the_best(old self, week, @visits)
     invariant every visit in @visits {
       every later in turn..order.size { leader(old self, visit.bear) != order[later] }
     }
@@ -86,6 +88,8 @@ fn Valley.foragers(self) -> List<BearId> {
 }
 
 fn Valley.destination(edit self, id: BearId, week: Week) -> (Place, Guide)? {
+  claim if result is some((place, :memory)) { is_best_choice(old self, id, place, week, @visits) }
+
   odds = if @bears[id].is_hungry(week) { wanders_when_hungry } else { wanders_when_fed }
   is_restless = @rng.below(odds) == 0
   if not is_restless and choice.pick(@prospects(id, week, @visits)) is some(place) {
@@ -104,6 +108,20 @@ fn Valley.destination(edit self, id: BearId, week: Week) -> (Place, Guide)? {
 
 // Returns the remembered places that the bear would weigh, if it went after the `earlier` visits.
 pub fn Valley.prospects(self, id: BearId, week: Week, earlier: [Visit]) -> List<Prospect> {
+  require id < @bears.size
+  claim every weighed in result {
+    may_visit(self, @bears[id], weighed.place, week)
+      and weighed.reward == lore.memory(@lore, id, weighed.place)
+      and weighed.distance + weighed.disturbance
+        == trouble(self, @bears[id], weighed.place, week, earlier)
+  }
+
+  claim every place: Place {
+    if lore.memory(@lore, id, place) > 0 and may_visit(self, @bears[id], place, week) {
+      any weighed in result { weighed.place == place }
+    }
+  }
+
   @lore.habits
     .filter(habit => habit.bear == id and habit.is_remembered())
     .filter(habit => @is_worth_a_look(id, habit.place, week))
@@ -189,6 +207,11 @@ fn Valley.visit(edit self, id: BearId, place: Place, guide: Guide) {
     is_untouched(old self, self, other) or any visit in @visits { visit.bear == other }
   }
 
+  claim @visits.get((old @visits).size) is some(first)
+    and first.bear == id
+    and first.place == place
+    and first.guide == guide
+  claim every at in (old @visits).size + 1..@visits.size { @visits[at].is_cub }
   claim if leader(old self, id) == id {
     every at in (old @visits).size..@visits.size {
       leader(old self, @visits[at].bear) == id and leaves_its_mark(old self, self, @visits[at])
@@ -201,7 +224,8 @@ fn Valley.visit(edit self, id: BearId, place: Place, guide: Guide) {
   for done, cub in cubs {
     invariant has_same_families(old self, self)
     invariant @visits.size == (old @visits).size + 1 + done
-    invariant @visits[(old @visits).size].bear == id
+    invariant @visits[(old @visits).size].bear == id and @visits[(old @visits).size].guide == guide
+    invariant every at in (old @visits).size + 1..@visits.size { @visits[at].is_cub }
     invariant every at in 0..done { @visits[(old @visits).size + 1 + at].bear == cubs[at] }
     invariant every other: BearId {
       other == id or cubs[..done].has(other) or is_untouched(old self, self, other)
@@ -269,7 +293,9 @@ fn Valley.arrive(edit self, id: BearId, place: Place, guide: Guide, outcome: Out
   claim @visits.last() is some(last)
     and last.bear == id
     and last.place == place
+    and last.guide == guide
     and last.outcome == outcome
+    and last.is_cub == (@bears[id].born == @year)
   claim fades_only_by_failure(old @lore, @lore, @visits)
   claim has_same_families(old self, self)
     and leaves_its_mark(old self, self, @visits[@visits.size - 1])

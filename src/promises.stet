@@ -26,6 +26,7 @@ spec fn leaves_its_mark(was: Valley, now: Valley, visit: Visit) -> Bool {
   id < was.bears.size
     and id < now.bears.size
     and now.bears[id].place == visit.place
+    and visit.is_cub == (was.bears[id].born == was.year)
     and (every other: Place {
       other == visit.place or lore.memory(now.lore, id, other) == lore.memory(was.lore, id, other)
     })
@@ -51,6 +52,50 @@ spec fn gains_nothing(was: Valley, now: Valley, id: BearId) -> Bool {
     and every place: Place {
       lore.memory(now.lore, id, place) == lore.memory(was.lore, id, place)
     }
+}
+
+// A bear may go to a place that's in season, unless it was there last week.
+spec fn may_visit(was: Valley, bear: Bear, place: Place, week: Week) -> Bool {
+  has_fruit = was.warden.plantings.get(place) is some(planted) and planted < was.year
+  food.is_in_season(place.kind, week)
+    and bear.place != place
+    and (has_fruit or place.kind is not :clearing)
+}
+
+// The distance and the disturbance together, for a bear that goes after the `earlier` visits.
+spec fn trouble(was: Valley, bear: Bear, place: Place, week: Week, earlier: [Visit]) -> Int {
+  from = if bear.place is some(last) { last.point() } else { bears.den_point(bear.den) }
+  families = earlier.count(visit => visit.place == place and not visit.is_cub)
+  people = was.human_disturbance(place)
+  places.distance(from, place.point()) / 2
+    + per_rival * families
+    + if bear.is_hungry(week) { people / 2 } else { people }
+}
+
+// The place is worth the trouble, and no other that the bear may visit is worth more.
+spec fn is_best_choice(
+  was: Valley,
+  id: BearId,
+  place: Place,
+  week: Week,
+  earlier: [Visit],
+) -> Bool {
+  bear = was.bears.get(id) else return false
+  worth = lore.memory(was.lore, id, place) - trouble(was, bear, place, week, earlier)
+  may_visit(was, bear, place, week) and worth > 0 and every other: Place {
+    if may_visit(was, bear, other, week) {
+      lore.memory(was.lore, id, other) - trouble(was, bear, other, week, earlier) <= worth
+    }
+  }
+}
+
+// `was` is the valley as the week began.
+spec fn memory_leads_to_the_best(was: Valley, week: Week, visits: [Visit]) -> Bool {
+  every at in 0..visits.size {
+    if visits[at].guide is :memory and not visits[at].is_cub {
+      is_best_choice(was, visits[at].bear, visits[at].place, week, visits[..at])
+    }
+  }
 }
 
 spec fn is_untouched(was: Valley, now: Valley, id: BearId) -> Bool {

@@ -154,6 +154,7 @@ pub fn Valley.advance(edit self) {
   }
 
   claim if @season is :awake(_) { absent_bears_gain_nothing(old self, self) }
+  claim if @season is :awake(week) { memory_leads_to_the_best(old self, week, @visits) }
 
   match @season {
     :winter => @play_week(0)

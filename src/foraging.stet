@@ -40,6 +40,7 @@ fn Valley.play_week(edit self, week: Week) {
   claim sound_barriers_hold(old @warden, @visits)
   claim every visit in @visits { leaves_its_mark(old self, self, visit) }
   claim absent_bears_gain_nothing(old self, self)
+  claim cubs_go_with_mothers(old self, @visits) and credits_new_habits(old self, self)
   claim @season == :awake(week) and memory_leads_to_the_best(old self, week, @visits)
 
   @season = :awake(week)
@@ -50,6 +51,7 @@ fn Valley.play_week(edit self, week: Week) {
     invariant has_same_families(old self, self)
     invariant every visit in @visits { leaves_its_mark(old self, self, visit) }
     invariant absent_bears_gain_nothing(old self, self)
+    invariant cubs_go_with_mothers(old self, @visits) and credits_new_habits(old self, self)
     invariant memory_leads_to_the_best(old self, week, @visits)
     invariant every visit in @visits {
       every later in turn..order.size { leader(old self, visit.bear) != order[later] }
@@ -79,7 +81,7 @@ fn Valley.play_week(edit self, week: Week) {
 // Returns the bears that choose for themselves. The eldest go first, so it's the young that find
 // the berries gone.
 fn Valley.foragers(self) -> List<BearId> {
-  claim every id in result { leader(self, id) == id }
+  claim every id in result { is_grown(self, id) }
   claim every a in 0..result.size {
     every b in 0..a { result[b] != result[a] }
   }
@@ -211,8 +213,14 @@ fn Valley.visit(edit self, id: BearId, place: Place, guide: Guide) {
     and first.bear == id
     and first.place == place
     and first.guide == guide
-  claim every at in (old @visits).size + 1..@visits.size { @visits[at].is_cub }
-  claim if leader(old self, id) == id {
+  claim every at in (old @visits).size + 1..@visits.size {
+    @visits[at].is_cub
+      and @visits[at].place == place
+      and @visits[at].outcome == @visits[(old @visits).size].outcome
+  }
+
+  claim if is_grown(old self, id) { credits_new_habits(old self, self) }
+  claim if is_grown(old self, id) {
     every at in (old @visits).size..@visits.size {
       leader(old self, @visits[at].bear) == id and leaves_its_mark(old self, self, @visits[at])
     }
@@ -222,7 +230,7 @@ fn Valley.visit(edit self, id: BearId, place: Place, guide: Guide) {
   cubs = @cubs(id)
   @arrive(id, place, guide, outcome)
   for done, cub in cubs {
-    invariant has_same_families(old self, self)
+    invariant has_same_families(old self, self) and @lore.habits.size == (old @lore).habits.size
     invariant @visits.size == (old @visits).size + 1 + done
     invariant @visits[(old @visits).size].bear == id and @visits[(old @visits).size].guide == guide
     invariant every at in (old @visits).size + 1..@visits.size { @visits[at].is_cub }
@@ -237,7 +245,7 @@ fn Valley.visit(edit self, id: BearId, place: Place, guide: Guide) {
         and (@visits[at].bear == id or cubs[..done].has(@visits[at].bear))
     }
 
-    invariant if leader(old self, id) == id {
+    invariant if is_grown(old self, id) {
       every at in (old @visits).size..@visits.size { leaves_its_mark(old self, self, @visits[at]) }
     }
 
@@ -256,6 +264,7 @@ fn Valley.visit(edit self, id: BearId, place: Place, guide: Guide) {
 
   spec fed = self
   for cub in cubs {
+    invariant if is_grown(old self, id) { credits_new_habits(old self, self) }
     invariant @lore.mothers == fed.lore.mothers
       and lesson < @lore.habits.size
       and @lore.habits[lesson].place == place
@@ -300,6 +309,7 @@ fn Valley.arrive(edit self, id: BearId, place: Place, guide: Guide, outcome: Out
   claim has_same_families(old self, self)
     and leaves_its_mark(old self, self, @visits[@visits.size - 1])
   claim every other: BearId { other == id or is_untouched(old self, self, other) }
+  claim @lore.habits.size == (old @lore).habits.size
 
   edit bear = @bears[id]
   @visits.push(Visit {

@@ -113,6 +113,9 @@ pub fn Lore.eat(edit self, bear: BearId, place: Place, meal: Meal, today: Date) 
   claim @habits[result].bear == bear and @habits[result].place == place
   claim if (old self).recall(bear, place) is none { @habits[result].taught_by is none }
   claim @mothers == old @mothers and changes_only(old self, self, bear, place)
+  claim every habit in @habits[(old @habits).size..] {
+    habit.bear == bear and habit.learned == today and habit.taught_by is none
+  }
 
   remember(
     edit @habits,
@@ -125,7 +128,10 @@ pub fn Lore.eat(edit self, bear: BearId, place: Place, meal: Meal, today: Date) 
 pub fn Lore.teach(edit self, cub: BearId, lesson: HabitId, meal: Meal, today: Date) {
   require lesson < @habits.size and cub < @mothers.size and @mothers[cub] == @habits[lesson].bear
   claim @recall(cub, @habits[lesson].place) is not none
-  claim every id in (old @habits).size..@habits.size { @habits[id].taught_by == lesson }
+  claim every id in (old @habits).size..@habits.size {
+    @habits[id].bear == cub and @habits[id].learned == today and @habits[id].taught_by == lesson
+  }
+
   claim @mothers == old @mothers and changes_only(old self, self, cub, (old @habits)[lesson].place)
 
   place = @habits[lesson].place

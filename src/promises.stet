@@ -54,6 +54,28 @@ spec fn gains_nothing(was: Valley, now: Valley, id: BearId) -> Bool {
     }
 }
 
+// A cub's visit is its mother's too. A grown bear's is its own.
+spec fn cubs_go_with_mothers(was: Valley, visits: [Visit]) -> Bool {
+  every visit in visits {
+    any hers in visits {
+      leader(was, visit.bear) == hers.bear
+        and not hers.is_cub
+        and hers.place == visit.place
+        and hers.outcome == visit.outcome
+    }
+  }
+}
+
+// Each new habit is dated today. It's a discovery if its bear is grown, and a lesson if it's a cub.
+spec fn credits_new_habits(was: Valley, now: Valley) -> Bool {
+  every id in was.lore.habits.size..now.lore.habits.size {
+    habit = now.lore.habits[id]
+    habit.learned == now.today()
+      and habit.bear < was.bears.size
+      and (habit.taught_by is not none) == (was.bears[habit.bear].born == was.year)
+  }
+}
+
 // A bear may go to a place that's in season, unless it was there last week.
 spec fn may_visit(was: Valley, bear: Bear, place: Place, week: Week) -> Bool {
   has_fruit = was.warden.plantings.get(place) is some(planted) and planted < was.year
@@ -110,6 +132,10 @@ spec fn has_same_families(was: Valley, now: Valley) -> Bool {
     and now.lore.mothers == was.lore.mothers
     and now.bears.size == was.bears.size
     and every id in 0..was.bears.size { now.bears[id].born == was.bears[id].born }
+}
+
+spec fn is_grown(valley: Valley, id: BearId) -> Bool {
+  id < valley.bears.size and valley.bears[id].born != valley.year
 }
 
 // The bear that chooses where this one goes, which is itself unless it's a cub.

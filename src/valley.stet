@@ -155,6 +155,8 @@ pub fn Valley.advance(edit self) {
 
   claim if @season is :awake(_) { absent_bears_gain_nothing(old self, self) }
   claim if @season is :awake(week) { memory_leads_to_the_best(old self, week, @visits) }
+  claim if @season is :awake(_) { cubs_go_with_mothers(old self, @visits) }
+  claim credits_new_habits(old self, self)
 
   match @season {
     :winter => @play_week(0)

@@ -40,6 +40,7 @@ fn Valley.play_week(edit self, week: Week) {
   claim sound_barriers_hold(old @warden, @visits)
   claim every visit in @visits { leaves_its_mark(old self, self, visit) }
   claim absent_bears_gain_nothing(old self, self)
+  claim @year == old @year and wears_only_by_shutting_out(old @warden, @warden, @visits)
   claim cubs_go_with_mothers(old self, @visits) and credits_new_habits(old self, self)
   claim @season == :awake(week) and memory_leads_to_the_best(old self, week, @visits)
 
@@ -72,6 +73,8 @@ fn Valley.play_week(edit self, week: Week) {
 
   // Damage waits until the week is over, so that what the warden saw as sound holds all week.
   for visit in @visits {
+    invariant wears_only_by_shutting_out(old @warden, @warden, @visits)
+
     if visit.outcome is :shut_out and not visit.is_cub and @rng.below(shut_out_does_damage) == 0 {
       @warden.wear(visit.place)
     }

@@ -19,6 +19,29 @@ spec fn sound_barriers_hold(keeper: Warden, visits: [Visit]) -> Bool {
   }
 }
 
+// A barrier is damaged only where a bear was shut out, and nothing else of the warden's changes.
+spec fn wears_only_by_shutting_out(was: Warden, now: Warden, visits: [Visit]) -> Bool {
+  now.purse == was.purse
+    and now.post == was.post
+    and identical(now.plantings, was.plantings)
+    and every place: Place {
+      now.condition(place) == was.condition(place)
+        or (now.condition(place) < was.condition(place)
+          and any visit in visits { visit.place == place and visit.outcome is :shut_out })
+    }
+}
+
+// Each year is a winter and then every week in turn, and the game ends with the twentieth.
+spec fn follows_the_calendar(was: Valley, now: Valley) -> Bool {
+  match was.season {
+    :winter => now.year == was.year and now.season is :awake(0)
+    :awake(27) if was.year == 20 => now.year == 20 and now.season is :over
+    :awake(27) => now.year == was.year + 1 and now.season is :winter
+    :awake(week) => now.year == was.year and now.season is :awake(next) and next == week + 1
+    :over => identical(now, was)
+  }
+}
+
 // The bear is at the place, and remembers every other place as it did. If it didn't eat, it's no
 // fatter, has made no raid, and has lost a third or more of its habit.
 spec fn leaves_its_mark(was: Valley, now: Valley, visit: Visit) -> Bool {

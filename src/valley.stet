@@ -48,7 +48,9 @@ pub type Valley {
     lore.nothing_fades(old @lore, @lore)
   }
 
-pub fn Valley.new(seed: u32) -> Valley {
+pub fn Valley.new(seed: u32) -> Valley uses nothing {
+  claim result.year == 1 and result.season is :winter
+
   var rng = random.new(seed)
   crops = food.deal_crops(edit rng)
   var valley = Valley { year: 0, warden: Warden.new(), lore: Lore.new(), crops, rng }
@@ -136,6 +138,13 @@ pub fn Valley.is_carried(self, habit: lore.Habit) -> Bool {
 pub fn Valley.quote(self, place: Place) -> Quote { @warden.quote(place, @season is :winter) }
 
 pub fn Valley.build(edit self, place: Place) -> Quote {
+  claim succeeds == ((old self).quote(place) returns offer and offer.price <= (old @warden).purse)
+  claim if fails {
+    identical(self, old self)
+  } else {
+    result == (old self).quote(place) and @warden.purse == (old @warden).purse - result.price
+  }
+
   @warden.build(place, @year, @season is :winter)
 }
 
@@ -146,7 +155,7 @@ pub fn Valley.stand_watch(edit self, post: Place?) { @warden.post = post }
 fn Valley.note(edit self, event: Event) { @journal.push(Entry { date: @today(), event }) }
 
 // Plays the next week, or the winter if the last week has been played.
-pub fn Valley.advance(edit self) {
+pub fn Valley.advance(edit self) uses nothing {
   claim fades_only_by_failure(old @lore, @lore, @visits)
   claim if @season is :awake(_) { sound_barriers_hold(old @warden, @visits) }
   claim if @season is :awake(_) {
@@ -157,6 +166,9 @@ pub fn Valley.advance(edit self) {
   claim if @season is :awake(week) { memory_leads_to_the_best(old self, week, @visits) }
   claim if @season is :awake(_) { cubs_go_with_mothers(old self, @visits) }
   claim credits_new_habits(old self, self)
+  claim if @season is :awake(_) { wears_only_by_shutting_out(old @warden, @warden, @visits) }
+  claim @warden.purse == (old @warden).purse + warden.yearly_grant * (@year - old @year)
+  claim follows_the_calendar(old self, self)
 
   match @season {
     :winter => @play_week(0)

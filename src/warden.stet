@@ -36,6 +36,15 @@ pub type Warden {
   claim @purse >= 0
   claim every method except [start_year, sell] { @purse <= old @purse }
 
+// Work at one place changes no other, and doesn't move the watch.
+spec fn leaves_the_rest(was: Warden, now: Warden, place: Place) -> Bool {
+  now.post == was.post and every other: Place {
+    other == place
+      or (now.condition(other) == was.condition(other)
+        and now.plantings.get(other) == was.plantings.get(other))
+  }
+}
+
 pub fn Warden.new() -> Warden { Warden {} }
 
 pub fn Warden.condition(self, place: Place) -> Condition { @conditions.get(place) else 0 }
@@ -84,6 +93,8 @@ pub fn Warden.build(edit self, place: Place, year: Year, is_winter: Bool) -> Quo
     @condition(place) == like_new or @plantings.get(place) == year
   }
 
+  claim leaves_the_rest(old self, self, place)
+
   quote = @quote(place, is_winter)
   if quote.price > @purse { fail Refusal.too_dear }
   @purse -= quote.price
@@ -98,6 +109,7 @@ pub fn Warden.sell(edit self, place: Place) -> Size {
   claim fails == ((old self).condition(place) == 0)
   claim if fails { identical(self, old self) }
   claim if succeeds { @purse == old @purse + result and @condition(place) == 0 }
+  claim leaves_the_rest(old self, self, place)
 
   if @condition(place) == 0 { fail Refusal.nothing_built }
   price = @resale_price(place)

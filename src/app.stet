@@ -28,32 +28,58 @@ pub table Page | key: Char | title: Str {
 
 pub type Dialog = help | quit
 
-pub data App {
-  seed: u32,
-  game: Valley,
+// The pages can read the game, but only the methods here can change it.
+pub type App {
+  pub seed: u32,
+  pub readonly game: Valley,
   // The game before each thing that was bought or sold since time last moved.
-  undo: List<Frozen<Valley>> = [],
-  page: Page = :valley,
-  dialog: Dialog? = :help,
-  cursor: Place = :inn,
+  pub readonly undo: List<Frozen<Valley>> = [],
+  pub page: Page = :valley,
+  pub dialog: Dialog? = :help,
+  pub cursor: Place = :inn,
   // The discovery that's picked on the page of habits, or none for the first.
-  traced: HabitId? = none,
+  pub traced: HabitId? = none,
   // Likewise for the page of bears.
-  followed: BearId? = none,
+  pub followed: BearId? = none,
   // The year that's picked on the page of years, or none for this one.
-  reviewed: Year? = none,
-  notice: Text = "",
-  is_running: Bool = false,
-  pace: Pace = :steady,
+  pub reviewed: Year? = none,
+  pub notice: Text = "",
+  pub is_running: Bool = false,
+  pub pace: Pace = :steady,
   // How much of the latest week has been shown.
-  tick: Tick = ticks_per_week,
+  pub tick: Tick = ticks_per_week,
+}
+  // So undo can't turn back time, or try the luck again.
+  claim every before in @undo { valley.differs_only_in_warden(before, @game) }
+  claim every method except [
+    build,
+    sell,
+    undo_last,
+    toggle_watch,
+    wake_bears,
+    step,
+    on_tick,
+    play_week,
+  ] { identical(@game, old @game) and identical(@undo, old @undo) }
+
+// Either nothing changed, or the game as it was is the next to come back.
+spec fn can_be_undone(was: App, now: App) -> Bool {
+  (identical(now.game, was.game) and identical(now.undo, was.undo))
+    or (now.undo.size == was.undo.size + 1
+      and identical(now.undo[..was.undo.size], was.undo[..])
+      and identical(now.undo[was.undo.size], Frozen.of(was.game)))
 }
 
-pub fn App.new(seed: u32) -> App { App { seed, game: Valley.new(seed) } }
+pub fn App.new(seed: u32) -> App { App.showing(seed, Valley.new(seed)) }
+
+// Takes up a game at any point.
+pub fn App.showing(seed: u32, take game: Valley) -> App { App { seed, game } }
 
 pub fn App.move_cursor(edit self, direction: Direction) { @cursor = @cursor.neighbor(direction) }
 
 pub fn App.build(edit self) {
+  claim can_be_undone(old self, self)
+
   before = Frozen.of(@game)
   paid = @game.build(@cursor) catch refusal {
     @notice = refusal.message
@@ -65,6 +91,8 @@ pub fn App.build(edit self) {
 }
 
 pub fn App.sell(edit self) {
+  claim can_be_undone(old self, self)
+
   before = Frozen.of(@game)
   price = @game.sell(@cursor) catch refusal {
     @notice = refusal.message
@@ -76,6 +104,16 @@ pub fn App.sell(edit self) {
 }
 
 pub fn App.undo_last(edit self) {
+  claim @game.warden.post == (old @game).warden.post
+  claim if (old @undo).last() is some(last) {
+    @game.warden.purse == last.warden.purse
+      and identical(@game.warden.conditions, last.warden.conditions)
+      and identical(@game.warden.plantings, last.warden.plantings)
+      and identical(@undo[..], (old @undo)[..(old @undo).size - 1])
+  } else {
+    identical(@game, old @game)
+  }
+
   before = @undo.pop() else {
     @notice = "There's nothing to undo."
     return
@@ -145,6 +183,8 @@ pub fn App.is_animating(self) -> Bool {
 }
 
 pub fn App.on_tick(edit self) {
+  claim old @is_running or identical(@game, old @game)
+
   if @tick < ticks_per_week { @tick += 1 }
   if @tick == ticks_per_week and @is_running { @play_week() }
 }

@@ -87,11 +87,12 @@ type Match { state: App, session: ui.Session, decisions: Decisions, is_small: Bo
 
 fn Match.new(game: Valley) -> Match {
   var played = Match {
-    state: App { ..App.new(0), game, dialog: none },
+    state: App.showing(0, game),
     session: ui.Session.new((80, 24)),
     decisions: Decisions { settled: game, post: game.warden.post },
   }
 
+  played.state.dialog = none
   played.draw()
   played
 }

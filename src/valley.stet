@@ -48,6 +48,11 @@ pub type Valley {
     lore.nothing_fades(old @lore, @lore)
   }
 
+// The same date, bears and history, and the same luck to come.
+pub spec fn differs_only_in_warden(a: Valley, b: Valley) -> Bool {
+  identical(Valley { ..a, warden: b.warden }, b)
+}
+
 pub fn Valley.new(seed: u32) -> Valley uses nothing {
   claim result.year == 1 and result.season is :winter
 

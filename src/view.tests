@@ -7,8 +7,12 @@ const right = "\x1b[C"
 
 type Player { state: App, session: ui.Session }
 
-fn Player.new() -> Player {
-  Player { state: App { ..App.new(1), dialog: none }, session: ui.Session.new((80, 24)) }
+fn Player.new() -> Player { Player.joining(Valley.new(1)) }
+
+fn Player.joining(game: Valley) -> Player {
+  var state = App.showing(1, game)
+  state.dialog = none
+  Player { state, session: ui.Session.new((80, 24)) }
 }
 
 // Returns the text on the screen after these keys are typed.
@@ -126,8 +130,7 @@ test "t traces the habit at this place back to its first meal" {
 }
 
 test "Down picks the next habit, and its tree is shown" {
-  var player = Player.new()
-  player.state.game = wardens.play(1, :idle, 9)
+  var player = Player.joining(wardens.play(1, :idle, 9))
   var screens = player.press("2")
   for story in record.stories(player.state.game)[1..] {
     screens.add(player.press("\x1b[B"))
@@ -153,16 +156,14 @@ test "the page of bears shows the sum behind a bear's choice" {
 }
 
 test "a cub's places are credited to the bear that found them" {
-  var player = Player.new()
-  player.state.game = wardens.play(1, :idle, 2)
+  var player = Player.joining(wardens.play(1, :idle, 2))
   screen = player.press("snnnn3\x1b[F")
   expect screen.contains("cub, born to Ember") and screen.contains("Ember, yr 0")
   expect not screen.contains("…")
 }
 
 test "the page of years has each year's crop and raids, and keeps the coming crop secret" {
-  var player = Player.new()
-  player.state.game = wardens.play(1, :idle, 4)
+  var player = Player.joining(wardens.play(1, :idle, 4))
   screen = player.press("4")
   raids = record.year_tally(player.state.game, 1).raids
   expect screen.contains(" 1 fair   {"{raids}".pad_start(3)} ■") and screen.contains(" 4 to come")
@@ -170,8 +171,7 @@ test "the page of years has each year's crop and raids, and keeps the coming cro
 }
 
 test "the game ends on its verdict, and then nothing can be bought" {
-  var player = Player.new()
-  player.state.game = wardens.play(1, :idle, 20)
+  var player = Player.joining(wardens.play(1, :idle, 20))
   screen = player.press("s{"n".repeat(28)}")
   expect screen.contains("After twenty years in valley 1") and screen.contains("Overrun")
 
@@ -213,8 +213,7 @@ test "no keys break the screen, in any year" (
   moves: List<Move>,
 ) {
   set_time_limit(120s)
-  var player = Player.new()
-  player.state.game = wardens.play(seed, strategy, year)
+  var player = Player.joining(wardens.play(seed, strategy, year))
   _ = player.press("")
   for move in moves {
     match move {

@@ -7,6 +7,13 @@ test "every game has the same good and bad years" (seed: u32) {
   }
 }
 
+expect Crop.all.map(crop => crop.years) == [3, 4, 6, 4, 3]
+
+test "the order of the crops depends on the seed" {
+  var first = random.new(1), second = random.new(2)
+  expect deal_crops(edit first) != deal_crops(edit second)
+}
+
 test "there's wild food in every week" {
   week: Week = each(0..=calendar.last_week)
   wild: List<Kind> = [:meadow, :berries, :pines]

@@ -1,3 +1,5 @@
+import ./weeks
+
 // Returns a valley in its first winter, whose only bear is a female who has eaten at `known`.
 fn lone_bear(known: [Place]) -> Valley {
   var valley = Valley {
@@ -38,6 +40,17 @@ test "a game begins in winter, with a grant and one raid on record" (seed: u32) 
     and valley.warden.purse == warden.yearly_grant
   expect valley.living().size == founder_count
   expect valley.journal.map(entry => entry.event is :raid(_, :open)) == [true]
+}
+
+test "each founder has discovered six wild places, and the eldest one set of bins" (seed: u32) {
+  valley = Valley.new(seed)
+  expect valley.lore.habits.all(habit => habit.taught_by is none and habit.learned.year == 0)
+  expect valley.bears.size == 5 and valley.bears.find_min_by(bear => bear.born) == 0
+  for id in 0..5 {
+    kinds = valley.lore.habits.filter(habit => habit.bear == id).map(habit => habit.place.kind)
+    expect kinds.count(kind => not kind.is_village) == 6
+    expect kinds.has(:bins) == (id == 0) and kinds.size == if id == 0 { 7 } else { 6 }
+  }
 }
 
 test "a bear weighs only what it knows, in season, and not where it just was" {
@@ -123,6 +136,21 @@ test "a family that went earlier in the week turns a bear to its second choice" 
   expect routes.has((:long_meadow, :memory)) and not routes.has((:tarn, :memory))
 }
 
+test "a wandering bear finds each place as often as the rule says" {
+  var valley = lone_bear([]), rng = random.new(2)
+  valley.bears[0].place = each(none, :inn, :farm, :fox)
+  valley.bears[0].has_missed_meal = each(false, true)
+  week: Week = each(5, 22)
+  found = List.filled_by(2000, _ => valley.destination(0, week)?.0)
+  expected = List.filled_by(2000, _ => weeks.wander(valley, 0, week, edit rng))
+  for place in Place.all {
+    (times, due) = (found.count(each => each == place), expected.count(each => each == place))
+
+    // That's four standard deviations.
+    expect (times - due).pow(2) <= 16 * (times + due)
+  }
+}
+
 test "a latch breaks a habit, in the mother and in her cub" {
   var valley = lone_bear([:inn])
   cub = valley.add_cub()
@@ -184,6 +212,15 @@ test "a worn latch or fence lets some bears in, and stops others" {
   expect 70 <= let_in <= 130
 }
 
+test "a bear that's shut out leaves its meal for the next" {
+  var valley = lone_bear([])
+  _ = valley.build(:inn)
+  for _ in 0..4 { valley.warden.wear(:inn) }
+  for _ in 0..40 { valley.send(0, :inn) }
+  got_in = valley.visits.map(visit => visit.outcome).filter(outcome => outcome is not :shut_out)
+  expect got_in[..3] == [:fed(50), :fed(50), :picked_bare]
+}
+
 test "every fourth family that's shut out costs a latch or a fence a point, sound or worn" {
   place: Place = each(:inn, :cider)
   var valley = lone_bear([place])
@@ -223,10 +260,18 @@ test "a barrier that's barely sound holds all week, however many bears try it" (
 
 test "a clearing has food only once its bushes bear" {
   var valley = lone_bear([])
+  for _ in 0..each(0, 5) { valley.start_year() }
   _ = valley.build(:burn)
   expect not valley.has_food(:burn, 12)
   valley.start_year()
   expect valley.has_food(:burn, 12) and not valley.has_food(:quarry, 12)
+}
+
+test "once the bears are awake, work costs half as much again and nothing can be planted" {
+  var valley = lone_bear([])
+  valley.advance()
+  expect valley.build(:burn) fails :not_winter
+  expect valley.build(:inn).price == 36 and valley.warden.purse == 29
 }
 
 fn Valley.events(self) -> List<Event> { @journal.map(entry => entry.event) }
@@ -289,11 +334,12 @@ test "old age takes one bear in three from the age of twelve, and none before" {
   expect 165 <= valley.possible_winters().count(after => after.bears[0].fate == :old_age) <= 235
 }
 
-test "a litter is one cub or two" {
+test "a litter is one cub or two, and two cubs in three are female" {
   var valley = lone_bear([])
   valley.bears[0].fat = 320
-  litters = valley.possible_winters().map(after => after.cubs(0).size)
-  expect Set.of(litters).keys().sorted() == [1, 2]
+  litters = valley.possible_winters().map(after => after.cubs(0).map(id => after.bears[id]))
+  expect Set.of(litters.map(litter => litter.size)).keys().sorted() == [1, 2]
+  expect 365 <= litters.count(litter => litter[0].is_female) <= 435
 }
 
 test "a valley of males gets a female, unless every den is taken" {

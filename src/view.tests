@@ -110,6 +110,26 @@ test "time stops at a first meal, with the cursor on the place" {
   expect screen.contains("has a new habit at {player.state.cursor.title}.")
 }
 
+test "time stops in just the weeks when a bear discovers bins or an orchard" {
+  var kinds = Set<places.Kind>()
+  for seed in 0..8 {
+    var state = App.new(u32(seed))
+    state.wake_bears()
+    while state.game.season is :awake(_) {
+      (state.is_running, state.tick) = (true, app.ticks_per_week)
+      known = state.game.lore.habits.size
+      state.on_tick()
+      found = state.game.lore.habits[known..].filter(
+        habit => habit.place.kind.is_village and habit.taught_by is none
+      )
+      expect state.is_running == (found.is_empty() and state.game.season is :awake(_))
+      for habit in found { kinds.add(habit.place.kind) }
+    }
+  }
+
+  expect kinds.size == 2
+}
+
 test "the map stretches to a larger terminal, with the dens below the sky" {
   var player = Player.new()
   player.session.resize((each(80, 131), each(24, 25, 31, 50)))

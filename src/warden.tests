@@ -49,6 +49,15 @@ test "mending costs only what has worn away" {
   expect keeper.build(:cider, 1, true) == Quote { job: :mend, price: 16 }
 }
 
+test "every mend and sale is priced by the share that's left" {
+  (place, full): (Place, Int) = each((:inn, 24), (:cider, 48))
+  left = each(1..6)
+  var keeper = Warden { conditions: Map.of_pairs([(place, left)]) }
+  expect keeper.quote(place, true) == Quote { job: :mend, price: full * (6 - left) / 6 }
+  expect keeper.quote(place, false) == Quote { job: :mend, price: full * (6 - left) / 4 }
+  expect keeper.sell(place) == full * left / 12
+}
+
 test "bushes fruit from the year after they're planted" {
   var keeper = after_grants(1)
   _ = keeper.build(:burn, 3, true)

@@ -2,6 +2,7 @@
 //
 // The rules and their numbers are written out again here on purpose. Don't share them with the
 // game, or one slip would change both.
+import random { Rng }
 import ./bears { Bear }
 import ./calendar { Week }
 import ./food
@@ -85,6 +86,17 @@ fn check_choice(was: Valley, visit: Visit, week: Week, earlier: [Visit]) {
     }
     :scent => expect trouble(was, bear, visit.place, week, earlier) < 45
   }
+}
+
+// Returns where a bear that's the first to go would wander, with scents drawn from `rng`.
+pub fn wander(was: Valley, id: BearId, week: Week, edit rng: Rng) -> Place? {
+  var best: Place? = none, most = 0
+  for place in Place.all {
+    worth = rng.between(0, 45) - trouble(was, was.bears[id], place, week, [])
+    if may_visit(was, was.bears[id], place, week) and worth > most { (best, most) = (place, worth) }
+  }
+
+  best
 }
 
 pub data Choice { is_hungry: Bool, has_wandered: Bool }

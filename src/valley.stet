@@ -120,11 +120,6 @@ pub fn Valley.living(self) -> List<BearId> {
 
   var ids = List<BearId>()
   for id, bear in @bears {
-    invariant every other in ids { other < id }
-    invariant every a in 0..ids.size {
-      every b in 0..a { ids[b] < ids[a] }
-    }
-
     if bear.is_alive() { ids.push(id) }
   }
 

@@ -54,6 +54,9 @@ fn Valley.play_week(edit self, week: Week) {
     invariant absent_bears_gain_nothing(old self, self)
     invariant cubs_go_with_mothers(old self, @visits) and credits_new_habits(old self, self)
     invariant memory_leads_to_the_best(old self, week, @visits)
+
+    // Each family has one turn. So no later turn undoes a visit's mark, and a family that's still
+    // to go is as it was when the week began.
     invariant every visit in @visits {
       every later in turn..order.size { leader(old self, visit.bear) != order[later] }
     }
@@ -204,6 +207,8 @@ fn Valley.visit(edit self, id: BearId, place: Place, guide: Guide) {
   claim fades_only_by_failure(old @lore, @lore, @visits)
   claim if sound_barriers_hold(@warden, old @visits) { sound_barriers_hold(@warden, @visits) }
   claim has_same_families(old self, self)
+
+  // Only this family changes, and each of them that does has a visit on record.
   claim every other: BearId {
     other == id or leader(old self, other) == id or is_untouched(old self, self, other)
   }
@@ -212,6 +217,7 @@ fn Valley.visit(edit self, id: BearId, place: Place, guide: Guide) {
     is_untouched(old self, self, other) or any visit in @visits { visit.bear == other }
   }
 
+  // The first new visit is this bear's, and the rest are her cubs'.
   claim @visits.get((old @visits).size) is some(first)
     and first.bear == id
     and first.place == place

@@ -8,11 +8,11 @@
 
 ## Rules that must always hold
 1. Every place that a bear knows traces to exactly one discovery, its own or one handed down through its mothers.
-2. A habit fades only through failed visits. Time, sleep and being kept away do nothing to it.
+2. A habit fades only through failed visits, and every one fades it. Time, sleep and being kept away do nothing to it.
 3. A bear that goes by memory picks the place with the most remembered reward, less distance and disturbance.
 4. I never spend money that I don't have, and a job that's refused costs me nothing.
-5. A sound latch or fence always keeps a bear out.
-6. A game lasts twenty years, and the same seed and the same decisions give the same game.
+5. A sound latch or fence always keeps a bear out, and it gets nothing there.
+6. A game lasts twenty years, and the same seed and the same decisions give the same game. A job that's undone, pausing, the pace and turning pages make no difference.
 
 ## Other rules
 ### Memory

@@ -130,6 +130,12 @@ test "time stops in just the weeks when a bear discovers bins or an orchard" {
   expect kinds.size == 2
 }
 
+test "both first meals of a busy week are on the screen when time stops" {
+  var player = Player.joining(wardens.play(0, :idle, 6))
+  screen = player.press("s{"n".repeat(18)}")
+  expect screen.contains("Aug week 3") and screen.count("A first meal!") == 2
+}
+
 test "the map stretches to a larger terminal, with the dens below the sky" {
   var player = Player.new()
   player.session.resize((each(80, 131), each(24, 25, 31, 50)))

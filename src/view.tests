@@ -1,4 +1,5 @@
 // A Session runs the view with no terminal.
+import ./bears
 import ./places { Place }
 import ./record
 import ./wardens
@@ -134,6 +135,35 @@ test "both first meals of a busy week are on the screen when time stops" {
   var player = Player.joining(wardens.play(0, :idle, 6))
   screen = player.press("s{"n".repeat(18)}")
   expect screen.contains("Aug week 3") and screen.count("A first meal!") == 2
+}
+
+// Plays the next week or winter, after the warden's turn.
+fn Player.play_on(edit self, strategy: wardens.Strategy) {
+  var game = copy @state.game
+  wardens.take_turn(edit game, strategy)
+  self = Player.joining(game)
+  if game.season is :winter { @state.wake_bears() } else { @state.step() }
+}
+
+test "the news has each of the week's first meals, however much else happened" (
+  seed: u32,
+  strategy: wardens.Strategy,
+) {
+  set_time_limit(120s)
+  var player = Player.joining(Valley.new(seed))
+  while player.state.game.season is not :over {
+    known = player.state.game.lore.habits.size
+    player.play_on(strategy)
+    found = player.state.game.lore.habits[known..].filter(
+      habit => habit.place.kind.is_village and habit.taught_by is none
+    )
+
+    // The news has only so many rows.
+    for habit in found.last_items(news_rows) {
+      line = "A first meal! {bears.name(habit.bear)} found {habit.place.title}"
+      expect player.press("").contains(line)
+    }
+  }
 }
 
 test "the map stretches to a larger terminal, with the dens below the sky" {

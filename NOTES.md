@@ -45,3 +45,6 @@
 - A bear that has made 25 raids in its life is shot. Otherwise, one with less than 220 fat starves, and the rest burn that much. From the age of 12, one in three dies of old age, which costs no points.
 - A female of three or more with 100 fat to spare has one or two cubs, but not in two years running. Two cubs in three are female. There are twelve dens, and the fattest mothers get the free ones.
 - After the births, a female of three that knows nothing arrives if there are fewer than four bears or no females, and a den is free.
+
+### The screen
+- The news has the year's last four lines, but the latest week's first meals are the last to be pushed out. If there are several, the cursor goes to the first.

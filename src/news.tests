@@ -31,3 +31,17 @@ test "every line of news fits beside its date on 80 columns" {
   game = wardens.play(each(1, 2, 3), each(wardens.Strategy.all))
   for entry in game.journal { expect describe(game, entry).text.size <= 72 }
 }
+
+test "a first meal keeps its place in the news for its week, and no longer" {
+  var game = wardens.play(0, :idle, 6)
+  while game.season != :awake(18) { game.advance() }
+  expect latest(game, 4).map(line => plain_text(line)) == [
+    "Aug 3 A first meal! Dusk found the farm bins with no latch.",
+    "Aug 3 A first meal! Ivy found the widow's orchard with no fence.",
+    "Aug 3 Olive raided the farm bins.",
+    "Aug 3 Pebble raided the widow's orchard.",
+  ]
+
+  game.advance()
+  expect latest(game, 4).all(line => plain_text(line).starts_with("Aug 4 "))
+}

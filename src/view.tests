@@ -5,6 +5,7 @@ import ./record
 import ./wardens
 
 const right = "\x1b[C"
+const page_down = "\x1b[6~"
 
 type Player { state: App, session: ui.Session }
 
@@ -173,6 +174,24 @@ test "the map stretches to a larger terminal, with the dens below the sky" {
   for place in Place.all { expect screen.contains(place.label) }
   dens = screen.lines().first_where(line => line.contains("∩")) else panic("no dens")
   expect dens.count("∩") == 7 and not dens.contains("▄")
+}
+
+test "a place that's known to more bears than fit shows whole numbers, and counts the rest" {
+  var player = Player.joining(wardens.play(1, :idle, 10))
+  player.state.cursor = :tarn
+  screen = player.press("")
+  expect screen.contains("Known to 11 bears") and not screen.contains("4…")
+  expect screen.count("■■■■■·····  44") == 8 and screen.contains("and 3 more")
+}
+
+test "the warning of a failed crop is whole" {
+  var player = Player.joining(wardens.play(1, :idle, 2))
+  expect player.press("s").contains("berries will fail.")
+}
+
+test "a long winter report can be read to its end" {
+  var player = Player.joining(wardens.play(3, :barriers_only, 20))
+  expect not player.press("").contains("Worn: ") and player.press(page_down).contains("Worn: ")
 }
 
 test "t traces the habit at this place back to its first meal" {

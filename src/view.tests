@@ -279,6 +279,46 @@ test "a terminal that's too small holds the game until it's enlarged" {
   expect player.press("").contains("Apr week 1")
 }
 
+// A widget that has no room for its text ends it with an ellipsis.
+fn Player.expect_whole(edit self, keys: Str) {
+  expect @press(keys).lines().filter(line => line.contains("…")).is_empty()
+}
+
+// Looks at every place, habit, bear and year.
+fn Player.look_everywhere(edit self) {
+  game = @state.game
+  for (page, count) in [
+    ("2", record.stories(game).size),
+    ("3", game.living().size),
+    ("4", game.year),
+  ] {
+    @expect_whole("{page}\x1b[H")
+    for _ in 1..count { @expect_whole("\x1b[B") }
+  }
+
+  for place in Place.all {
+    @state.cursor = place
+    @expect_whole("1w")
+  }
+}
+
+test "nothing is cut off on the smallest screen, on any page or in any week" (
+  seed: u32,
+  strategy: wardens.Strategy,
+  year: calendar.Year,
+  week: calendar.Week,
+) {
+  set_time_limit(120s)
+  var player = Player.joining(wardens.play(seed, strategy, max(year, 1)))
+  while player.state.game.year <= max(year, 1) and player.state.game.season is not :over {
+    player.expect_whole("")
+    if player.state.game.season == :awake(week) { player.look_everywhere() }
+    player.play_on(strategy)
+  }
+
+  player.look_everywhere()
+}
+
 type Move = key(u8) | wait | resize(u8, u8)
 
 test "no keys break the screen, in any year" (

@@ -22,6 +22,7 @@ table Move | keys: Str {
   down     | "\x1b[B"
   right    | "\x1b[C"
   left     | "\x1b[D"
+  scroll   | "\x1b[6~"
   trace    | "t"
   tab      | "\t"
   valley   | "1"

@@ -91,7 +91,7 @@ pub fn latest(game: Valley, count: Size) -> List<List<Run>> {
 }
 
 table outlook(crop: food.Crop) -> Str {
-  :failed => "Frost has killed the blossom, and berries will fail."
+  :failed => "Frost killed the blossom, and berries will fail."
   :poor   => "The blossom is thin, and berries will be scarce."
   :fair   => "There should be berries enough."
   :good   => "The blossom promises a good berry year."

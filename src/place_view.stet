@@ -85,11 +85,19 @@ fn list_regulars(game: Valley, place: Place) {
 
   ui.label("Known to {regulars.size.with_noun("bear", "bears")}", style: styles.heading)
   style = if place.kind.is_village { styles.trouble } else { styles.good }
-  for habit in regulars {
-    ui.styled_text([
-      Run { text: bears.name(habit.bear).pad_end(10) },
-      Run { text: words.reward_bar(habit.reward), style },
-      Run { text: words.number(habit.reward, 4) },
-    ])
-  }
+  ui.with_size((_, rows) => {
+    // If they don't all fit, the last row counts the rest.
+    shown = if regulars.size <= rows { regulars.size } else { max(rows - 1, 0) }
+    for habit in regulars[..shown] {
+      ui.styled_text([
+        Run { text: bears.name(habit.bear).pad_end(10) },
+        Run { text: words.reward_bar(habit.reward), style },
+        Run { text: words.number(habit.reward, 4) },
+      ])
+    }
+
+    if shown < regulars.size {
+      ui.label("and {regulars.size - shown} more", style: styles.muted)
+    }
+  })
 }

@@ -84,7 +84,13 @@ fn header(state: App) {
 
 fn news_box(game: Valley) {
   ui.column(height: :fixed(news_rows), padding: (1, 0), () => {
-    if game.season is :winter { return ui.styled_text(news.winter_report(game)) }
+    if game.season is :winter {
+      // It leaves the arrows to the map, and scrolls by Page Up and Page Down.
+      return ui.scroll("report {game.year}", takes_focus: false, () => {
+        ui.styled_text(news.winter_report(game))
+      })
+    }
+
     for line in news.latest(game, news_rows) { ui.styled_text(line, wraps: false) }
   })
 }
@@ -101,7 +107,12 @@ fn pass_time(edit state: App) {
 fn valley_keys(state: App) {
   if state.game.season is :over { return styles.key_line([("arrows", "pick a place")]) }
   if state.game.season is :winter {
-    return styles.key_line([("arrows", "pick a place"), ("u", "undo"), ("s", "start spring")])
+    return styles.key_line([
+      ("arrows", "pick a place"),
+      ("u", "undo"),
+      ("s", "start spring"),
+      ("PgDn", "scroll news"),
+    ])
   }
 
   styles.key_line([

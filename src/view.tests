@@ -237,6 +237,16 @@ test "a cub's places are credited to the bear that found them" {
   expect not screen.contains("…")
 }
 
+test "a cub's page doesn't rule out the place where its mother is about to take it" {
+  var player = Player.joining(wardens.play(1, :idle, 2))
+  screen = player.press("snnnn3\x1b[F")
+  cub = player.state.followed else panic("a bear is picked")
+  _ = player.press("1n")
+  place = player.state.game.bears[cub].place else panic("it went out")
+  row = screen.lines().first_where(line => line.contains("││ {place.label} ")) else panic("no row")
+  expect player.state.game.bears[cub].born == 2 and not row.contains("not next week")
+}
+
 test "the page of years has each year's crop and raids, and keeps the coming crop secret" {
   var player = Player.joining(wardens.play(1, :idle, 4))
   screen = player.press("4")

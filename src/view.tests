@@ -2,6 +2,7 @@
 import ./bears
 import ./places { Place }
 import ./record
+import ./valley
 import ./wardens
 
 const right = "\x1b[C"
@@ -245,6 +246,42 @@ test "a cub's page doesn't rule out the place where its mother is about to take 
   place = player.state.game.bears[cub].place else panic("it went out")
   row = screen.lines().first_where(line => line.contains("││ {place.label} ")) else panic("no row")
   expect player.state.game.bears[cub].born == 2 and not row.contains("not next week")
+}
+
+// `screen` is the bear's page a week before `visit`, which came after the `earlier` ones.
+fn check_forecast(screen: Str, visit: valley.Visit, earlier: [valley.Visit]) {
+  rows = screen.lines().filter(line => line.contains("││ {visit.place.label} "))
+  expect not rows.any(row => row.contains("not next week"))
+
+  // A cub's own hunger emboldens nobody.
+  if visit.is_cub { expect not screen.contains("bold") }
+  if visit.is_cub or visit.guide is :scent { return }
+
+  // Only a family that got there first turns a bear from its first choice.
+  first = Place.all.first_where(place => screen.contains("first choice next is {place.title}."))
+    else panic("it went by memory, with nowhere in mind")
+  expect visit.place == first or earlier.any(other => other.place == first)
+}
+
+test "what the page of bears says of next week comes true" (
+  seed: u32,
+  strategy: wardens.Strategy,
+  year: calendar.Year,
+) {
+  set_time_limit(120s)
+  var player = Player.joining(wardens.play(seed, strategy, max(year, 1)))
+  player.session.resize((80, 40))  // This is tall enough for every place.
+  for _ in 0..=calendar.last_week {
+    var next = copy player.state.game
+    next.advance()
+    for at, visit in next.visits {
+      player.state.followed = visit.bear
+      check_forecast(player.press("3"), visit, next.visits[..at])
+    }
+
+    player.state = App.showing(1, next)
+    player.state.dialog = none
+  }
 }
 
 test "the page of years has each year's crop and raids, and keeps the coming crop secret" {

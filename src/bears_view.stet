@@ -74,7 +74,8 @@ fn describe(game: Valley, id: BearId) {
   ui.label("{bears.name(id)}, {age}{mother}", style: styles.heading)
 
   week = next_week(game)
-  hunger = if week is some(next) and bear.is_hungry(next) { " Hungry, so bold." } else { "" }
+  is_hungry = week is some(next) and bear.is_hungry(next)
+  hunger = if not is_hungry { "" } else if is_cub { " Hungry." } else { " Hungry, so bold." }
   ui.label("Fat {bear.fat}, and a winter burns {bears.winter_burn}.{hunger}")
 
   prospects = if week is some(next) and not is_cub {
@@ -93,10 +94,12 @@ fn describe(game: Valley, id: BearId) {
 
   ui.label("")
   ui.label("Place   Reward -Far -Busy =Pull  First found by", style: styles.muted)
-  for habit in known_habits(game, id) { habit_line(game, habit, prospects) }
+  unweighed = if is_cub and week is not none { "mother decides" } else { "not next week" }
+  for habit in known_habits(game, id) { habit_line(game, habit, prospects, unweighed) }
 }
 
-fn habit_line(game: Valley, id: HabitId, prospects: [Prospect]) {
+// `unweighed` takes the place of the sum, if the place isn't among the prospects.
+fn habit_line(game: Valley, id: HabitId, prospects: [Prospect], unweighed: Str) {
   habit = game.lore.habits[id]
   first = game.lore.habits[game.lore.discovery(id)]
   weighing = if prospects.first_where(prospect => prospect.place == habit.place) is some(weighed) {
@@ -106,7 +109,7 @@ fn habit_line(game: Valley, id: HabitId, prospects: [Prospect]) {
         + words.number(weighed.appeal(), 6),
     }
   } else {
-    Run { text: "not next week".pad_start(17), style: styles.muted }
+    Run { text: unweighed.pad_start(17), style: styles.muted }
   }
 
   style = if habit.place.kind.is_village { styles.trouble } else { styles.plain }

@@ -246,6 +246,7 @@ test "a cub's page doesn't rule out the place where its mother is about to take 
   place = player.state.game.bears[cub].place else panic("it went out")
   row = screen.lines().first_where(line => line.contains("││ {place.label} ")) else panic("no row")
   expect player.state.game.bears[cub].born == 2 and not row.contains("not next week")
+  expect row.contains("mother decides")
 }
 
 // `screen` is the bear's page a week before `visit`, which came after the `earlier` ones.

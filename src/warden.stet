@@ -89,8 +89,13 @@ pub fn Warden.build(edit self, place: Place, year: Year, is_winter: Bool) -> Quo
     result == (old self).quote(place, is_winter) and @purse == old @purse - result.price
   }
 
-  claim if succeeds {
-    @condition(place) == like_new or @plantings.get(place) == year
+  // A clearing gets bushes, anywhere else gets a barrier, and neither gets both.
+  claim if succeeds and place.kind is :clearing {
+    @plantings.get(place) == year and identical(@conditions, old @conditions)
+  }
+
+  claim if succeeds and place.kind is not :clearing {
+    @condition(place) == like_new and identical(@plantings, old @plantings)
   }
 
   claim leaves_the_rest(old self, self, place)

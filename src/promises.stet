@@ -1,4 +1,6 @@
 // The terms in which a week's claims are stated. None of this is built into the game.
+//
+// The numbers are from NOTES.md, and are written out again so that a slip can't change both.
 part of valley
 
 // Each habit that's weaker than it was has a visit to blame: one on which its own bear went to that
@@ -15,7 +17,7 @@ spec fn fades_only_by_failure(was: Lore, now: Lore, visits: [Visit]) -> Bool {
 
 spec fn sound_barriers_hold(keeper: Warden, visits: [Visit]) -> Bool {
   every visit in visits {
-    keeper.condition(visit.place) < warden.least_sound or visit.outcome is :shut_out
+    keeper.condition(visit.place) < 3 or visit.outcome is :shut_out
   }
 }
 
@@ -113,7 +115,7 @@ spec fn trouble(was: Valley, bear: Bear, place: Place, week: Week, earlier: [Vis
   families = earlier.count(visit => visit.place == place and not visit.is_cub)
   people = was.human_disturbance(place)
   places.distance(from, place.point()) / 2
-    + per_rival * families
+    + 10 * families
     + if bear.is_hungry(week) { people / 2 } else { people }
 }
 

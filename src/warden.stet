@@ -50,6 +50,9 @@ pub fn Warden.new() -> Warden { Warden {} }
 pub fn Warden.condition(self, place: Place) -> Condition { @conditions.get(place) else 0 }
 
 pub fn Warden.protection(self, place: Place) -> Protection {
+  // What the player is shown as sound is what a week's claims say will hold.
+  claim (result is :sound) == (@condition(place) >= 3)
+
   condition = @condition(place)
   if condition == 0 { :open } else if condition < least_sound { :worn } else { :sound }
 }

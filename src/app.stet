@@ -64,10 +64,14 @@ pub type App {
 
 // Either nothing changed, or the game as it was is the next to come back.
 spec fn can_be_undone(was: App, now: App) -> Bool {
-  (identical(now.game, was.game) and identical(now.undo, was.undo))
+  is_same_game(was, now)
     or (now.undo.size == was.undo.size + 1
       and identical(now.undo[..was.undo.size], was.undo[..])
       and identical(now.undo[was.undo.size], Frozen.of(was.game)))
+}
+
+spec fn is_same_game(was: App, now: App) -> Bool {
+  identical(now.game, was.game) and identical(now.undo, was.undo)
 }
 
 pub fn App.new(seed: u32) -> App { App.showing(seed, Valley.new(seed)) }
@@ -126,6 +130,8 @@ pub fn App.undo_last(edit self) {
 }
 
 pub fn App.toggle_watch(edit self) {
+  claim identical(@undo, old @undo)
+
   if @game.warden.post == @cursor {
     @game.stand_watch(none)
     @notice = "You go home."
@@ -154,6 +160,8 @@ pub fn App.trace_here(edit self) {
 
 // Winter ends by a key of its own, so that a late press of the pause key can't skip it.
 pub fn App.wake_bears(edit self) {
+  claim if (old @game).season is :winter { @undo.is_empty() } else { is_same_game(old self, self) }
+
   if @game.season is not :winter { return }
   @is_running = true
   @play_week()
@@ -166,6 +174,12 @@ pub fn App.toggle_running(edit self) {
 }
 
 pub fn App.step(edit self) {
+  claim if (old @game).season is :awake(_) {
+    @undo.is_empty()
+  } else {
+    is_same_game(old self, self)
+  }
+
   if not @can_pass_time() { return }
   @is_running = false
   @play_week()
@@ -183,7 +197,7 @@ pub fn App.is_animating(self) -> Bool {
 }
 
 pub fn App.on_tick(edit self) {
-  claim old @is_running or identical(@game, old @game)
+  claim is_same_game(old self, self) or (old @is_running and @undo.is_empty())
 
   if @tick < ticks_per_week { @tick += 1 }
   if @tick == ticks_per_week and @is_running { @play_week() }

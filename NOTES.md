@@ -4,7 +4,9 @@
 - **Can the warden lose?** The spec doesn't say. Every game runs its twenty years, and ends with a verdict.
 - **What is a failed visit?** One on which the bear eats nothing, whether it was shut out or the food was gone. A poor meal isn't a failure.
 - **What if a bear forgets a place and finds it again?** That's a new discovery. The old habit stays in the record, marked as faded.
-- **Is a game saved?** The spec doesn't ask for it, so it isn't, and quitting asks first.
+- **Is a game saved?** The spec doesn't ask for it, so it isn't, and quitting asks first. After the verdict, q quits at once, and the family trees go with it. It could ask then too.
+- **Should berries be sold in the last winter?** They are, for $36, though the game ends before they bear. The job could be refused.
+- **Should a latch stop a bear that's still walking?** It doesn't, since a week is settled before it's shown. So a bear can be seen to raid bins that were latched a moment before. Work could wait until the bears arrive.
 
 ## Rules that must always hold
 1. Every place that a bear knows traces to exactly one discovery, its own or one handed down through its mothers.

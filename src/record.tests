@@ -9,6 +9,12 @@ test "the years add up to the total" {
   expect total(game).born == game.lore.mothers.count(mother => mother is not none)
 }
 
+test "the score counts each bear that starved" {
+  game = wardens.play(1, :idle)
+  starved = game.bears.count(bear => bear.fate == :starved)
+  expect starved > 0 and total(game).starved == starved
+}
+
 fn over_ten_games(strategy: Strategy, amount: fn(Tally) -> Int) -> Int {
   List.filled_by(10, seed => total(wardens.play(u32(seed), strategy))).sum(amount)
 }

@@ -1,10 +1,7 @@
 # Notes
 
 ## Open questions about the spec
-- **Can the warden lose?** The spec doesn't say. Every game runs its twenty years, and ends with a verdict.
-- **What is a failed visit?** One on which the bear eats nothing, whether it was shut out or the food was gone. A poor meal isn't a failure.
-- **What if a bear forgets a place and finds it again?** That's a new discovery. The old habit stays in the record, marked as faded.
-- **Is a game saved?** The spec doesn't ask for it, so it isn't, and quitting asks first. After the verdict, q quits at once, and the family trees go with it. It could ask then too.
+- **Should q ask after the verdict?** It quits at once, and the family trees go with it.
 - **Should berries be sold in the last winter?** They are, for $36, though the game ends before they bear. The job could be refused.
 - **Should a latch stop a bear that's still walking?** It doesn't, since a week is settled before it's shown. So a bear can be seen to raid bins that were latched a moment before. Work could wait until the bears arrive.
 
@@ -19,7 +16,9 @@
 ## Other rules
 ### Memory
 - A first meal is remembered at one and a half times its worth. Each later one adds a quarter of its worth, up to twice its worth, and leaves the reward at no less than its worth.
+- A failed visit is one on which the bear eats nothing, whether it was shut out or the food was gone. A poor meal isn't a failure.
 - A failed visit takes a third off the reward, and the place is forgotten if that leaves less than 20.
+- A place that's forgotten and found again is a new discovery. The old habit stays in the record, marked as faded.
 - A cub follows its mother for its first year. It learns the places where they eat, and shares her failures. If it knows a place already, it keeps the lesson that it had.
 - The five founders each know six wild places, and the eldest has raided one set of bins. Those are their own discoveries, dated year 0.
 
@@ -35,6 +34,7 @@
 - Every game has three failed, four poor, six fair, four good and three bumper crops. The first is fair, and each is known only from April.
 
 ### The warden
+- The warden can't lose early. Every game runs its twenty years, and ends with a verdict.
 - The grant is $65 each winter, and what's left is kept.
 - A latch costs $24 and a fence $48. Mending costs the share that has worn away. Out of winter, each costs half as much again. Selling returns half of what's left of the winter price.
 - A latch or a fence has six points, and is sound at three or more. It loses one each winter, and one for every fourth family that it shuts out, on average, once the week is over. A worn one gives way one time in three.
@@ -49,6 +49,7 @@
 - After the births, a female of three that knows nothing arrives if there are fewer than four bears or no females, and a den is free.
 
 ### The screen
+- A game isn't saved, so quitting asks first.
 - The news has the year's last four lines, but the latest week's first meals are the last to be pushed out. If there are several, the cursor goes to the first.
 - No text is cut off at 80 by 24. A place lists the bears that remember it best, and counts any that don't fit.
 - The page of bears weighs next week as if that bear went first, so an earlier family may still turn it aside. A cub weighs nothing, since its mother decides.

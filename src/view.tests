@@ -7,6 +7,8 @@ import ./wardens
 
 const right = "\x1b[C"
 const page_down = "\x1b[6~"
+const red = tui.Color.numbered(160)
+const gray = tui.Color.numbered(243)
 
 type Player { state: App, session: ui.Session }
 
@@ -18,10 +20,14 @@ fn Player.joining(game: Valley) -> Player {
   Player { state, session: ui.Session.new((80, 24)) }
 }
 
+fn Player.frame(edit self) -> tui.Frame {
+  @session.render((edit provider) => with ui.View = edit provider { show(edit @state) })
+}
+
 // Returns the text on the screen after these keys are typed.
 fn Player.press(edit self, keys: Str) -> Text {
   @session.send_keys(keys, uses_alt: false)
-  @session.render((edit provider) => with ui.View = edit provider { show(edit @state) }).text()
+  @frame().text()
 }
 
 fn screen_after(keys: Str) -> Text {
@@ -97,6 +103,98 @@ test "every bear is on the map once it has arrived" {
   var unlabeled = map
   for place in Place.all { unlabeled = unlabeled.replace(place.label, "") }
   for initial in "ABCDE".chars { expect unlabeled.count("{initial}") == 1 }
+}
+
+// Returns the color of a grown bear that's drawn at the place that it visits this week, or none if
+// it isn't there yet.
+fn Player.coat_on_arrival(edit self, name: Str) -> tui.Color? {
+  visits = copy @state.game.visits
+  visit = visits.first_where(each => bears.name(each.bear) == name) else panic("it went out")
+  crowd = visits.filter(other => other.place == visit.place)
+  position = crowd.find(visit) else panic("a visit is in its own crowd")
+  cells = @frame().runs()[visit.place.y].flat_map(run => {
+    run.text.char_list().map(char => Run { ..run, text: "{char}" })
+  })
+
+  cell = cells[visit.place.x + position]
+  if cell.text == name[..1] { cell.style.background } else { none }
+}
+
+fn Player.have_all_arrived(edit self) -> Bool {
+  names = @state.game.visits.map(visit => bears.name(visit.bear))
+  names.all(name => @coat_on_arrival(name) is not none)
+}
+
+fn notice(screen: Str) -> Text { screen.lines()[18].trim() }
+
+// Plays valley 0 until Alder sets off for the inn, in April week 2, with time running.
+fn alder_sets_off(winter_keys: Str = "") -> Player {
+  var player = Player.joining(Valley.new(0))
+  _ = player.press("{winter_keys}s")
+  expect player.wait(600ms).contains("Apr week 2") and player.coat_on_arrival("Alder") is none
+  player
+}
+
+test "a latch that's bought while a raider walks comes after it, and time stops for an undo" {
+  var player = alder_sets_off()
+  screen = player.press("\r")
+  expect player.have_all_arrived() and player.coat_on_arrival("Alder") == red
+  expect notice(screen) == "Latched the inn's bins for $36. Too late for this week's raid."
+  expect player.wait(2s).contains("Apr week 2 · fair crop · $29")
+
+  undone = player.press("u")
+  expect undone.contains("$65") and undone.contains("No latch")
+}
+
+test "a late latch counts from the next week, just like one that waited for the bears" {
+  var hasty = alder_sets_off(), patient = alder_sets_off()
+  _ = hasty.press("\r")
+  _ = patient.wait(350ms)
+  expect patient.have_all_arrived()
+  expect notice(patient.press("\r")) == "Latched the inn's bins for $36."
+  expect hasty.press("nn").contains("Apr 4 Alder was shut out of the inn's bins.")
+  expect patient.wait(300ms).contains("Apr week 3")
+  _ = patient.press("n")
+
+  var first = copy hasty.state.game, second = copy patient.state.game
+  while first.season is not :over {
+    first.advance()
+    second.advance()
+  }
+
+  expect first.journal == second.journal and first.bears == second.bears
+  expect first.warden == second.warden and first.lore == second.lore
+}
+
+test "work at a place that isn't raided brings the bears in, and time goes on" {
+  var player = alder_sets_off()
+  player.state.cursor = :mill
+  expect notice(player.press("\r")) == "Latched the mill bins for $36."
+  expect player.have_all_arrived() and player.wait(300ms).contains("Apr week 3")
+}
+
+test "a job that's refused leaves the bears walking" {
+  var player = alder_sets_off()
+  player.state.cursor = :cider
+  expect notice(player.press("\r")) == "You can't afford that."
+  expect player.coat_on_arrival("Alder") is none and player.wait(600ms).contains("Apr week 3")
+}
+
+test "a latch that's sold while a bear walks has already shut it out" {
+  var player = alder_sets_off("\r")
+  expect player.press("").contains("$41") and player.press("x").contains("$53")
+  expect player.coat_on_arrival("Alder") == gray
+  expect record.year_tally(player.state.game, 1).raids == 0
+}
+
+test "a latch that a bear wears down is shown as it was until the bear gets there" {
+  var player = Player.joining(wardens.play(1, :barriers_only, 4))
+  for _ in 0..7 { player.play_on(:barriers_only) }
+  player.state.cursor = :dairy
+  walking = player.press("")
+  expect walking.contains("[■]Dairy ") and walking.contains("Sound latch ■■■···")
+  arrived = player.wait(1s)
+  expect arrived.contains("(■)Dairy!") and arrived.contains("Worn latch ■■····")
 }
 
 test "time stops for the next winter" {

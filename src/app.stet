@@ -47,7 +47,7 @@ pub type App {
   pub is_running: Bool = false,
   pub pace: Pace = :steady,
   // How much of the latest week has been shown.
-  pub tick: Tick = ticks_per_week,
+  pub readonly tick: Tick = ticks_per_week,
 }
   // So undo can't turn back time, or try the luck again.
   claim every before in @undo { valley.differs_only_in_warden(before, @game) }
@@ -61,6 +61,13 @@ pub type App {
     on_tick,
     play_week,
   ] { identical(@game, old @game) and identical(@undo, old @undo) }
+  // Nothing that the warden does can seem to come before the bears.
+  claim if is_mid_walk(@game, @tick) { @undo.is_empty() }
+  claim every method except [wake_bears, step, on_tick, play_week] {
+    if is_mid_walk(@game, @tick) { identical(@game, old @game) }
+  }
+
+spec fn is_mid_walk(game: Valley, tick: Int) -> Bool { tick < walking_ticks and game.visits.size > 0 }
 
 // Either nothing changed, or the game as it was is the next to come back.
 spec fn can_be_undone(was: App, now: App) -> Bool {

@@ -1,5 +1,5 @@
 // Games that are played through the keys, beside the same decisions made straight on a valley.
-// Whatever else the player does, the two have to stay the same game.
+// Whatever else the player does, the two have to stay the same game, and the screen has to show it.
 import random
 import extra/term_ui as ui
 import ./app { App }
@@ -7,6 +7,7 @@ import ./calendar
 import ./places { Place }
 import ./valley { Valley }
 import ./view
+import ./warden { Warden }
 import ./wardens
 
 table Move | keys: Str {
@@ -42,6 +43,8 @@ type Job = build(Place) | sell(Place)
 type Decisions {
   // The game as it was when time last moved.
   settled: Valley,
+  // The warden as it was just before that.
+  began: Warden,
   jobs: List<Job> = [],
   post: Place?,
 }
@@ -69,6 +72,7 @@ fn Decisions.decide(edit self, job: Job) {
 
 fn Decisions.advance(edit self) {
   @settled = @game()
+  @began = @settled.warden
   @settled.advance()
   @jobs.clear()
 }
@@ -84,13 +88,19 @@ fn expect_same(played: Valley, decided: Valley) {
     and played.crops == decided.crops
 }
 
-type Match { state: App, session: ui.Session, decisions: Decisions, is_small: Bool = false }
+type Match {
+  state: App,
+  session: ui.Session,
+  decisions: Decisions,
+  is_small: Bool = false,
+  screen: Text = "",
+}
 
 fn Match.new(game: Valley) -> Match {
   var played = Match {
     state: App.showing(0, game),
     session: ui.Session.new((80, 24)),
-    decisions: Decisions { settled: game, post: game.warden.post },
+    decisions: Decisions { settled: game, began: game.warden, post: game.warden.post },
   }
 
   played.state.dialog = none
@@ -99,7 +109,45 @@ fn Match.new(game: Valley) -> Match {
 }
 
 fn Match.draw(edit self) {
-  _ = @session.render((edit provider) => with ui.View = edit provider { view.show(edit @state) })
+  frame =
+    @session.render((edit provider) => with ui.View = edit provider { view.show(edit @state) })
+  @screen = frame.text()
+}
+
+fn Match.is_walking(self) -> Bool {
+  @state.tick < app.walking_ticks and not @state.game.visits.is_empty()
+}
+
+// Reads every latch, fence and watch off the map, and the picked one off the panel.
+fn Match.expect_shown(self, keeper: Warden) {
+  rows = @screen.lines().map(line => line.pad_end(80).char_list())
+  for place in Place.all {
+    points = keeper.condition(place)
+    (word, left, right): (Str, Char, Char) = match points {
+      0 => ("No", ' ', ' ')
+      1 | 2 => ("Worn", '(', ')')
+      else => ("Sound", '[', ']')
+    }
+
+    // A bear may be walking over a mark.
+    row = rows[place.y + 1]
+    is_bear = row.map(cell => cell is 'A'..='Z' | 'a'..='z')
+    expect is_bear[place.x - 1] or row[place.x - 1] == left
+    expect is_bear[place.x + 1] or row[place.x + 1] == right
+    expect is_bear[place.x - 2] or (row[place.x - 2] == '@') == (keeper.post == place)
+    if place == @state.cursor and place.kind.is_village {
+      barrier = if place.kind is :orchard { "fence" } else { "latch" }
+      bar = if points == 0 { "" } else { " {"■".repeat(points)}{"·".repeat(6 - points)}" }
+      expect @screen.lines()[4].ends_with(" {word} {barrier}{bar}")
+    }
+  }
+}
+
+fn Match.check(self) {
+  decided = @decisions.game()
+  expect_same(@state.game, decided)
+  if not @is_on_map() { return }
+  @expect_shown(if @is_walking() { @decisions.began } else { decided.warden })
 }
 
 fn Match.is_on_map(self) -> Bool {
@@ -129,7 +177,7 @@ fn Match.wait(edit self) {
     @session.advance(app.Pace.slow.tick)
     @draw()
     if may_run and @state.game.season != season { @decisions.advance() }
-    expect_same(@state.game, @decisions.game())
+    @check()
   }
 }
 
@@ -145,7 +193,7 @@ fn Match.play(edit self, move: Move) {
   }
 
   @draw()
-  expect_same(@state.game, @decisions.game())
+  @check()
 }
 
 test "only the decisions make the game, whatever keys come between them" (
@@ -205,4 +253,57 @@ test "the first and last two years of restless keys give the game that their dec
   }
 
   expect undone >= 5 and clocked >= 5
+}
+
+// Makes a move at some moment of a week. Returns true if it was too late for a raid.
+fn Match.interrupt(edit self, move: Move) -> Bool {
+  (was_walking, was_running, tick) = (@is_walking(), @state.is_running, @state.tick)
+  before = copy @state.game
+  @play(move)
+
+  is_done = @state.game.warden != before.warden
+  if is_done { expect not @is_walking() } else { expect @state.tick == tick }
+
+  is_raided = before.journal.any(entry => {
+    entry.date == before.today()
+      and entry.event is :raid(id, _)
+      and before.lore.habits[id].place == @state.cursor
+  })
+
+  is_late = was_walking and move is :build and is_done and is_raided
+  expect @screen.contains(". Too late for this week's raid.") == is_late
+  expect @state.is_running == (was_running and not is_late)
+  is_late
+}
+
+test "in any moment of a week, work comes after the bears, and only late work stops time" {
+  set_time_limit(120s)
+  (seed, strategy): (u32, wardens.Strategy) = each((1, :barriers_only), (2, :idle), (3, :balanced))
+  var game = Valley.new(seed), rng = random.new(seed), late = 0, worn = 0
+  moves: List<Move> = [:build, :build, :build, :sell, :watch, :undo, :left]
+  while game.season is not :over {
+    wardens.take_turn(edit game, strategy)
+    var next = copy game
+    next.advance()
+
+    // It picks each place in the village that a bear visits, and one that may have no visitor.
+    visited = next.visits.map(visit => visit.place).filter(place => place.kind.is_village)
+    for place in visited + [Place.all[rng.below(Place.all.size)]] {
+      var played = Match.new(game)
+      played.play(if game.season is :winter { :spring } else { :step })
+      if next.season is :over { break }
+
+      played.state.cursor = place
+      if rng.below(2) == 0 { played.play(:pause) }
+      for _ in 0..rng.below(app.ticks_per_week) { played.state.on_tick() }
+      played.draw()
+      played.check()
+      if played.is_walking() and next.warden != game.warden { worn += 1 }
+      if played.interrupt(moves[rng.below(moves.size)]) { late += 1 }
+    }
+
+    game = next
+  }
+
+  expect if strategy is :idle { late >= 20 } else { worn >= 20 }
 }

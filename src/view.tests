@@ -217,9 +217,9 @@ test "time stops in just the weeks when a bear discovers bins or an orchard" {
     var state = App.new(u32(seed))
     state.wake_bears()
     while state.game.season is :awake(_) {
-      (state.is_running, state.tick) = (true, app.ticks_per_week)
+      state.is_running = true
       known = state.game.lore.habits.size
-      state.on_tick()
+      for _ in 0..app.ticks_per_week { state.on_tick() }
       found = state.game.lore.habits[known..].filter(
         habit => habit.place.kind.is_village and habit.taught_by is none
       )

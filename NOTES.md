@@ -3,7 +3,6 @@
 ## Open questions about the spec
 - **Should q ask after the verdict?** It quits at once, and the family trees go with it.
 - **Should berries be sold in the last winter?** They are, for $36, though the game ends before they bear. The job could be refused.
-- **Should a latch stop a bear that's still walking?** It doesn't, since a week is settled before it's shown. So a bear can be seen to raid bins that were latched a moment before. Work could wait until the bears arrive.
 
 ## Rules that must always hold
 1. Every place that a bear knows traces to exactly one discovery, its own or one handed down through its mothers.
@@ -11,7 +10,7 @@
 3. A bear that goes by memory picks the place with the most remembered reward, less distance and disturbance.
 4. I never spend money that I don't have, and a job that's refused costs me nothing.
 5. A sound latch or fence always keeps a bear out, and it gets nothing there.
-6. A game lasts twenty years, and the same seed and the same decisions give the same game. A job that's undone, pausing, the pace and turning pages make no difference.
+6. A game lasts twenty years, and the same seed and the same decisions give the same game. A job that's undone, pausing, the pace and turning pages make no difference. Nor does whether I act while the bears walk or after they arrive.
 
 ## Other rules
 ### Memory
@@ -41,7 +40,9 @@
 - Berries cost $36, and are planted only in winter. They bear from the next year, whatever the crop, and never wear out.
 - The watch stays where it's put, through the winter too.
 - Anything bought or sold can be undone until time next moves.
-- Time stops at each first meal in the village, at each winter, and while the map is hidden.
+- A week is settled when it begins. If I build, mend, sell or move my watch while the bears walk, they all arrive at once, and then the work is done, at today's price. It counts from the next week played. Moving the cursor, or a job that's refused, leaves them walking.
+- If they were walking when I latched, fenced or mended a place that's raided in that week, the notice ends "Too late for this week's raid."
+- Time stops at that notice, at each first meal in the village, at each winter, and while the map is hidden.
 
 ### Winter
 - A bear that has made 25 raids in its life is shot. Otherwise, one with less than 220 fat starves, and the rest burn that much. From the age of 12, one in three dies of old age, which costs no points.

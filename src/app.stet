@@ -67,7 +67,9 @@ pub type App {
     if is_mid_walk(@game, @tick) { identical(@game, old @game) }
   }
 
-spec fn is_mid_walk(game: Valley, tick: Int) -> Bool { tick < walking_ticks and game.visits.size > 0 }
+spec fn is_mid_walk(game: Valley, tick: Int) -> Bool {
+  tick < walking_ticks and game.visits.size > 0
+}
 
 // Either nothing changed, or the game as it was is the next to come back.
 spec fn can_be_undone(was: App, now: App) -> Bool {
@@ -86,6 +88,11 @@ pub fn App.new(seed: u32) -> App { App.showing(seed, Valley.new(seed)) }
 // Takes up a game at any point.
 pub fn App.showing(seed: u32, take game: Valley) -> App { App { seed, game } }
 
+fn App.are_bears_walking(self) -> Bool { @tick < walking_ticks and not @game.visits.is_empty() }
+
+// A week is settled when it begins, so the bears have to be seen to arrive before any work is.
+fn App.finish_walk(edit self) { @tick = max(@tick, walking_ticks) }
+
 pub fn App.move_cursor(edit self, direction: Direction) { @cursor = @cursor.neighbor(direction) }
 
 pub fn App.build(edit self) {
@@ -97,8 +104,14 @@ pub fn App.build(edit self) {
     return
   }
 
+  is_too_late = @are_bears_walking() and @game.was_raided(@cursor)
+  @finish_walk()
   @undo.push(before)
   @notice = "{words.job_done(paid.job)} {@cursor.title} for ${paid.price}."
+  if is_too_late {
+    @notice.add(" Too late for this week's raid.")
+    @is_running = false
+  }
 }
 
 pub fn App.sell(edit self) {
@@ -110,6 +123,7 @@ pub fn App.sell(edit self) {
     return
   }
 
+  @finish_walk()
   @undo.push(before)
   @notice = "Sold the {words.barrier(@cursor)} from {@cursor.title} for ${price}."
 }
@@ -139,6 +153,7 @@ pub fn App.undo_last(edit self) {
 pub fn App.toggle_watch(edit self) {
   claim identical(@undo, old @undo)
 
+  @finish_walk()
   if @game.warden.post == @cursor {
     @game.stand_watch(none)
     @notice = "You go home."

@@ -135,6 +135,11 @@ pub fn Valley.is_carried(self, habit: lore.Habit) -> Bool {
   habit.is_remembered() and @bears[habit.bear].is_alive()
 }
 
+// This is about the week that was played last.
+pub fn Valley.was_raided(self, place: Place) -> Bool {
+  place.kind.is_village and @visits.any(visit => visit.place == place and visit.outcome is :fed(_))
+}
+
 pub fn Valley.quote(self, place: Place) -> Quote { @warden.quote(place, @season is :winter) }
 
 pub fn Valley.build(edit self, place: Place) -> Quote {

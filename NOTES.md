@@ -1,6 +1,7 @@
 # Notes
 
 ## Open questions about the spec
+- **Which price should the panel show while the bears walk?** It shows the one that would be paid, which counts this week's wear. So for a moment it can offer to mend a latch that's still drawn as new. The price from the week's start would match the drawing, but could be less than I'm charged.
 - **Should q ask after the verdict?** It quits at once, and the family trees go with it.
 - **Should berries be sold in the last winter?** They are, for $36, though the game ends before they bear. The job could be refused.
 
@@ -11,6 +12,7 @@
 4. I never spend money that I don't have, and a job that's refused costs me nothing.
 5. A sound latch or fence always keeps a bear out, and it gets nothing there.
 6. A game lasts twenty years, and the same seed and the same decisions give the same game. A job that's undone, pausing, the pace and turning pages make no difference. Nor does whether I act while the bears walk or after they arrive.
+7. Whenever a bear is shown walking, the latches, the fences and the watch are shown as they were when its week began.
 
 ## Other rules
 ### Memory

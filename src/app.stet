@@ -5,6 +5,7 @@ import ./lore { BearId, HabitId }
 import ./places { Direction, Place }
 import ./record
 import ./valley { Valley }
+import ./warden { Warden }
 import ./words
 
 // Each week is shown as this many ticks. The bears walk for the first few, and then eat.
@@ -48,6 +49,8 @@ pub type App {
   pub pace: Pace = :steady,
   // How much of the latest week has been shown.
   pub readonly tick: Tick = ticks_per_week,
+  // The warden as that week began, before its bears wore anything down.
+  warden_at_start: Warden,
 }
   // So undo can't turn back time, or try the luck again.
   claim every before in @undo { valley.differs_only_in_warden(before, @game) }
@@ -86,9 +89,16 @@ spec fn is_same_game(was: App, now: App) -> Bool {
 pub fn App.new(seed: u32) -> App { App.showing(seed, Valley.new(seed)) }
 
 // Takes up a game at any point.
-pub fn App.showing(seed: u32, take game: Valley) -> App { App { seed, game } }
+pub fn App.showing(seed: u32, take game: Valley) -> App {
+  App { seed, warden_at_start: game.warden, game }
+}
 
 fn App.are_bears_walking(self) -> Bool { @tick < walking_ticks and not @game.visits.is_empty() }
+
+// The screen draws its latches, fences and watch from this.
+pub fn App.shown_warden(self) -> read Warden {
+  if @are_bears_walking() { @warden_at_start } else { @game.warden }
+}
 
 // A week is settled when it begins, so the bears have to be seen to arrive before any work is.
 fn App.finish_walk(edit self) { @tick = max(@tick, walking_ticks) }
@@ -227,6 +237,7 @@ pub fn App.on_tick(edit self) {
 
 fn App.play_week(edit self) {
   heard = @game.journal.size
+  @warden_at_start = @game.warden
   @game.advance()
   @undo.clear()
   @notice.clear()

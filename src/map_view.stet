@@ -54,7 +54,7 @@ fn draw_place(edit frame: Frame, state: App, place: Place) {
   game = state.game
   (x, y) = cell_of(frame, place.point())
   put(edit frame, game, x - 1, y, " ".repeat(place.label.size + 4), white)
-  protection = game.warden.protection(place)
+  protection = state.shown_warden().protection(place)
   if protection is :worn { put(edit frame, game, x - 1, y, "( )", amber) }
   if protection is :sound { put(edit frame, game, x - 1, y, "[ ]", green) }
 
@@ -70,7 +70,7 @@ fn draw_place(edit frame: Frame, state: App, place: Place) {
     frame.put(x + 2 + place.label.size, y, "!", Style { color: white, background: red, bold: true })
   }
 
-  if game.warden.post == place {
+  if state.shown_warden().post == place {
     frame.put(x - 2, y, "@", Style { color: :numbered(16), background: amber, bold: true })
   }
 }

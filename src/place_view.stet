@@ -7,14 +7,16 @@ import ./food
 import ./places { Place }
 import ./styles
 import ./valley { Valley }
-import ./warden
+import ./warden { Warden }
 import ./words
 
-pub fn show(game: Valley, place: Place) {
+// The barrier is drawn from `shown`, but the jobs are the game's, so that each price is the one
+// that would be paid.
+pub fn show(game: Valley, shown: Warden, place: Place) {
   ui.column(width: :fixed(26), padding: (1, 0), () => {
     ui.label(words.capitalized(place.title), style: styles.heading)
     describe_food(game, place)
-    if place.kind.is_village { describe_barrier(game, place) }
+    if place.kind.is_village { describe_barrier(shown, place) }
     ui.label("Disturbance {game.human_disturbance(place)}", style: styles.muted)
     if game.season is not :over {
       ui.separator()
@@ -45,10 +47,10 @@ fn describe_food(game: Valley, place: Place) {
   ui.label("{spread.portions.with_noun("meal", "meals")} a week, worth {spread.meal}")
 }
 
-fn describe_barrier(game: Valley, place: Place) {
+fn describe_barrier(shown: Warden, place: Place) {
   barrier = words.barrier(place)
-  bar = words.bar(game.warden.condition(place), warden.like_new, warden.like_new)
-  match game.warden.protection(place) {
+  bar = words.bar(shown.condition(place), warden.like_new, warden.like_new)
+  match shown.protection(place) {
     :open => ui.label("No {barrier}", style: styles.trouble)
     :worn => ui.label("Worn {barrier} {bar}", style: styles.warning)
     :sound => ui.label("Sound {barrier} {bar}", style: styles.good)

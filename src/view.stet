@@ -126,7 +126,7 @@ fn valley_keys(state: App) {
 fn valley_page(edit state: App) {
   ui.row(height: :fill, () => {
     map_view.show(state)
-    place_view.show(state.game, state.cursor)
+    place_view.show(state.game, state.shown_warden(), state.cursor)
   })
 
   ui.label(" {state.notice}", style: styles.heading)

@@ -187,10 +187,23 @@ test "a latch that's sold while a bear walks has already shut it out" {
   expect record.year_tally(player.state.game, 1).raids == 0
 }
 
-test "a latch that a bear wears down is shown as it was until the bear gets there" {
+// Plays until Kestrel sets off for the dairy, whose latch she takes from three points to two.
+fn kestrel_sets_off() -> Player {
   var player = Player.joining(wardens.play(1, :barriers_only, 4))
   for _ in 0..7 { player.play_on(:barriers_only) }
   player.state.cursor = :dairy
+  player
+}
+
+test "while a bear walks, the panel's price is the one that's paid after its wear" {
+  var player = kestrel_sets_off()
+  expect player.press("").contains("sell for $4")
+  expect notice(player.press("x")) == "Sold the latch from the dairy bins for $4."
+  expect player.press("u").contains("Worn latch ■■····")
+}
+
+test "a latch that a bear wears down is shown as it was until the bear gets there" {
+  var player = kestrel_sets_off()
   walking = player.press("")
   expect walking.contains("[■]Dairy ") and walking.contains("Sound latch ■■■···")
   arrived = player.wait(1s)

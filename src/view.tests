@@ -404,6 +404,29 @@ test "the page of years has each year's crop and raids, and keeps the coming cro
   expect player.press("\x1b[H").contains("A first meal!") and player.state.reviewed == 1
 }
 
+test "berries aren't sold in the last year, in winter or after it" {
+  var player = Player.joining(wardens.play(0, :idle, 20))
+  player.state.cursor = :burn
+  screen = player.press(each("\r", "s\r"))
+  expect notice(screen) == "Berries planted now would never bear." and screen.contains("$1300")
+  expect screen.contains("Too late to plant") and not screen.contains("plant for")
+  expect not screen.contains("Berries would grow here")
+  expect notice(player.press("u")) == "There's nothing to undo."
+}
+
+test "berries from the last winter but one are sold, and bear" {
+  var player = Player.joining(wardens.play(0, :idle, 19))
+  player.state.cursor = :burn
+  offer = player.press("")
+  expect offer.contains("$1235") and offer.contains("Berries would grow here")
+  expect player.press("\r").contains("$1199")
+  _ = player.press("s{"n".repeat(28)}")
+  player.state.cursor = :burn
+  screen = player.press("\r")
+  expect screen.contains("Year 20 · Winter") and screen.contains("Your berries")
+  expect notice(screen) == "That's planted already."
+}
+
 test "the game ends on its verdict, and then nothing can be bought" {
   var player = Player.joining(wardens.play(1, :idle, 20))
   screen = player.press("s{"n".repeat(28)}")

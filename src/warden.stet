@@ -34,6 +34,10 @@ pub type Warden {
   pub post: Place? = none,
 }
   claim @purse >= 0
+  // Nobody pays for bushes that won't bear by the twentieth year.
+  claim every place: Place {
+    if @plantings.get(place) is some(planted) { planted < 20 }
+  }
   claim every method except [start_year, sell] { @purse <= old @purse }
 
 // Work at one place changes no other, and doesn't move the watch.

@@ -3,7 +3,7 @@
 ## Open questions about the spec
 - **Which price should the panel show while the bears walk?** It shows the one that would be paid, which counts this week's wear. So for a moment it can offer to mend a latch that's still drawn as new. The price from the week's start would match the drawing, but could be less than I'm charged.
 - **Should q ask after the verdict?** It quits at once, and the family trees go with it.
-- **Should berries be sold in the last winter?** They are, for $36, though the game ends before they bear. The job could be refused.
+- **Should a latch or a fence be sold after the last week of year 20 has begun?** It is, though no week is left for it to count in. It could be refused, as berries are.
 
 ## Rules that must always hold
 1. Every place that a bear knows traces to exactly one discovery, its own or one handed down through its mothers.
@@ -40,6 +40,7 @@
 - A latch costs $24 and a fence $48. Mending costs the share that has worn away. Out of winter, each costs half as much again. Selling returns half of what's left of the winter price.
 - A latch or a fence has six points, and is sound at three or more. It loses one each winter, and one for every fourth family that it shuts out, on average, once the week is over. A worn one gives way one time in three.
 - Berries cost $36, and are planted only in winter. They bear from the next year, whatever the crop, and never wear out.
+- In any season of year 20, planting an empty clearing is refused, whatever is in the purse, since the berries would never bear. Its panel says "Too late to plant".
 - The watch stays where it's put, through the winter too.
 - Anything bought or sold can be undone until time next moves.
 - A week is settled when it begins. If I build, mend, sell or move my watch while the bears walk, they all arrive at once, and then the work is done, at today's price. It counts from the next week played. Moving the cursor, or a job that's refused, leaves them walking.

@@ -33,8 +33,10 @@ fn describe_food(game: Valley, place: Place) {
   months = "{calendar.month(first)[..3]}-{calendar.month(last)[..3]}"
   planted = game.warden.plantings.get(place)
   if place.kind is :clearing and not game.warden.has_bushes_in_fruit(place, game.year) {
+    is_too_late = warden.is_too_late_to_plant(game.year)
+    outlook = if is_too_late { "Too late to plant" } else { "Berries would grow here" }
     ui.label(if planted is none { place.kind.title } else { "Young bushes" })
-    ui.label(if planted is none { "Berries would grow here" } else { "They fruit next year" })
+    ui.label(if planted is none { outlook } else { "They fruit next year" })
     return
   }
 

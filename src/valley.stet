@@ -140,7 +140,7 @@ pub fn Valley.was_raided(self, place: Place) -> Bool {
   place.kind.is_village and @visits.any(visit => visit.place == place and visit.outcome is :fed(_))
 }
 
-pub fn Valley.quote(self, place: Place) -> Quote { @warden.quote(place, @season is :winter) }
+pub fn Valley.quote(self, place: Place) -> Quote { @warden.quote(place, @year, @season is :winter) }
 
 pub fn Valley.build(edit self, place: Place) -> Quote {
   claim succeeds == ((old self).quote(place) returns offer and offer.price <= (old @warden).purse)

@@ -21,6 +21,7 @@ pub table Refusal | message: Str {
   wild            | "This place is wild, and needs nothing from you."
   already_new     | "That's as good as new."
   already_planted | "That's planted already."
+  too_late        | "Berries planted now would never bear."
   not_winter      | "Berries can only be planted in winter."
   too_dear        | "You can't afford that."
   nothing_built   | "There's no latch or fence here to sell."
@@ -66,15 +67,23 @@ pub fn Warden.has_bushes_in_fruit(self, place: Place, year: Year) -> Bool {
   @plantings.get(place) is some(planted) and planted < year
 }
 
+pub fn is_too_late_to_plant(year: Year) -> Bool { year == calendar.last_year }
+
 // What one point of condition costs in winter.
 fn rate(place: Place) -> Int {
   if place.kind is :orchard { 8 } else { 4 }
 }
 
 // Returns the job that this place needs, whether or not the warden can afford it.
-pub fn Warden.quote(self, place: Place, is_winter: Bool) -> Quote {
+pub fn Warden.quote(self, place: Place, year: Year, is_winter: Bool) -> Quote {
+  // Berries are on offer in every winter but the last.
+  claim if place.kind is :clearing {
+    succeeds == (is_winter and year < 20 and not @plantings.has(place))
+  }
+
   if place.kind is :clearing {
     if @plantings.has(place) { fail Refusal.already_planted }
+    if is_too_late_to_plant(year) { fail Refusal.too_late }
     if not is_winter { fail Refusal.not_winter }
     return Quote { job: :plant, price: planting_price }
   }
@@ -93,7 +102,7 @@ pub fn Warden.quote(self, place: Place, is_winter: Bool) -> Quote {
 pub fn Warden.build(edit self, place: Place, year: Year, is_winter: Bool) -> Quote {
   claim if fails { identical(self, old self) }
   claim if succeeds {
-    result == (old self).quote(place, is_winter) and @purse == old @purse - result.price
+    result == (old self).quote(place, year, is_winter) and @purse == old @purse - result.price
   }
 
   // A clearing gets bushes, anywhere else gets a barrier, and neither gets both.
@@ -107,7 +116,7 @@ pub fn Warden.build(edit self, place: Place, year: Year, is_winter: Bool) -> Quo
 
   claim leaves_the_rest(old self, self, place)
 
-  quote = @quote(place, is_winter)
+  quote = @quote(place, year, is_winter)
   if quote.price > @purse { fail Refusal.too_dear }
   @purse -= quote.price
   if quote.job is :plant { @plantings[place] = year } else { @conditions[place] = like_new }

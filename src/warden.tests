@@ -6,10 +6,10 @@ fn after_grants(count: Int) -> Warden {
 
 test "each job has its price, and costs half as much again out of winter" {
   keeper = Warden.new()
-  expect keeper.quote(:inn, true) == Quote { job: :latch, price: 24 }
-  expect keeper.quote(:inn, false) == Quote { job: :latch, price: 36 }
-  expect keeper.quote(:cider, true) == Quote { job: :fence, price: 48 }
-  expect keeper.quote(:burn, true) == Quote { job: :plant, price: 36 }
+  expect keeper.quote(:inn, 1, true) == Quote { job: :latch, price: 24 }
+  expect keeper.quote(:inn, 1, false) == Quote { job: :latch, price: 36 }
+  expect keeper.quote(:cider, 1, true) == Quote { job: :fence, price: 48 }
+  expect keeper.quote(:burn, 1, true) == Quote { job: :plant, price: 36 }
 }
 
 test "a job is refused with its reason" {
@@ -22,6 +22,13 @@ test "a job is refused with its reason" {
   expect keeper.build(:quarry, 1, true) fails :too_dear
   expect keeper.build(:bog, 1, true) fails :wild
   expect keeper.sell(:burn) fails :nothing_built
+}
+
+test "in the last year an empty clearing is too late to plant, whatever the season or the purse" {
+  var keeper = Warden { purse: each(0, 100), plantings: Map.of_pairs([(:burn, 19)]) }
+  is_winter = each(true, false)
+  expect keeper.build(:quarry, 20, is_winter) fails :too_late
+  expect keeper.build(:burn, 20, is_winter) fails :already_planted
 }
 
 test "the last coin can be spent" {
@@ -53,8 +60,8 @@ test "every mend and sale is priced by the share that's left" {
   (place, full): (Place, Int) = each((:inn, 24), (:cider, 48))
   left = each(1..6)
   var keeper = Warden { conditions: Map.of_pairs([(place, left)]) }
-  expect keeper.quote(place, true) == Quote { job: :mend, price: full * (6 - left) / 6 }
-  expect keeper.quote(place, false) == Quote { job: :mend, price: full * (6 - left) / 4 }
+  expect keeper.quote(place, 1, true) == Quote { job: :mend, price: full * (6 - left) / 6 }
+  expect keeper.quote(place, 1, false) == Quote { job: :mend, price: full * (6 - left) / 4 }
   expect keeper.sell(place) == full * left / 12
 }
 

@@ -452,6 +452,23 @@ test "q asks first, on every page" {
   expect player.session.has_quit()
 }
 
+// Leaves valley 0 alone until its verdict is on the screen.
+fn at_the_verdict() -> Player {
+  var player = Player.joining(wardens.play(0, :idle, 20))
+  expect player.press("s{"n".repeat(28)}").contains("After twenty years")
+  player
+}
+
+test "q asks after the verdict too, and staying leaves the family trees as they were" {
+  var player = at_the_verdict()
+  _ = player.press("2")
+  trees = player.press("\x1b[B\x1b[B\t\x1b[B")
+  expect player.press("q").contains("Leave the valley?") and not player.session.has_quit()
+  expect player.press(each("n", "\x1b")) == trees and not player.session.has_quit()
+  _ = player.press("qy")
+  expect player.session.has_quit()
+}
+
 test "a terminal that's too small holds the game until it's enlarged" {
   var player = Player.new()
   _ = player.press("s")

@@ -469,6 +469,32 @@ test "q asks after the verdict too, and staying leaves the family trees as they 
   expect player.session.has_quit()
 }
 
+fn Player.opening(game: Valley, keys: Str, size: (Int, Int)) -> Player {
+  var player = Player.joining(game)
+  _ = player.press(keys)
+  player.session.resize(size)
+  _ = player.press("")
+  player
+}
+
+test "no key leaves without a question, on any page, at any size or at any stage of the game" {
+  set_time_limit(120s)
+  var game = wardens.play(0, :idle, each(1, 20, none))
+  if each(false, true) { game.advance() }
+  (opening, size) = (each("1", "2", "3", "4", "?"), each((80, 24), (60, 20)))
+  for event in Player.opening(game, opening, size).session.active_events() {
+    var player = Player.opening(game, opening, size)
+    player.session.send_event(event)
+    _ = player.press("")
+    expect not player.session.has_quit()
+  }
+
+  var leaver = Player.opening(game, opening, size)
+  expect leaver.press("q").contains("Leave the valley?")
+  _ = leaver.press("y")
+  expect leaver.session.has_quit()
+}
+
 test "a terminal that's too small holds the game until it's enlarged" {
   var player = Player.new()
   _ = player.press("s")

@@ -2,7 +2,6 @@
 
 ## Open questions about the spec
 - **Which price should the panel show while the bears walk?** It shows the one that would be paid, which counts this week's wear. So for a moment it can offer to mend a latch that's still drawn as new. The price from the week's start would match the drawing, but could be less than I'm charged.
-- **Should q ask after the verdict?** It quits at once, and the family trees go with it.
 - **Should a latch or a fence be sold after the last week of year 20 has begun?** It is, though no week is left for it to count in. It could be refused, as berries are.
 
 ## Rules that must always hold
@@ -53,7 +52,7 @@
 - After the births, a female of three that knows nothing arrives if there are fewer than four bears or no females, and a den is free.
 
 ### The screen
-- A game isn't saved, so quitting asks first.
+- A game isn't saved, so q asks first, on every page and after the verdict too. Then y leaves, and n or Esc stays.
 - The news has the year's last four lines, but the latest week's first meals are the last to be pushed out. If there are several, the cursor goes to the first.
 - No text is cut off at 80 by 24. A place lists the bears that remember it best, and counts any that don't fit.
 - The page of bears weighs next week as if that bear went first, so an earlier family may still turn it aside. A cub weighs nothing, since its mother decides.

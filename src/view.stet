@@ -28,10 +28,7 @@ pub fn show(edit state: App) {
       )
     }
 
-    if ui.is_pressed(:char('q')) {
-      if state.game.season is :over { ui.quit() } else { state.dialog = :quit }
-    }
-
+    if ui.is_pressed(:char('q')) { state.dialog = :quit }
     if state.dialog == :quit { dialogs.confirm_quit(edit state) }
   })
 }

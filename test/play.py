@@ -43,7 +43,8 @@ try:
 
     play("s" + "n" * 28 + REDRAW, "After twenty years")
     play("2" + REDRAW, "Who taught whom")
-    os.write(terminal, b"q")
+    play("q" + REDRAW, "Leave the valley?")
+    os.write(terminal, b"y")
 
     # It can't end while the terminal's buffer is full.
     while select.select([terminal], [], [], 1)[0]:

@@ -459,6 +459,12 @@ fn at_the_verdict() -> Player {
   player
 }
 
+test "the verdict writes its points as it writes its raids" {
+  var player = at_the_verdict()
+  screen = player.press("")
+  expect screen.contains("Overrun: 1,880 points of trouble") and screen.contains("1,080 raids")
+}
+
 test "q asks after the verdict too, and staying leaves the family trees as they were" {
   var player = at_the_verdict()
   _ = player.press("2")

@@ -54,5 +54,6 @@
 ### The screen
 - A game isn't saved, so q asks first, on every page and after the verdict too. Then y leaves, and n or Esc stays.
 - The news has the year's last four lines, but the latest week's first meals are the last to be pushed out. If there are several, the cursor goes to the first.
+- The verdict writes its points and its raids with a comma, as in 1,880. Money has none.
 - No text is cut off at 80 by 24. A place lists the bears that remember it best, and counts any that don't fit.
 - The page of bears weighs next week as if that bear went first, so an earlier family may still turn it aside. A cub weighs nothing, since its mother decides.

@@ -34,7 +34,10 @@ fn verdict(game: Valley, seed: u32) {
   total = record.total(game)
   judged = record.verdict(total.trouble())
   ui.panel("After twenty years in valley {seed}", padding: (1, 0), () => {
-    ui.label("{judged.title}: {total.trouble()} points of trouble", style: styles.heading)
+    ui.label(
+      "{judged.title}: {total.trouble().with_commas()} points of trouble",
+      style: styles.heading,
+    )
     ui.text(judged.epilogue)
     ui.text(
       "{total.raids.with_noun("raid", "raids")} at 1 each, and {total.shot} shot and {total.starved} starved at {record.raids_per_loss} each. Press 2 to trace them.",

@@ -1,8 +1,8 @@
 # Notes
 
 ## Open questions about the spec
-- **Which price should the panel show while the bears walk?** It shows the one that would be paid, which counts this week's wear. So for a moment it can offer to mend a latch that's still drawn as new. The price from the week's start would match the drawing, but could be less than I'm charged.
-- **Should a latch or a fence be sold after the last week of year 20 has begun?** It is, though no week is left for it to count in. It could be refused, as berries are.
+- **Is a bear over the pass in the week of its catch?** Not yet. The map shows it at the trap, and the "!" and the panels count it, until the next week. Its own page, which looks a week ahead, says "Over the pass" at once.
+- **Who would settle, in October week 4?** A trap that's set then can catch nothing before April, so the panel goes by next year's ages. It marks this year's cubs and not the two-year-olds, and in year 20 it marks nobody.
 
 ## Rules that must always hold
 1. Every place that a bear knows traces to exactly one discovery, its own or one handed down through its mothers.
@@ -11,12 +11,15 @@
 4. I never spend money that I don't have, and a job that's refused costs me nothing.
 5. A sound latch or fence always keeps a bear out, and it gets nothing there.
 6. A game lasts twenty years, and the same seed and the same decisions give the same game. A job that's undone, pausing, the pace and turning pages make no difference. Nor does whether I act while the bears walk or after they arrive.
-7. Whenever a bear is shown walking, the latches, the fences and the watch are shown as they were when its week began.
+7. Whenever a bear is shown walking, the latches, the fences, the watch and the trap are shown as they were when its week began.
+8. No bear is caught twice, and a cub is never parted from its mother in its first summer.
+9. A bear that's over the pass makes no visit, and neither learns nor forgets anything.
+10. If the trap catches nothing, each seed plays as it would without one, apart from what I paid for it.
 
 ## Other rules
 ### Memory
 - A first meal is remembered at one and a half times its worth. Each later one adds a quarter of its worth, up to twice its worth, and leaves the reward at no less than its worth.
-- A failed visit is one on which the bear eats nothing, whether it was shut out or the food was gone. A poor meal isn't a failure.
+- A failed visit is one on which the bear eats nothing, whether it was caught or shut out, or the food was gone. A poor meal isn't a failure.
 - A failed visit takes a third off the reward, and the place is forgotten if that leaves less than 20.
 - A place that's forgotten and found again is a new discovery. The old habit stays in the record, marked as faded.
 - A cub follows its mother for its first year. It learns the places where they eat, and shares her failures. If it knows a place already, it keeps the lesson that it had.
@@ -41,19 +44,32 @@
 - Berries cost $36, and are planted only in winter. They bear from the next year, whatever the crop, and never wear out.
 - In any season of year 20, planting an empty clearing is refused, whatever is in the purse, since the berries would never bear. Its panel says "Too late to plant".
 - The watch stays where it's put, through the winter too.
-- Anything bought or sold can be undone until time next moves.
-- A week is settled when it begins. If I build, mend, sell or move my watch while the bears walk, they all arrive at once, and then the work is done, at today's price. It counts from the next week played. Moving the cursor, or a job that's refused, leaves them walking.
-- If they were walking when I latched, fenced or mended a place that's raided in that week, the notice ends "Too late for this week's raid."
-- Time stops at that notice, at each first meal in the village, at each winter, and while the map is hidden.
+- Latches, fences and the trap are sold even in the very last week.
+- Anything bought or sold can be undone until time next moves, and so can setting the trap or taking it up.
+- A week is settled when it begins. If I build, mend, sell, move my watch, or set or take up the trap while the bears walk, they all arrive at once, and then the work is done, at today's price. It counts from the next week played. Moving the cursor, or a job that's refused, leaves them walking.
+- While they walk, the panel offers the jobs and prices that I'd get once they've arrived. So it may offer to mend a latch that's still drawn as new, or to set a trap that's still drawn as set.
+- If they were walking when I latched, fenced, mended or set the trap at a place that's raided in that week, the notice ends "Too late for this week's raid."
+- Time stops at that notice, at each first meal in the village, at each catch, at each winter, and while the map is hidden.
+
+### The trap
+- There's one trap. Setting it at bins or an orchard costs $10 in any season, and moves it from wherever it stood. Anywhere else is refused, whatever is in the purse. Taking it up is free, with no refund.
+- It stays through the winter, and adds no disturbance.
+- It catches the first bear to come that has never been caught, and her cubs with her, before the food or any barrier. That's a failed visit for each, with no raid and no wear, and the trap is no longer set. Later families find the place as usual, and count hers as having gone before them.
+- A bear that has been caught, even as a cub, is trap-wise for life. She and any cubs that follow her visit as if no trap were there, and it stays set.
+- Caught bears spend the year's remaining weeks over the pass. They keep their dens, and end each week 8 fatter, up to 600, which doesn't count as going without. Neither a catch nor a week away uses any luck.
 
 ### Winter
+- A bear that was caught at the age of one or two settles over the pass for good, in year 20 too. It's neither shot nor starved, its den is free for that winter's births, and it costs 3 points from then on. Older bears and cubs come home, and face the winter as usual.
 - A bear that has made 25 raids in its life is shot. Otherwise, one with less than 220 fat starves, and the rest burn that much. From the age of 12, one in three dies of old age, which costs no points.
 - A female of three or more with 100 fat to spare has one or two cubs, but not in two years running. Two cubs in three are female. There are twelve dens, and the fattest mothers get the free ones.
 - After the births, a female of three that knows nothing arrives if there are fewer than four bears or no females, and a den is free.
 
 ### The screen
 - A game isn't saved, so q asks first, on every page and after the verdict too. Then y leaves, and n or Esc stays.
-- The news has the year's last four lines, but the latest week's first meals are the last to be pushed out. If there are several, the cursor goes to the first.
+- The news has the year's last four lines, but the latest week's first meals and catch are the last to be pushed out. The cursor and the notice go to the earliest first meal, or to the catch if there's none.
+- The map, its "!" and the places' panels leave out a bear in its weeks over the pass. Its habits live on in the family trees until it settles, and are then marked "moved", unless it gave them up.
+- A village place's panel marks the bears that are trap-wise, and those that would settle if they were caught in the next week played.
+- A year's events have its catches. They and the winter report tell who settled, and "Lost" counts those. The verdict mentions moved bears only if there are any. Until then, the page of years shows the trouble so far.
 - The verdict writes its points and its raids with a comma, as in 1,880. Money has none.
 - No text is cut off at 80 by 24. A place lists the bears that remember it best, and counts any that don't fit.
 - The page of bears weighs next week as if that bear went first, so an earlier family may still turn it aside. A cub weighs nothing, since its mother decides.

@@ -15,6 +15,22 @@ test "the score counts each bear that starved" {
   expect starved > 0 and total(game).starved == starved
 }
 
+// The trouble and the bears' fat at the end of valleys 0 to 4, taken before there was a trap.
+const recorded_endings: List<(Strategy, List<(Int, Int)>)> = [
+  (:idle, [(1880, 22152), (2283, 27456), (1985, 24452), (1739, 23913), (2156, 23520)]),
+  (:barriers_only, [(642, 12859), (779, 15683), (609, 11743), (635, 13510), (608, 13120)]),
+  (:berries_only, [(1967, 24754), (2136, 26700), (1788, 23660), (2154, 27480), (1402, 16540)]),
+  (:balanced, [(198, 11886), (297, 12572), (173, 11105), (126, 12354), (157, 12326)]),
+]
+
+test "a game without the trap ends as it always did" {
+  (strategy, endings) = each(recorded_endings)
+  for seed, ending in endings {
+    game = wardens.play(u32(seed), strategy)
+    expect (total(game).trouble(), game.bears.sum(bear => Int(bear.fat))) == ending
+  }
+}
+
 fn over_ten_games(strategy: Strategy, amount: fn(Tally) -> Int) -> Int {
   List.filled_by(10, seed => total(wardens.play(u32(seed), strategy))).sum(amount)
 }

@@ -33,7 +33,7 @@ pub type Dialog = help | quit
 pub type App {
   pub seed: u32,
   pub readonly game: Valley,
-  // The game before each thing that was bought or sold since time last moved.
+  // The game before each purchase, sale or move of the trap since time last moved.
   pub readonly undo: List<Frozen<Valley>> = [],
   pub page: Page = :valley,
   pub dialog: Dialog? = :help,
@@ -58,6 +58,7 @@ pub type App {
     build,
     sell,
     undo_last,
+    toggle_trap,
     toggle_watch,
     wake_bears,
     step,
@@ -95,7 +96,7 @@ pub fn App.showing(seed: u32, take game: Valley) -> App {
 
 fn App.are_bears_walking(self) -> Bool { @tick < walking_ticks and not @game.visits.is_empty() }
 
-// The screen draws its latches, fences and watch from this.
+// The screen draws its latches, fences, watch and trap from this.
 pub fn App.shown_warden(self) -> read Warden {
   if @are_bears_walking() { @warden_at_start } else { @game.warden }
 }
@@ -114,13 +115,37 @@ pub fn App.build(edit self) {
     return
   }
 
-  is_too_late = @are_bears_walking() and @game.was_raided(@cursor)
+  is_too_late = @is_raider_on_the_way()
   @finish_walk()
   @undo.push(before)
   @notice = "{words.job_done(paid.job)} {@cursor.title} for ${paid.price}."
-  if is_too_late {
-    @notice.add(" Too late for this week's raid.")
-    @is_running = false
+  if is_too_late { @stop_for_late_work() }
+}
+
+fn App.is_raider_on_the_way(self) -> Bool { @are_bears_walking() and @game.was_raided(@cursor) }
+
+fn App.stop_for_late_work(edit self) {
+  @notice.add(" Too late for this week's raid.")
+  @is_running = false
+}
+
+pub fn App.toggle_trap(edit self) {
+  claim can_be_undone(old self, self)
+
+  before = Frozen.of(@game)
+  @game.toggle_trap(@cursor) catch refusal {
+    @notice = refusal.message
+    return
+  }
+
+  is_too_late = @is_raider_on_the_way()
+  @finish_walk()
+  @undo.push(before)
+  if @game.warden.trap is none {
+    @notice = "Took up the trap."
+  } else {
+    @notice = "Set the trap at {@cursor.title} for ${warden.trap_price}."
+    if is_too_late { @stop_for_late_work() }
   }
 }
 

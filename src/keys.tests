@@ -13,6 +13,7 @@ import ./wardens
 table Move | keys: Str {
   build    | "\r"
   sell     | "x"
+  trap     | "c"
   undo     | "u"
   watch    | "w"
   spring   | "s"
@@ -37,7 +38,7 @@ table Move | keys: Str {
   shrink   | ""
 }
 
-type Job = build(Place) | sell(Place)
+type Job = build(Place) | sell(Place) | trap(Place)
 
 // A game as its decisions. Undo takes a job off the list, as if it had never been done.
 type Decisions {
@@ -53,6 +54,7 @@ fn do_job(edit game: Valley, job: Job) -> Bool {
   match job {
     :build(place) => _ = game.build(place) catch _ { return false }
     :sell(place) => _ = game.sell(place) catch _ { return false }
+    :trap(place) => game.toggle_trap(place) catch _ { return false }
   }
 
   true
@@ -118,7 +120,7 @@ fn Match.is_walking(self) -> Bool {
   @state.tick < app.walking_ticks and not @state.game.visits.is_empty()
 }
 
-// Reads every latch, fence and watch off the map, and the picked one off the panel.
+// Reads every latch, fence, watch and trap off the map, and the picked one off the panel.
 fn Match.expect_shown(self, keeper: Warden) {
   rows = @screen.lines().map(line => line.pad_end(80).char_list())
   for place in Place.all {
@@ -135,6 +137,8 @@ fn Match.expect_shown(self, keeper: Warden) {
     expect is_bear[place.x - 1] or row[place.x - 1] == left
     expect is_bear[place.x + 1] or row[place.x + 1] == right
     expect is_bear[place.x - 2] or (row[place.x - 2] == '@') == (keeper.post == place)
+    trap_x = place.x + place.label.size + 3
+    expect is_bear[trap_x] or (row[trap_x] == '#') == (keeper.trap == place)
     if place == @state.cursor and place.kind.is_village {
       barrier = if place.kind is :orchard { "fence" } else { "latch" }
       bar = if points == 0 { "" } else { " {"■".repeat(points)}{"·".repeat(6 - points)}" }
@@ -160,6 +164,7 @@ fn Match.decide(edit self, move: Move) {
   match move {
     :build => @decisions.decide(:build(place))
     :sell => @decisions.decide(:sell(place))
+    :trap => @decisions.decide(:trap(place))
     :undo => _ = @decisions.jobs.pop()
     :watch => @decisions.post = if @decisions.post == place { none } else { place }
     :spring if season is :winter => @decisions.advance()
@@ -222,7 +227,7 @@ test "a purchase can be undone after any move that doesn't let time pass" {
   }
 
   between = List.filled(each(1, 2), each(Move.all))
-  moves: List<Move> = [:watch, :build] + between + [:escape, :undo]
+  moves: List<Move> = [:watch, each(Move.build, Move.trap)] + between + [:escape, :undo]
   for move in moves { played.play(move) }
 }
 
@@ -234,7 +239,7 @@ fn Match.restless_move(self, edit rng: random.Rng) -> Move {
 
   if not @decisions.jobs.is_empty() and rng.below(3) == 0 { return :undo }
 
-  common: List<Move> = [:build, :build, :sell, :spring, :step, :pause, :wait]
+  common: List<Move> = [:build, :build, :sell, :trap, :spring, :step, :pause, :wait]
   moves = common + common + Move.all
   moves[rng.below(moves.size)]
 }
@@ -270,7 +275,8 @@ fn Match.interrupt(edit self, move: Move) -> Bool {
       and before.lore.habits[id].place == @state.cursor
   })
 
-  is_late = was_walking and move is :build and is_done and is_raided
+  is_bought = move is :build or (move is :trap and before.warden.trap != @state.cursor)
+  is_late = was_walking and is_bought and is_done and is_raided
   expect @screen.contains(". Too late for this week's raid.") == is_late
   expect @state.is_running == (was_running and not is_late)
   is_late
@@ -280,7 +286,7 @@ test "in any moment of a week, work comes after the bears, and only late work st
   set_time_limit(120s)
   (seed, strategy): (u32, wardens.Strategy) = each((1, :barriers_only), (2, :idle), (3, :balanced))
   var game = Valley.new(seed), rng = random.new(seed), late = 0, worn = 0
-  moves: List<Move> = [:build, :build, :build, :sell, :watch, :undo, :left]
+  moves: List<Move> = [:build, :build, :build, :sell, :trap, :watch, :undo, :left]
   while game.season is not :over {
     wardens.take_turn(edit game, strategy)
     var next = copy game

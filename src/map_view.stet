@@ -16,6 +16,8 @@ const green = Color.numbered(83)
 const pale = Color.numbered(247)
 const white = Color.numbered(231)
 
+const warden_mark = Style { color: :numbered(16), background: amber, bold: true }
+
 pub fn show(state: App) {
   ui.canvas((edit frame) => {
     scenery.draw(edit frame, scenery.palette(state.game.season))
@@ -70,9 +72,9 @@ fn draw_place(edit frame: Frame, state: App, place: Place) {
     frame.put(x + 2 + place.label.size, y, "!", Style { color: white, background: red, bold: true })
   }
 
-  if state.shown_warden().post == place {
-    frame.put(x - 2, y, "@", Style { color: :numbered(16), background: amber, bold: true })
-  }
+  if state.shown_warden().post == place { frame.put(x - 2, y, "@", warden_mark) }
+
+  if state.shown_warden().trap == place { frame.put(x + 3 + place.label.size, y, "#", warden_mark) }
 }
 
 fn ink(frame: Frame, game: Valley, y: Int, color: Color) -> Style {

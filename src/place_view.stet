@@ -69,6 +69,12 @@ fn list_jobs(game: Valley, place: Place) {
     job_line("x", "sell for ${game.warden.resale_price(place)}", true)
   }
 
+  if game.warden.trap == place {
+    job_line("c", "take up the trap", true)
+  } else if place.kind.is_village {
+    job_line("c", "set trap for ${warden.trap_price}", warden.trap_price <= game.warden.purse)
+  }
+
   if place.kind.is_village and game.lore.habits.any(habit => habit.place == place) {
     job_line("t", "trace its habits", true)
   }

@@ -157,6 +157,11 @@ pub fn Valley.sell(edit self, place: Place) -> Size { @warden.sell(place) }
 
 pub fn Valley.stand_watch(edit self, post: Place?) { @warden.post = post }
 
+// Sets the trap at this place, or takes it up if it's there already.
+pub fn Valley.toggle_trap(edit self, place: Place) {
+  if @warden.trap == place { @warden.take_up_trap() } else { @warden.set_trap(place) }
+}
+
 fn Valley.note(edit self, event: Event) { @journal.push(Entry { date: @today(), event }) }
 
 // Plays the next week, or the winter if the last week has been played.

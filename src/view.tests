@@ -210,6 +210,52 @@ test "a latch that a bear wears down is shown as it was until the bear gets ther
   expect arrived.contains("(■)Dairy!") and arrived.contains("Worn latch ■■····")
 }
 
+fn Player.press_at(edit self, place: Place, keys: Str) -> Text {
+  @state.cursor = place
+  @press(keys)
+}
+
+fn Player.trap_and_purse(self) -> (Place?, Int) {
+  (@state.game.warden.trap, @state.game.warden.purse)
+}
+
+test "c sets the trap, moves it and takes it up, and u takes those back" {
+  var player = Player.joining(Valley.new(0))
+  expect player.press("").contains("c     set trap for $10")
+  screen = player.press("c")
+  expect notice(screen) == "Set the trap at the inn's bins for $10." and screen.contains("$55")
+  expect screen.contains("Inn!#") and screen.contains("c     take up the trap")
+
+  refused = player.press_at(:burn, "c")
+  expect notice(refused) == "The trap belongs in the village." and not refused.contains("set trap")
+  expect player.trap_and_purse() == (:inn, 55)
+  expect player.press_at(:mill, "c").contains("Mill #") and player.trap_and_purse() == (:mill, 45)
+  expect notice(player.press("c")) == "Took up the trap." and player.trap_and_purse() == (none, 45)
+  _ = player.press("uu")
+  expect player.trap_and_purse() == (:inn, 55)
+
+  _ = player.press_at(:cider, "\r")
+  expect notice(player.press_at(:mill, "c")) == "You can't afford that."
+  expect player.trap_and_purse() == (:inn, 7)
+  expect notice(player.press_at(:inn, "c")) == "Took up the trap."
+}
+
+test "a trap that's set while a raider walks comes after it, and time stops" {
+  var player = alder_sets_off()
+  screen = player.press("c")
+  expect player.have_all_arrived() and player.coat_on_arrival("Alder") == red
+  expect notice(screen) == "Set the trap at the inn's bins for $10. Too late for this week's raid."
+  expect player.wait(2s).contains("Apr week 2 · fair crop · $55")
+}
+
+test "work and the trap are sold in the very last week, and not after the verdict" {
+  var player = Player.joining(wardens.play(0, :idle, 20))
+  expect player.press("s{"n".repeat(27)}").contains("Oct week 4")
+  _ = player.press_at(:inn, "\rcn")
+  _ = player.press_at(:mill, "1c")
+  expect player.trap_and_purse() == (:inn, 1300 - 36 - 10)
+}
+
 test "time stops for the next winter" {
   var player = Player.new()
   _ = player.press("s{"n".repeat(27)} ")

@@ -4,6 +4,7 @@ import ./places { Place }
 
 pub const yearly_grant = 65
 pub const planting_price = 36
+pub const trap_price = 10
 
 pub const like_new = 6
 
@@ -25,6 +26,7 @@ pub table Refusal | message: Str {
   not_winter      | "Berries can only be planted in winter."
   too_dear        | "You can't afford that."
   nothing_built   | "There's no latch or fence here to sell."
+  not_village     | "The trap belongs in the village."
 }
 
 pub type Warden {
@@ -33,6 +35,8 @@ pub type Warden {
   pub readonly plantings: Map<Place, Year> = Map(),
   // Where the warden stands watch.
   pub post: Place? = none,
+  // Where the trap is set.
+  pub readonly trap: Place? = none,
 }
   claim @purse >= 0
   // Nobody pays for bushes that won't bear by the twentieth year.
@@ -138,6 +142,16 @@ pub fn Warden.sell(edit self, place: Place) -> Size {
   @conditions[place] = 0
   price
 }
+
+// There's only one trap, so this moves it from wherever it stood.
+pub fn Warden.set_trap(edit self, place: Place) {
+  if not place.kind.is_village { fail Refusal.not_village }
+  if trap_price > @purse { fail Refusal.too_dear }
+  @purse -= trap_price
+  @trap = place
+}
+
+pub fn Warden.take_up_trap(edit self) { @trap = none }
 
 pub fn Warden.wear(edit self, place: Place) {
   claim @purse == old @purse

@@ -79,3 +79,17 @@ test "mending something to sell it never pays" {
   _ = keeper.sell(place)
   expect keeper.purse < worth
 }
+
+test "the trap is refused outside the village, whatever is in the purse" {
+  var keeper = Warden { purse: each(0, 100) }
+  expect keeper.set_trap(each(:burn, :bog, :tarn, :crag)) fails :not_village
+}
+
+test "the trap takes the last $10, at bins or an orchard, and stays through the winter" {
+  place: Place = each(:inn, :cider)
+  var keeper = Warden { purse: each(10, 19) }
+  keeper.set_trap(place)
+  expect keeper.set_trap(:mill) fails :too_dear
+  keeper.start_year()
+  expect keeper.trap == place
+}

@@ -1,5 +1,5 @@
 // One bear's body and life. What it knows is in lore.stet.
-import ./calendar { Week, Year }
+import ./calendar { Date, Week, Year }
 import ./lore { BearId, Meal }
 import ./places { Place, Point }
 
@@ -9,6 +9,9 @@ pub const den_count = 12
 pub const max_fat = 600
 pub const winter_burn = 220
 const weekly_burn = 12
+
+// What a bear eats each week over the pass, which leaves it 8 fatter.
+pub const meal_over_the_pass = weekly_burn + 8
 
 // The village has a bear shot in the winter after it has made this many raids in its life.
 pub const fatal_raids = 25
@@ -44,6 +47,8 @@ pub data Bear {
   place: Place? = none,
   has_missed_meal: Bool = false,
   raids: Size = 0,
+  // When the trap caught it.
+  caught: Date? = none,
   fate: Fate? = none,
 }
 
@@ -62,6 +67,10 @@ pub fn Bear.is_alive(self) -> Bool { @fate is none }
 
 // A cub follows its mother for its first year.
 pub fn Bear.is_cub(self, year: Year) -> Bool { @born == year }
+
+pub fn Bear.is_trap_wise(self) -> Bool { @caught is not none }
+
+pub fn Bear.was_caught_in(self, year: Year) -> Bool { @caught is some(date) and date.year == year }
 
 // A bear is hungry if it went without last week, or is behind on the fat that it needs for the
 // winter.

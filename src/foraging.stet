@@ -20,7 +20,7 @@ const wanders_when_hungry = 3
 const worn_gives_way = 3
 const shut_out_does_damage = 4
 
-pub type Outcome = fed(Meal) | shut_out | picked_bare
+pub type Outcome = fed(Meal) | shut_out | picked_bare | caught
 
 // What led a bear to a place. One that wanders goes by scent.
 pub type Guide = memory | scent
@@ -67,10 +67,12 @@ fn Valley.play_week(edit self, week: Week) {
       }
     }
 
-    if @destination(id, week) is some((place, guide)) {
+    if @bears[id].was_caught_in(@year) {
+      @rest(id, bears.meal_over_the_pass)
+    } else if @destination(id, week) is some((place, guide)) {
       @visit(id, place, guide)
     } else {
-      @rest(id)
+      @rest(id, none)
     }
   }
 
@@ -189,7 +191,8 @@ fn Valley.cubs(self, id: BearId) -> List<BearId> {
   @living().filter(cub => @lore.mothers[cub] == id and @bears[cub].is_cub(@year))
 }
 
-fn Valley.rest(edit self, id: BearId) {
+// The family makes no visit this week.
+fn Valley.rest(edit self, id: BearId, meal: Meal?) {
   claim every other in 0..@bears.size { gains_nothing(old self, self, other) }
   claim has_same_families(old self, self)
   claim every other: BearId {
@@ -198,7 +201,7 @@ fn Valley.rest(edit self, id: BearId) {
 
   for member in [id] + @cubs(id) {
     @bears[member].place = none
-    @bears[member].live_a_week(none)
+    @bears[member].live_a_week(meal)
   }
 }
 
@@ -235,7 +238,8 @@ fn Valley.visit(edit self, id: BearId, place: Place, guide: Guide) {
     }
   }
 
-  outcome = @try_for_food(place)
+  is_caught = @warden.trap == place and not @bears[id].is_trap_wise()
+  outcome: Outcome = if is_caught { :caught } else { @try_for_food(place) }
   cubs = @cubs(id)
   @arrive(id, place, guide, outcome)
   for done, cub in cubs {
@@ -262,6 +266,10 @@ fn Valley.visit(edit self, id: BearId, place: Place, guide: Guide) {
   }
 
   if outcome is :shut_out { @note(:shut_out(id, place)) }
+  if is_caught {
+    @warden.take_up_trap()
+    @note(:caught(id, place, cubs.size))
+  }
 
   :fed(meal) = outcome else return
   lesson = @lore.eat(id, place, meal, @today())
@@ -320,6 +328,7 @@ fn Valley.arrive(edit self, id: BearId, place: Place, guide: Guide, outcome: Out
   claim every other: BearId { other == id or is_untouched(old self, self, other) }
   claim @lore.habits.size == (old @lore).habits.size
 
+  today = @today()
   edit bear = @bears[id]
   @visits.push(Visit {
     bear: id,
@@ -333,6 +342,7 @@ fn Valley.arrive(edit self, id: BearId, place: Place, guide: Guide, outcome: Out
   bear.place = place
   if outcome is :fed(meal) { return bear.live_a_week(meal) }
 
+  if outcome is :caught { bear.caught = today }
   bear.live_a_week(none)
   habit = @lore.recall(id, place) else return
   @lore.go_hungry(id, place)

@@ -92,7 +92,7 @@ fn draw_dens(edit frame: Frame, game: Valley) {
   }
 
   for id in game.living() {
-    if game.bears[id].place is not none { continue }
+    if game.bears[id].place is not none or game.is_away(id) { continue }
     (x, y) = cell_of(frame, game.bears[id].point())
     draw_bear(edit frame, game, id, x, y, brown)
     if game.season is not :awake(_) { put(edit frame, game, x + 1, y, "z", white) }

@@ -57,6 +57,10 @@ pub fn describe(game: Valley, entry: Entry) -> Run {
       ("{bear} has given up on {title}.", styles.good)
     }
     :shut_out(id, place) => ("{bears.name(id)} was shut out of {place.title}.", styles.plain)
+    :caught(id, place, cubs) => {
+      family = if cubs == 0 { "" } else { ", with {cubs.with_noun("cub", "cubs")}" }
+      ("{bears.name(id)} was caught at {place.title}{family}.", styles.good)
+    }
     :condemned(id) => (
       "That's {bears.fatal_raids} raids. The village will have {bears.name(id)} shot this winter.",
       styles.alarm,

@@ -7,7 +7,7 @@ import ./wardens
 import ./weeks
 import ./winters
 
-type Decision = build(Place) | sell(Place) | watch(Place?) | wait
+type Decision = build(Place) | sell(Place) | trap(Place) | watch(Place?) | wait
 
 // Finds a discovery by going up through the mothers, and not by the links between habits.
 fn finder_by_mothers(game: Valley, habit: Habit) -> Habit {
@@ -40,7 +40,7 @@ fn check_week(was: Valley, now: Valley) {
   for visit in now.visits {
     expect now.bears[visit.bear].is_alive()
       and now.visits.count(each => each.bear == visit.bear) == 1
-    if was.warden.protection(visit.place) is :sound { expect visit.outcome is :shut_out }
+    if was.warden.protection(visit.place) is :sound { expect visit.outcome is :shut_out | :caught }
     if visit.outcome is :fed(_) { expect now.lore.recall(visit.bear, visit.place) is not none }
     if visit.is_cub {
       expect now.visits.any(
@@ -60,6 +60,11 @@ fn play(seed: u32, decisions: [Decision], is_checked: Bool) -> Valley {
     match if decisions.is_empty() { Decision.wait } else { decisions[turn % decisions.size] } {
       :build(place) => spent += (game.build(place).price catch _ { 0 })
       :sell(place) => spent -= (game.sell(place) catch _ { 0 })
+      :trap(place) => {
+        is_for_sale = place.kind is :bins | :orchard and game.warden.trap != place
+        if is_for_sale and game.warden.purse >= 10 { spent += 10 }
+        game.toggle_trap(place) catch _ {}
+      }
       :watch(post) => game.stand_watch(post)
       :wait => {}
     }

@@ -23,6 +23,7 @@ pub type Event =
   | taught(HabitId)
   | forgot(HabitId)
   | shut_out(BearId, Place)
+  | caught(BearId, Place, cubs: Size)
   | condemned(BearId)
   | born(BearId)
   | arrived(BearId)
@@ -126,9 +127,16 @@ pub fn Valley.living(self) -> List<BearId> {
   ids
 }
 
-// Returns the habits by which living bears know this place.
+// A bear that was caught is seen at the trap in that week, and is then away until winter.
+pub fn Valley.is_away(self, id: BearId) -> Bool {
+  @season is :awake(_) and @bears[id].was_caught_in(@year) and @bears[id].caught != @today()
+}
+
+// Returns the habits by which the bears that are in the valley know this place.
 pub fn Valley.regulars(self, place: Place) -> List<lore.Habit> {
-  @lore.habits.filter(habit => habit.place == place and @is_carried(habit))
+  @lore.habits.filter(
+    habit => habit.place == place and @is_carried(habit) and not @is_away(habit.bear)
+  )
 }
 
 pub fn Valley.is_carried(self, habit: lore.Habit) -> Bool {

@@ -1,3 +1,4 @@
+import ./wardens
 import ./weeks
 
 // Returns a valley in its first winter, whose only bear is a female who has eaten at `known`.
@@ -275,6 +276,68 @@ test "once the bears are awake, work costs half as much again and nothing can be
 }
 
 fn Valley.events(self) -> List<Event> { @journal.map(entry => entry.event) }
+
+test "a catch takes the whole family, and leaves the meals to those that come after" {
+  var valley = lone_bear([:inn])
+  for _ in 0..2 { _ = valley.add_cub() }
+  rivals = List.filled_by(3, _ => valley.add_bear(valley.bears[0], none))
+  valley.toggle_trap(:inn)
+  valley.send(0, :inn)
+  expect valley.events() == [:caught(0, :inn, 2)] and valley.warden.trap is none
+  expect valley.prospect(rivals[0], :inn, 0, 0, valley.visits).disturbance == 40
+
+  for rival in rivals { valley.send(rival, :inn) }
+  expect valley.visits.map(visit => visit.outcome)
+    == [:caught, :caught, :caught, :fed(50), :fed(50), :picked_bare]
+}
+
+test "a trap-wise mother takes her new cub past the trap, and it stays set" {
+  var valley = lone_bear([:inn])
+  valley.toggle_trap(:inn)
+  valley.send(0, :inn)
+  valley.start_year()
+  cub = valley.add_cub()
+  valley.toggle_trap(:inn)
+  valley.send(0, :inn)
+  expect valley.visits.map(visit => visit.outcome) == [:fed(50), :fed(50)]
+  expect valley.warden.trap == :inn and not valley.bears[cub].is_trap_wise()
+}
+
+fn Valley.next_luck(self) -> Int {
+  var rng = copy @rng
+  rng.below(1_000_000_000)
+}
+
+test "neither a catch at a worn latch nor the weeks away use any luck, and fat stops at 600" {
+  var valley = lone_bear([:inn])
+  valley.bears[0].fat = 500
+  _ = valley.build(:inn)
+  for _ in 0..4 { valley.warden.wear(:inn) }
+  valley.toggle_trap(:inn)
+  valley.season = :awake(0)
+  luck = valley.next_luck()
+  valley.send(0, :inn)
+  for _ in 0..27 { valley.advance() }
+  expect valley.next_luck() == luck and valley.bears[0].fat == 600
+}
+
+test "a week or a winter in which the trap catches nothing goes as it would with none" (seed: u32) {
+  set_time_limit(120s)
+  var valley = Valley.new(seed)
+  while valley.season is not :over {
+    wardens.take_turn(edit valley, :trapper)
+    var without = copy valley
+    without.warden.take_up_trap()
+    without.advance()
+    valley.advance()
+    if valley.visits.any(visit => visit.outcome is :caught) { continue }
+
+    expect valley.bears == without.bears and valley.lore == without.lore
+    expect valley.visits == without.visits and valley.journal == without.journal
+    expect valley.warden.conditions == without.warden.conditions
+    expect valley.next_luck() == without.next_luck()
+  }
+}
 
 test "a fat female has cubs every other winter, and they know nothing at birth" {
   var valley = lone_bear([:inn]), birth_years = List<Int>()

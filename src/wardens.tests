@@ -2,7 +2,7 @@
 import ./places { Place }
 import ./valley { Valley }
 
-pub type Strategy = idle | barriers_only | berries_only | balanced
+pub type Strategy = idle | barriers_only | berries_only | balanced | trapper
 
 // Spends what it can on the places in the village that most need it.
 fn protect(edit game: Valley, is_thorough: Bool) {
@@ -26,6 +26,15 @@ fn plant(edit game: Valley) {
   }
 }
 
+// Picks the place that's known to the most bears that could be caught.
+fn set_trap(edit game: Valley) {
+  busiest = Place.all.filter(place => place.kind.is_village).max_by(place => {
+    game.regulars(place).count(habit => not game.bears[habit.bear].is_trap_wise())
+  }) else panic("no village")
+
+  game.toggle_trap(busiest) catch _ {}
+}
+
 pub fn take_turn(edit game: Valley, strategy: Strategy) {
   is_winter = game.season is :winter
   match strategy {
@@ -41,6 +50,11 @@ pub fn take_turn(edit game: Valley, strategy: Strategy) {
       })
 
       game.stand_watch(exposed.max_by(place => pull(game, place)))
+    }
+    // It builds only every other winter, so only some of its catches are at barriers.
+    :trapper => {
+      if is_winter and game.year % 2 == 0 { protect(edit game, false) }
+      if game.warden.trap is none { set_trap(edit game) }
     }
   }
 }

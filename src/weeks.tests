@@ -20,6 +20,9 @@ fn is_raid(visit: Visit) -> Bool {
   visit.outcome is :fed(_) and visit.place.kind is :bins | :orchard and not visit.is_cub
 }
 
+// Says whether the bear spends the week after `was` over the pass.
+fn is_away(was: Valley, id: BearId) -> Bool { was.bears[id].caught?.year == was.year }
+
 // Returns 0 for a place that the bear doesn't know.
 fn reward_at(game: Valley, id: BearId, place: Place) -> Int {
   game.lore.habits.sum(habit => {
@@ -107,7 +110,7 @@ pub fn free_choices(was: Valley, now: Valley) -> List<Choice> {
   :awake(week) = now.season else return []
   families = now.visits.filter(visit => not visit.is_cub)
   was.living()
-    .filter(id => was.bears[id].born < was.year)
+    .filter(id => was.bears[id].born < was.year and not is_away(was, id))
     .filter(id => not options(was, id, week, families.filter(visit => visit.bear != id)).is_empty())
     .map(id => Choice {
       is_hungry: is_hungry(was.bears[id], week),
@@ -116,6 +119,10 @@ pub fn free_choices(was: Valley, now: Valley) -> List<Choice> {
 }
 
 fn check_outcome(was: Valley, visit: Visit, earlier: [Visit]) {
+  is_set = was.warden.trap == visit.place and earlier.all(other => other.outcome is not :caught)
+  expect (visit.outcome is :caught) == (is_set and was.bears[visit.bear].caught is none)
+  if visit.outcome is :caught { return }
+
   condition = was.warden.condition(visit.place)
   if visit.outcome is :shut_out {
     expect condition > 0
@@ -135,19 +142,32 @@ fn check_bear(was: Valley, now: Valley, id: BearId) {
     return
   }
 
+  if before.born == was.year {
+    mother = was.lore.mothers[id] else panic("a cub has a mother")
+    hers = visit_of(now, mother)
+    expect visit?.place == hers?.place
+      and visit?.guide == hers?.guide
+      and visit?.outcome == hers?.outcome
+    expect is_away(now, id) == is_away(now, mother)
+  }
+
+  expect now.is_away(id) == is_away(was, id)
+  if is_away(was, id) {
+    fat = min(before.fat + 8, 600)
+    expect now.bears[id] == Bear { ..before, fat, place: none, has_missed_meal: false }
+    expect visit is none
+    return
+  }
+
+  is_caught = visit?.outcome == :caught
+  if is_caught { expect before.caught is none }
   expect now.bears[id] == Bear {
     ..before,
+    caught: if is_caught { now.today() } else { before.caught },
     fat: (before.fat + meal_of(visit) - 12).clamp(0, 600),
     place: visit?.place,
     has_missed_meal: meal_of(visit) == 0,
     raids: before.raids + if visit is some(made) and is_raid(made) { 1 } else { 0 },
-  }
-
-  if before.born == was.year {
-    hers = visit_of(now, was.lore.mothers[id] else panic("a cub has a mother"))
-    expect visit?.place == hers?.place
-      and visit?.guide == hers?.guide
-      and visit?.outcome == hers?.outcome
   }
 
   made = visit else return
@@ -168,6 +188,9 @@ fn news_of(was: Valley, now: Valley, visit: Visit) -> List<Event> {
     if known is none and kept is some(habit) { events.push(:taught(habit)) }
   } else if visit.outcome is :shut_out {
     events.push(:shut_out(visit.bear, visit.place))
+  } else if visit.outcome is :caught {
+    cubs = now.visits.count(other => other.is_cub and was.lore.mothers[other.bear] == visit.bear)
+    events.push(:caught(visit.bear, visit.place, cubs))
   } else if is_raid(visit) and kept is some(habit) {
     events.push(:raid(habit, was.warden.protection(visit.place)))
     if now.bears[visit.bear].raids == 25 { events.push(:condemned(visit.bear)) }
@@ -188,6 +211,8 @@ fn check_warden(was: Valley, now: Valley) {
   expect now.warden.purse == was.warden.purse
     and now.warden.post == was.warden.post
     and now.warden.plantings == was.warden.plantings
+  is_sprung = now.visits.any(visit => visit.outcome is :caught)
+  expect now.warden.trap == if is_sprung { none } else { was.warden.trap }
   for place in Place.all {
     lost = was.warden.condition(place) - now.warden.condition(place)
     expect 0 <= lost <= families_shut_out(now, place)

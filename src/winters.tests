@@ -75,6 +75,7 @@ fn check_newcomer(was: Valley, now: Valley) {
 fn check_warden(was: Valley, now: Valley) {
   expect now.warden.purse == was.warden.purse + 65
     and now.warden.post == was.warden.post
+    and now.warden.trap == was.warden.trap
     and now.warden.plantings == was.warden.plantings
   for place in Place.all {
     expect now.warden.condition(place) == max(was.warden.condition(place) - 1, 0)

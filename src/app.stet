@@ -2,6 +2,7 @@
 import ./bears
 import ./calendar { Year }
 import ./lore { BearId, HabitId }
+import ./news
 import ./places { Direction, Place }
 import ./record
 import ./valley { Valley }
@@ -271,7 +272,14 @@ fn App.play_week(edit self) {
   if @game.season is not :awake(_) { @is_running = false }
   if @game.season is :over { (@page, @tick) = (:years, ticks_per_week) }
 
-  // A new habit is easiest to break at once, so time stops for it.
+  for entry in @game.journal[heard..] {
+    :caught(_, place, _) = entry.event else continue
+    @is_running = false
+    @cursor = place
+    @notice = news.describe(@game, entry).text
+  }
+
+  // A new habit is easiest to break at once, so time stops for it, and it outranks a catch.
   id = @game.journal[heard..].filter_map(entry => record.first_meal(@game, entry)).first()
     else return
   habit = @game.lore.habits[id]

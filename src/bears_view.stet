@@ -73,18 +73,24 @@ fn describe(game: Valley, id: BearId) {
   mother = if game.lore.mothers[id] is some(her) { ", born to {bears.name(her)}" } else { "" }
   ui.label("{bears.name(id)}, {age}{mother}", style: styles.heading)
 
+  // This page looks ahead, so it counts a bear as gone from the moment of its catch.
+  is_over_the_pass = game.season is :awake(_) and bear.was_caught_in(game.year)
+  chooses = not is_cub and not is_over_the_pass
   week = next_week(game)
   is_hungry = week is some(next) and bear.is_hungry(next)
-  hunger = if not is_hungry { "" } else if is_cub { " Hungry." } else { " Hungry, so bold." }
+  hunger = if not is_hungry { "" } else if chooses { " Hungry, so bold." } else { " Hungry." }
   ui.label("Fat {bear.fat}, and a winter burns {bears.winter_burn}.{hunger}")
+  if bear.is_trap_wise() { ui.label("Trap-wise, so it won't be caught again.") }
 
-  prospects = if week is some(next) and not is_cub {
+  prospects = if week is some(next) and chooses {
     game.prospects(id, next, [])
   } else {
     List<Prospect>()
   }
 
-  if is_cub {
+  if is_over_the_pass {
+    ui.label("Over the pass until winter.")
+  } else if is_cub {
     ui.label("It goes where its mother goes, and learns.")
   } else if choice.pick(prospects) is some(place) {
     ui.label("Its first choice next is {place.title}.")
@@ -94,7 +100,8 @@ fn describe(game: Valley, id: BearId) {
 
   ui.label("")
   ui.label("Place   Reward -Far -Busy =Pull  First found by", style: styles.muted)
-  unweighed = if is_cub and week is not none { "mother decides" } else { "not next week" }
+  follows = is_cub and week is not none and not is_over_the_pass
+  unweighed = if follows { "mother decides" } else { "not next week" }
   for habit in known_habits(game, id) { habit_line(game, habit, prospects, unweighed) }
 }
 

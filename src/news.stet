@@ -76,8 +76,8 @@ pub fn describe(game: Valley, entry: Entry) -> Run {
   Run { text, style }
 }
 
-// Returns the year's latest lines, with the oldest first. Time stops for a first meal, so the rest
-// of its week can't push it out.
+// Returns the year's latest lines, with the oldest first. Time stops for a first meal or a catch,
+// so the rest of its week can't push it out.
 pub fn latest(game: Valley, count: Size) -> List<List<Run>> {
   opening = Run { text: "The bears are awake. {outlook(game.crops[game.year])}" }
   var lines: List<List<Run>> = [[Run { text: "Apr 1 ", style: styles.muted }, opening]]
@@ -85,7 +85,8 @@ pub fn latest(game: Valley, count: Size) -> List<List<Run>> {
   for entry in record.year_entries(game, game.year) {
     if entry.event is :born(_) | :arrived(_) { continue }
     is_this_week = game.season == :awake(entry.date.week)
-    if is_this_week and record.first_meal(game, entry) is not none { headlines.add(lines.size) }
+    stops_time = entry.event is :caught(_, _, _) or record.first_meal(game, entry) is not none
+    if is_this_week and stops_time { headlines.add(lines.size) }
     date = "{calendar.month(entry.date.week)[..3]} {entry.date.week % 4 + 1} "
     lines.push([Run { text: date, style: styles.muted }, describe(game, entry)])
   }

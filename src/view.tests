@@ -96,13 +96,7 @@ test "a week that has been played can't be undone" {
 test "every bear is on the map once it has arrived" {
   var player = Player.new()
   _ = player.press("s ")
-  map = player.wait(1s)
-    .lines()[1..18]
-    .map(line => line.char_list().first_items(54).map(char => "{char}").join(""))
-    .join("\n")
-  var unlabeled = map
-  for place in Place.all { unlabeled = unlabeled.replace(place.label, "") }
-  for initial in "ABCDE".chars { expect unlabeled.count("{initial}") == 1 }
+  expect bears_on_map(player.wait(1s)) == "ABCDE"
 }
 
 // Returns the color of a grown bear that's drawn at the place that it visits this week, or none if
@@ -246,6 +240,115 @@ test "a trap that's set while a raider walks comes after it, and time stops" {
   expect player.have_all_arrived() and player.coat_on_arrival("Alder") == red
   expect notice(screen) == "Set the trap at the inn's bins for $10. Too late for this week's raid."
   expect player.wait(2s).contains("Apr week 2 · fair crop · $55")
+}
+
+// Leaves valley 0 alone until the bears of that week have arrived, and sets the trap at the inn.
+fn trap_at_the_inn(year: Int, season: valley.Season) -> Player {
+  var game = wardens.play(0, :idle, year)
+  while game.season != season { game.advance() }
+  var player = Player.joining(game)
+  expect notice(player.press("c")) == "Set the trap at the inn's bins for $10."
+  player
+}
+
+fn Player.inn_reward(self, id: Size) -> Int? {
+  known = @state.game.lore
+  known.habits[try known.recall(id, :inn)].reward
+}
+
+// Returns the initials of the bears that are drawn. A z is a snore.
+fn bears_on_map(screen: Str) -> Text {
+  var map = screen.lines()[1..18]
+    .map(line => line.char_list().first_items(54).map(char => "{char}").join(""))
+    .join("\n")
+  for place in Place.all { map = map.replace(place.label, "") }
+  initials = map.char_list().filter(char => char is 'A'..='Z' | 'a'..='y')
+  initials.sorted().map(char => "{char}").join("")
+}
+
+const alder = 0
+const fern = 5
+
+test "a catch at a latch stops time, and the bear fattens over the pass until winter" {
+  var player = alder_sets_off("\rc")
+  walking = player.press("")
+  expect walking.contains("[■]Inn #") and walking.contains("c     set trap for $10")
+
+  caught = player.wait(2s)
+  expect caught.contains("Apr week 2 · fair crop · $31") and not caught.contains("#")
+  expect notice(caught) == "Alder was caught at the inn's bins."
+  expect caught.contains("Sound latch ■■■■■■") and player.coat_on_arrival("Alder") == gray
+  expect player.inn_reward(alder) == 50 and player.state.game.bears[alder].fat == 136
+
+  _ = player.press("n")
+  away = player.wait(1s)
+  expect bears_on_map(away) == "BCDE" and away.contains("No bear knows it")
+  page = player.press("3")
+  expect page.contains("Fat 144") and page.contains("Over the pass until winter.")
+  expect not page.contains("first choice") and page.count("not next week") == 7
+
+  october = player.press("1{"n".repeat(25)}3")
+  expect october.contains("Oct week 4") and october.contains("Fat 344")
+  expect bears_on_map(player.press("1n")).contains("A") and player.inn_reward(alder) == 50
+  home = player.press("3")
+  expect home.contains("Fat 124") and home.contains("Trap-wise") and not home.contains("the pass")
+}
+
+test "a cub that's caught with its mother learns nothing, and comes home with her" {
+  var player = trap_at_the_inn(2, :winter)
+  screen = player.press_at(:bog, "s")
+  expect notice(screen) == "Alder was caught at the inn's bins, with 1 cub."
+  expect player.state.cursor == :inn and player.state.game.bears[fern].fat == 48
+  expect player.wait(2s).contains("Apr week 1") and player.press("").contains("Inn!")
+
+  _ = player.press("n")
+  away = player.wait(1s)
+  expect not away.contains("Inn!") and not bears_on_map(away).contains("f")
+  _ = player.press("n".repeat(26))
+  expect player.state.game.bears[fern].fat == 264
+
+  expect player.press("n").contains("Year 3 · Winter")
+  game = player.state.game
+  expect game.living().has(alder) and game.living().has(fern)
+  expect game.lore.habits.all(habit => habit.bear != fern)
+  expect player.press("4\x1b[A").contains("Alder was caught at the inn's bins")
+}
+
+test "a bear that was caught as a cub passes the trap, and a first meal outranks a catch" {
+  var player = trap_at_the_inn(2, :awake(0))
+  expect notice(player.press("nn")) == "Alder was caught at the inn's bins, with 1 cub."
+  expect player.inn_reward(alder) == 66 and player.inn_reward(fern) == 50
+
+  expect player.press("n".repeat(26)).contains("Year 3 · Winter")
+  expect player.press_at(:inn, "cs").contains("Apr 1 Fern raided the inn's bins.")
+  expect player.state.game.warden.trap == :inn
+
+  screen = player.press("n")
+  expect notice(screen) == "Dusk has a new habit at the dairy bins. Space goes on."
+  expect player.state.cursor == :dairy
+  expect screen.contains("A first meal! Dusk") and screen.contains("A first meal! Kestrel")
+  expect screen.contains("Apr 2 Clover was caught at the inn's bins.")
+}
+
+test "the news has each catch, however much else happened" {
+  set_time_limit(120s)
+  var player = Player.joining(Valley.new(each(1, 2))), catches = 0
+  while player.state.game.season is not :over {
+    player.play_on(:trapper)
+    visit = player.state.game.visits.first_where(made => made.outcome is :caught) else continue
+    line = "{bears.name(visit.bear)} was caught at {visit.place.title}"
+    expect player.press("").lines()[19..23].any(row => row.contains(line))
+    catches += 1
+  }
+
+  expect catches >= 10
+}
+
+test "an older bear that's caught after its 25th raid is shot all the same" {
+  var player = trap_at_the_inn(2, :awake(20))
+  expect player.state.game.bears[alder].raids == 25
+  expect player.press("nn").contains("Sep 3 Alder was caught at the inn's bins")
+  expect player.press("n".repeat(6)).contains("Alder was shot.")
 }
 
 test "work and the trap are sold in the very last week, and not after the verdict" {

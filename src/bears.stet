@@ -35,6 +35,7 @@ pub table Fate | label: Str | phrase: Str {
   old_age      | "died old" | "died of old age"
   starved      | "starved"  | "starved"
   shot         | "shot"     | "was shot"
+  moved        | "moved"    | "has settled over the pass"
 }
 
 pub data Bear {
@@ -63,6 +64,7 @@ pub fn Bear.point(self) -> Point {
   if @place is some(place) { place.point() } else { den_point(@den) }
 }
 
+// One that has settled over the pass no longer counts among the valley's living.
 pub fn Bear.is_alive(self) -> Bool { @fate is none }
 
 // A cub follows its mother for its first year.
@@ -71,6 +73,11 @@ pub fn Bear.is_cub(self, year: Year) -> Bool { @born == year }
 pub fn Bear.is_trap_wise(self) -> Bool { @caught is not none }
 
 pub fn Bear.was_caught_in(self, year: Year) -> Bool { @caught is some(date) and date.year == year }
+
+// A bear of one or two doesn't come back from over the pass.
+pub fn Bear.is_of_settling_age(self, year: Year) -> Bool { 1 <= year - @born <= 2 }
+
+pub fn Bear.will_settle(self) -> Bool { @caught is some(date) and @is_of_settling_age(date.year) }
 
 // A bear is hungry if it went without last week, or is behind on the fat that it needs for the
 // winter.
@@ -86,6 +93,7 @@ pub fn Bear.live_a_week(edit self, meal: Meal?) {
 
 // Returns what this winter would do to the bear, leaving aside old age.
 pub fn Bear.peril(self) -> Fate? {
+  if @will_settle() { return :moved }
   if @raids >= fatal_raids { return :shot }
   if @fat < winter_burn { :starved } else { none }
 }

@@ -89,7 +89,7 @@ fn describe(game: Valley, id: BearId) {
   }
 
   if is_over_the_pass {
-    ui.label("Over the pass until winter.")
+    ui.label("Over the pass {if bear.will_settle() { "for good" } else { "until winter" }}.")
   } else if is_cub {
     ui.label("It goes where its mother goes, and learns.")
   } else if choice.pick(prospects) is some(place) {

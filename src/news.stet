@@ -67,9 +67,9 @@ pub fn describe(game: Valley, entry: Entry) -> Run {
     )
     :born(id) => ("{bears.name(id)} was born to {mother_name(game, id)}.", styles.good)
     :arrived(id) => ("{bears.name(id)} came over the pass.", styles.plain)
-    :died(id, fate) => (
+    :gone(id, fate) => (
       "{bears.name(id)} {fate.phrase}.",
-      if fate is :old_age { styles.plain } else { styles.trouble },
+      if fate is :old_age | :moved { styles.plain } else { styles.trouble },
     )
   }
 
@@ -138,8 +138,8 @@ pub fn winter_report(game: Valley) -> List<Run> {
     sentences.push(Run { text: "Worn: {worn.join(", ")}.", style: styles.warning })
   }
 
-  deaths = last_year.filter(entry => entry.event is :died(_, _))
-  for entry in deaths + record.year_entries(game, game.year) {
+  losses = last_year.filter(entry => entry.event is :gone(_, _))
+  for entry in losses + record.year_entries(game, game.year) {
     sentences.push(describe(game, entry))
   }
 

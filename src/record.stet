@@ -4,14 +4,21 @@ import ./lore { HabitId }
 import ./valley { Entry, Valley }
 import ./warden { Protection }
 
-pub data Tally { raids: Size = 0, born: Size = 0, shot: Size = 0, starved: Size = 0 }
+pub data Tally {
+  raids: Size = 0,
+  born: Size = 0,
+  shot: Size = 0,
+  starved: Size = 0,
+  moved: Size = 0,
+}
 
 fn tally(entries: [Entry]) -> Tally {
   Tally {
     raids: entries.count(entry => entry.event is :raid(_, _)),
     born: entries.count(entry => entry.event is :born(_)),
-    shot: entries.count(entry => entry.event is :died(_, :shot)),
-    starved: entries.count(entry => entry.event is :died(_, :starved)),
+    shot: entries.count(entry => entry.event is :gone(_, :shot)),
+    starved: entries.count(entry => entry.event is :gone(_, :starved)),
+    moved: entries.count(entry => entry.event is :gone(_, :moved)),
   }
 }
 
@@ -79,10 +86,15 @@ pub fn stories(game: Valley) -> List<Story> {
   by_discovery.values().sorted_by(story => (story.carriers == 0, -story.raids()))
 }
 
-// Losing a bear counts as this many raids.
+// A bear that's shot or starves counts as this many raids.
 pub const raids_per_loss = 25
 
-pub fn Tally.trouble(self) -> Int { @raids + raids_per_loss * (@shot + @starved) }
+// Likewise for one that settles over the pass.
+pub const raids_per_move = 3
+
+pub fn Tally.trouble(self) -> Int {
+  @raids + raids_per_move * @moved + raids_per_loss * (@shot + @starved)
+}
 
 pub table Verdict | title: Str            | epilogue: Str {
   keeper          | "Keeper of the peace" | "There are children here who have only seen bears far off, among the berries."

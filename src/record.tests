@@ -15,6 +15,12 @@ test "the score counts each bear that starved" {
   expect starved > 0 and total(game).starved == starved
 }
 
+test "the score counts each bear that settled" {
+  game = wardens.play(1, :trapper)
+  moved = game.bears.count(bear => bear.fate == :moved)
+  expect moved > 0 and total(game).moved == moved
+}
+
 // The trouble and the bears' fat at the end of valleys 0 to 4, taken before there was a trap.
 const recorded_endings: List<(Strategy, List<(Int, Int)>)> = [
   (:idle, [(1880, 22152), (2283, 27456), (1985, 24452), (1739, 23913), (2156, 23520)]),
@@ -76,4 +82,5 @@ test "every raid and every habit in the village is in exactly one story" {
 }
 
 expect Tally { raids: 7, born: 9, shot: 1, starved: 2 }.trouble() == 82
+expect Tally { raids: 7, moved: 2 }.trouble() == 13
 expect [0, 149, 150, 350, 900].map(verdict) == [:keeper, :keeper, :neighbor, :uneasy, :overrun]

@@ -27,7 +27,7 @@ pub type Event =
   | condemned(BearId)
   | born(BearId)
   | arrived(BearId)
-  | died(BearId, bears.Fate)
+  | gone(BearId, bears.Fate)
 
 pub data Entry { date: Date, event: Event }
 

@@ -376,8 +376,35 @@ test "a raider is shot, and her cub lives on with the habit" {
   }
 
   valley.end_year()
-  expect valley.events().has(:died(0, :shot)) and valley.living().has(cub)
+  expect valley.events().has(:gone(0, :shot)) and valley.living().has(cub)
   expect valley.lore.recall(cub, :inn) is some(habit) and valley.lore.discovery(habit) == 0
+}
+
+test "only a bear of one or two settles, however thin or troublesome, and in year 20 too" {
+  (age, year): (Int, Year) = (each(0..5), each(1, 20))
+  (fat, raids, usual): (bears.Fat, Size, bears.Fate?) =
+    each((300, 0, none), (300, 25, :shot), (0, 0, :starved))
+  var valley = Valley { ..lone_bear([]), year }
+  caught = Date { year, week: each(0, 27) }
+  valley.bears[0] = Bear { ..valley.bears[0], born: year - age, fat, raids, caught }
+  valley.end_year()
+  expect valley.bears[0].fate == if age is 1 | 2 { bears.Fate.moved } else { usual }
+}
+
+test "a settler's den is free for that winter's births" {
+  var valley = lone_bear([])
+  valley.bears[0].fat = 600
+  for den in 0..bears.den_count {
+    if den != 6 {
+      _ = valley.add_bear(Bear { is_female: false, born: 0, den, fat: 300 }, none)
+    }
+  }
+
+  valley.toggle_trap(:inn)
+  valley.send(3, :inn)
+  valley.end_year()
+  expect valley.events() == [:caught(3, :inn, 0), :gone(3, :moved), :born(12)]
+  expect valley.bears[12].den == valley.bears[3].den
 }
 
 // Returns what the next winter leaves, for each of 600 runs of luck.
@@ -419,7 +446,7 @@ test "a thin bear starves, and a stranger comes to the empty valley" {
   var valley = lone_bear([:bog])
   valley.bears[0].fat = bears.winter_burn - 1
   valley.end_year()
-  expect valley.events() == [:died(0, :starved), :arrived(1)]
+  expect valley.events() == [:gone(0, :starved), :arrived(1)]
   expect valley.lore.recall(1, :bog) is none
 }
 

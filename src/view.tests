@@ -351,6 +351,51 @@ test "an older bear that's caught after its 25th raid is shot all the same" {
   expect player.press("n".repeat(6)).contains("Alder was shot.")
 }
 
+test "a two-year-old that's caught after its 25th raid settles, and its habit leaves with it" {
+  var player = trap_at_the_inn(4, :awake(22))
+  expect player.state.game.bears[fern].raids == 25
+  (_, later) = player.press("nn").cut_text("Oct 1 Fern was caught at the inn's bins.")
+  expect later is some(lines) and lines.contains("Oct 1 Ivy raided the inn's bins.")
+  player.state.followed = fern
+  expect player.press("3").contains("Over the pass for good.")
+
+  expect player.press("1nnnn").contains("Year 5 · Winter")
+  report = news.winter_report(player.state.game).map(run => run.text)
+  expect report.has("Fern has settled over the pass. ") and report.has("Kestrel was shot. ")
+  years = player.press("4\x1b[A")
+  expect years.contains("Fern has settled over the pass.")
+  expect years.lines()
+    .any(row => row.contains(" 4 ") and row.contains(" 41 ") and row.contains(" 2 │"))
+  expect not player.press("3").contains("Fern ")
+
+  player.state.traced = record.first_meal(player.state.game, player.state.game.journal[0])
+  tree = player.press("2")
+  expect tree.contains("Alder and the inn's bins")
+    and tree.contains("No living bear has this habit.")
+  expect tree.lines().any(row => row.contains("└ Fern") and row.contains("moved"))
+}
+
+test "the verdict counts the bears that moved" {
+  var player = trap_at_the_inn(4, :awake(22))
+  var game = copy player.state.game
+  while game.season is not :over { game.advance() }
+  player = Player.joining(game)
+  screen = player.press("4")
+  expect screen.contains("Overrun: 1,528 points of trouble") and not screen.contains("so far")
+  expect screen.contains("925 raids at 1 each, 1 moved at 3 each, and 24 shot and 0 starved at 25")
+}
+
+test "the verdict says nothing of moved bears if there are none" {
+  var player = at_the_verdict()
+  expect player.press("").contains("1,080 raids at 1 each, and 32 shot and 0 starved at 25 each.")
+}
+
+test "the page of years has the trouble so far" {
+  expect screen_after("4").contains("Trouble so far: 0")
+  var player = trap_at_the_inn(2, :winter)
+  expect player.press("4").contains("Trouble so far: 13")
+}
+
 test "work and the trap are sold in the very last week, and not after the verdict" {
   var player = Player.joining(wardens.play(0, :idle, 20))
   expect player.press("s{"n".repeat(27)}").contains("Oct week 4")

@@ -1,4 +1,4 @@
-// What happens while the bears sleep: deaths, births and newcomers.
+// What happens while the bears sleep: deaths, moves, births and newcomers.
 part of valley
 
 const old_age = 12
@@ -20,13 +20,13 @@ fn Valley.end_year(edit self) {
   @admit_newcomer()
 }
 
-// A death is dated in the year whose summer led to it.
+// A death or a move is dated in the year whose summer led to it.
 fn Valley.sleep(edit self, id: BearId) {
   edit bear = @bears[id]
   is_worn_out = @year - bear.born >= old_age and @rng.below(old_bear_dies) == 0
   bear.place = none
   bear.fate = bear.peril() else if is_worn_out { bears.Fate.old_age } else { none }
-  if bear.fate is some(fate) { @note(:died(id, fate)) } else { bear.fat -= bears.winter_burn }
+  if bear.fate is some(fate) { @note(:gone(id, fate)) } else { bear.fat -= bears.winter_burn }
 }
 
 // The fattest mothers get the free dens, which is how a raider's line can take over the valley.

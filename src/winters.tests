@@ -17,6 +17,8 @@ fn check_sleeper(was: Valley, now: Valley, id: BearId) {
 
   fates: List<Fate?> = if before.fate is not none {
     [before.fate]
+  } else if before.caught?.year == was.year and was.year - before.born is 1 | 2 {
+    [:moved]
   } else if before.raids >= 25 {
     [:shot]
   } else if before.fat < 220 {
@@ -88,7 +90,7 @@ fn check_news(was: Valley, now: Valley) {
     if id >= was.bears.size {
       expected.push((now.year, if bear.born == now.year { :born(id) } else { :arrived(id) }))
     } else if was.bears[id].fate is none and bear.fate is some(fate) {
-      expected.push((was.year, :died(id, fate)))
+      expected.push((was.year, :gone(id, fate)))
     }
   }
 

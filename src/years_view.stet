@@ -11,7 +11,11 @@ import ./words
 
 pub fn show(edit state: App) {
   game = state.game
-  if game.season is :over { verdict(game, state.seed) }
+  if game.season is :over {
+    verdict(game, state.seed)
+  } else {
+    ui.label(" Trouble so far: {record.total(game).trouble().with_commas()}", style: styles.heading)
+  }
 
   most_raids = List.filled_by(game.year, at => record.year_tally(game, at + 1).raids).max() else 0
   year: Year = state.reviewed else game.year
@@ -33,6 +37,12 @@ pub fn show(edit state: App) {
 fn verdict(game: Valley, seed: u32) {
   total = record.total(game)
   judged = record.verdict(total.trouble())
+  moved = if total.moved == 0 {
+    ""
+  } else {
+    " {total.moved} moved at {record.raids_per_move} each,"
+  }
+
   ui.panel("After twenty years in valley {seed}", padding: (1, 0), () => {
     ui.label(
       "{judged.title}: {total.trouble().with_commas()} points of trouble",
@@ -40,7 +50,7 @@ fn verdict(game: Valley, seed: u32) {
     )
     ui.text(judged.epilogue)
     ui.text(
-      "{total.raids.with_noun("raid", "raids")} at 1 each, and {total.shot} shot and {total.starved} starved at {record.raids_per_loss} each. Press 2 to trace them.",
+      "{total.raids.with_noun("raid", "raids")} at 1 each,{moved} and {total.shot} shot and {total.starved} starved at {record.raids_per_loss} each. Press 2 to trace them.",
       style: styles.muted,
     )
   })
@@ -54,7 +64,7 @@ fn year_line(game: Valley, year: Year, most_raids: Size) {
 
   crop = game.crops[year]
   tally = record.year_tally(game, year)
-  lost = tally.shot + tally.starved
+  lost = tally.shot + tally.starved + tally.moved
   ui.styled_text(
     [
       number,

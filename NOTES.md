@@ -68,7 +68,7 @@
 - A game isn't saved, so q asks first, on every page and after the verdict too. Then y leaves, and n or Esc stays.
 - The news has the year's last four lines, but the latest week's first meals and catch are the last to be pushed out. The cursor and the notice go to the earliest first meal, or to the catch if there's none.
 - The map, its "!" and the places' panels leave out a bear in its weeks over the pass. Its habits live on in the family trees until it settles, and are then marked "moved", unless it gave them up.
-- A village place's panel marks the bears that are trap-wise, and those that would settle if they were caught in the next week played.
+- A village place's panel has "trap-wise" in place of a bear's bar, or "may settle" if a catch in the next week played would settle it. Marked bears that don't fit are given by their initials, as in "wise AF, settle IJ".
 - A year's events have its catches. They and the winter report tell who settled, and "Lost" counts those. The verdict mentions moved bears only if there are any. Until then, the page of years shows the trouble so far.
 - The verdict writes its points and its raids with a comma, as in 1,880. Money has none.
 - No text is cut off at 80 by 24. A place lists the bears that remember it best, and counts any that don't fit.

@@ -4,28 +4,32 @@ import extra/tui { Run }
 import ./app { App }
 import ./bears
 import ./styles
+import ./warden
 
 const story = [
   "You're the warden of a mountain village, for twenty years.",
   "Bears go where they remember eating well, if it isn't too far or too busy.",
   "One lucky raid makes a habit, and mothers teach it to their cubs. Only failed visits cure it.",
   "A bear is shot after {bears.fatal_raids} raids, and a thin one starves in its den.",
+  "No bear can be trapped twice.",
   "Keep both raids and deaths down.",
 ]
 
-const legend = [
+const legend: List<(Text, Text)> = [
   ("■ ♣", "Bins and orchards. Latch or fence them, for less in winter."),
   ("[■] (■)", "Sound, which always holds, and worn, which may give way."),
   ("■ Inn!", "A bear knows this place, and could get in."),
   ("○", "A clearing. Plant it in winter, for berries that never fail."),
   ("\" ● ♠", "Wild greens, berries and pine nuts. Some years, berries fail."),
   ("@", "Your watch. It's free, and puts bears off, but cures nothing."),
+  ("#", "The trap. A catch goes over the pass, and settles if aged 1 or 2."),
   ("A a", "A bear and a cub. Red is a raid, and gray a failed visit."),
 ]
 
-const keys = [
+const keys: List<(Text, Text)> = [
   ("Arrows", "Pick a place."),
   ("Enter", "Build, mend or plant.   x sells, u undoes, and w stands watch."),
+  ("c", "Set the trap in the village for ${warden.trap_price}, or take it up."),
   ("s", "Start spring.   Space pauses, n plays a week, f sets the pace."),
   ("t", "Trace a place's habits.   1 to 4 turn the pages."),
 ]
@@ -47,7 +51,7 @@ pub fn help(edit state: App) {
   })
 }
 
-fn explain(rows: [(Str, Str)]) {
+fn explain(rows: [(Text, Text)]) {
   ui.column(() => {
     for (sign, meaning) in rows {
       ui.styled_text([Run { text: sign.pad_end(9), style: styles.key }, Run { text: meaning }])

@@ -4,6 +4,7 @@ import extra/tui { Run }
 import ./bears
 import ./calendar
 import ./food
+import ./lore { Habit }
 import ./places { Place }
 import ./styles
 import ./valley { Valley }
@@ -96,12 +97,19 @@ fn list_regulars(game: Valley, place: Place) {
   ui.label("Known to {regulars.size.with_noun("bear", "bears")}", style: styles.heading)
   style = if place.kind.is_village { styles.trouble } else { styles.good }
   ui.with_size((_, rows) => {
-    // If they don't all fit, the last row counts the rest.
-    shown = if regulars.size <= rows { regulars.size } else { max(rows - 1, 0) }
+    // If they don't all fit, a row counts the rest, and another has any marks of theirs.
+    var shown = if regulars.size <= rows { regulars.size } else { max(rows - 1, 0) }
+    hides_marks = regulars[shown..].any(habit => trap_mark(game, habit) is not none)
+    if hides_marks { shown = max(rows - 2, 0) }
+
     for habit in regulars[..shown] {
       ui.styled_text([
         Run { text: bears.name(habit.bear).pad_end(10) },
-        Run { text: words.reward_bar(habit.reward), style },
+        if trap_mark(game, habit) is some(mark) {
+          Run { text: mark.label.pad_end(10), style: styles.warning }
+        } else {
+          Run { text: words.reward_bar(habit.reward), style }
+        },
         Run { text: words.number(habit.reward, 4) },
       ])
     }
@@ -109,5 +117,33 @@ fn list_regulars(game: Valley, place: Place) {
     if shown < regulars.size {
       ui.label("and {regulars.size - shown} more", style: styles.muted)
     }
+
+    if hides_marks {
+      ui.label(marked_initials(game, regulars[shown..]), style: styles.warning)
+    }
   })
+}
+
+table TrapMark | label: Str {
+  wise         | "trap-wise"
+  settle       | "may settle"
+}
+
+fn trap_mark(game: Valley, habit: Habit) -> TrapMark? {
+  if not habit.place.kind.is_village { return none }
+  if game.bears[habit.bear].is_trap_wise() { return :wise }
+  if game.would_settle(habit.bear) { :settle } else { none }
+}
+
+// Returns a line such as "wise AF, settle IJK". Ten bears can be left over, and that just fits.
+fn marked_initials(game: Valley, habits: [Habit]) -> Text {
+  var groups = List<Text>()
+  for mark in TrapMark.all {
+    initials = habits
+      .filter(habit => trap_mark(game, habit) == mark)
+      .map(habit => "{bears.name(habit.bear)[..1]}")
+    if not initials.is_empty() { groups.push("{mark.name} {initials.join("")}") }
+  }
+
+  groups.join(", ")
 }

@@ -132,6 +132,14 @@ pub fn Valley.is_away(self, id: BearId) -> Bool {
   @season is :awake(_) and @bears[id].was_caught_in(@year) and @bears[id].caught != @today()
 }
 
+// Says whether the bear would settle over the pass, if it came to the trap in the next week played.
+// After the last week of October, that's next year's first.
+pub fn Valley.would_settle(self, id: BearId) -> Bool {
+  is_year_over = @today().week == calendar.last_week
+  year = Year.of(if is_year_over { @year + 1 } else { @year }) else return false
+  not @bears[id].is_trap_wise() and @bears[id].is_of_settling_age(year)
+}
+
 // Returns the habits by which the bears that are in the valley know this place.
 pub fn Valley.regulars(self, place: Place) -> List<lore.Habit> {
   @lore.habits.filter(

@@ -396,6 +396,83 @@ test "the page of years has the trouble so far" {
   expect player.press("4").contains("Trouble so far: 13")
 }
 
+test "before the trap is paid for, the panel says who would settle, at the next week's ages" {
+  var player = Player.joining(wardens.play(0, :idle, 2))
+  for year in 2..=4 {
+    // Fern is a cub in year 2.
+    _ = player.press("s{"n".repeat(26)}")
+    expect player.press_at(:inn, "").contains("Fern      may settle") == (year > 2)
+    _ = player.press("n")
+    expect player.press_at(:inn, "").contains("Fern      may settle") == (year < 4)
+    _ = player.press("n")
+  }
+}
+
+test "nobody would settle once the last week has been played" {
+  var player = Player.joining(wardens.play(0, :idle, 20))
+  for (keys, is_marked) in [("s{"n".repeat(26)}", true), ("n", false), ("n1", false)] {
+    _ = player.press(keys)
+    screens = Place.all.map(place => player.press_at(place, ""))
+    expect screens.any(screen => screen.contains("settle")) == is_marked
+  }
+}
+
+// Returns the initials of the bears that the panel marks, in their own rows or among the rest.
+fn marked_on_panel(screen: Str, label: Str, word: Str) -> List<Char> {
+  var initials = List<Char>()
+  for line in screen.lines()[1..18] {
+    row = line.pad_end(80).char_list()[55..].map(char => "{char}").join("")
+    if row.contains(label) { initials.push(row.char_list()[0]) }
+    for group in row.split(',') {
+      if group.trim().strip_prefix("{word} ") is some(rest) { initials.append(rest.char_list()) }
+    }
+  }
+
+  initials.sorted()
+}
+
+fn initials_of(ids: [Size]) -> List<Char> { ids.map(id => bears.name(id).char_list()[0]).sorted() }
+
+// Steady trapping keeps the village quiet, so half of these were left alone until the year before.
+fn trapped_winters() -> List<Valley> {
+  var games = List<Valley>()
+  for seed in [4, 5] {  // In these, as many as eleven bears come to know one place.
+    for year in 2..=20 {
+      var late = wardens.play(u32(seed), :idle, year - 1)
+      while late.year < year {
+        wardens.take_turn(edit late, :trapper)
+        late.advance()
+      }
+
+      games += [late, wardens.play(u32(seed), :trapper, year)]
+    }
+  }
+
+  games
+}
+
+test "a village panel marks all of its trap-wise and its young, even those that don't fit" {
+  set_time_limit(120s)
+  var crowded = 0
+  for game in trapped_winters() {
+    year = game.year
+    var player = Player.joining(game)
+    for place in Place.all {
+      screen = player.press_at(place, "")
+      ids = game.living()
+        .filter(id => place.kind.is_village and game.lore.recall(id, place) is not none)
+      wise = ids.filter(id => game.bears[id].caught is not none)
+      young = ids.filter(id => not wise.has(id) and year - game.bears[id].born is 1 | 2)
+      expect marked_on_panel(screen, "trap-wise", "wise") == initials_of(wise)
+      expect marked_on_panel(screen, "may settle", "settle") == initials_of(young)
+      expect not screen.contains("…")
+      if screen.contains(" wise ") { crowded += 1 }
+    }
+  }
+
+  expect crowded > 0
+}
+
 test "work and the trap are sold in the very last week, and not after the verdict" {
   var player = Player.joining(wardens.play(0, :idle, 20))
   expect player.press("s{"n".repeat(27)}").contains("Oct week 4")
@@ -634,6 +711,8 @@ test "the help fits the screen, and time waits for it" {
   var player = Player.new()
   screen = player.press("s?")
   expect screen.contains("You're the warden") and screen.contains("Press Enter to play valley 1")
+  expect screen.contains("#        The trap.") and screen.contains("c        Set the trap")
+  expect screen.contains("deaths down.") and screen.contains("1 to 4 turn the pages.")
   _ = player.wait(2s)
   expect player.press("\r").contains("Apr week 1") and player.state.game.warden.purse == 65
 }

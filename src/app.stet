@@ -168,6 +168,7 @@ pub fn App.undo_last(edit self) {
   claim @game.warden.post == (old @game).warden.post
   claim if (old @undo).last() is some(last) {
     @game.warden.purse == last.warden.purse
+      and @game.warden.trap == last.warden.trap
       and identical(@game.warden.conditions, last.warden.conditions)
       and identical(@game.warden.plantings, last.warden.plantings)
       and identical(@undo[..], (old @undo)[..(old @undo).size - 1])

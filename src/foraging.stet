@@ -193,13 +193,22 @@ fn Valley.cubs(self, id: BearId) -> List<BearId> {
 
 // The family makes no visit this week.
 fn Valley.rest(edit self, id: BearId, meal: Meal?) {
-  claim every other in 0..@bears.size { gains_nothing(old self, self, other) }
+  claim if meal is none
+      or (meal == 20 and is_grown(old self, id) and is_over_the_pass(old self, id)) {
+    every other in 0..@bears.size { gains_nothing(old self, self, other) }
+  }
+
   claim has_same_families(old self, self)
   claim every other: BearId {
     other == id or leader(old self, other) == id or is_untouched(old self, self, other)
   }
 
-  for member in [id] + @cubs(id) {
+  family = [id] + @cubs(id)
+  for done, member in family {
+    invariant every other in 0..@bears.size {
+      family[..done].has(other) or @bears[other] == (old @bears)[other]
+    }
+
     @bears[member].place = none
     @bears[member].live_a_week(meal)
   }

@@ -17,11 +17,12 @@ spec fn fades_only_by_failure(was: Lore, now: Lore, visits: [Visit]) -> Bool {
 
 spec fn sound_barriers_hold(keeper: Warden, visits: [Visit]) -> Bool {
   every visit in visits {
-    keeper.condition(visit.place) < 3 or visit.outcome is :shut_out
+    keeper.condition(visit.place) < 3 or visit.outcome is :shut_out | :caught
   }
 }
 
-// A barrier is damaged only where a bear was shut out, and nothing else of the warden's changes.
+// A barrier is damaged only where a bear was shut out, and nothing else of the warden's changes,
+// apart from the trap.
 spec fn wears_only_by_shutting_out(was: Warden, now: Warden, visits: [Visit]) -> Bool {
   now.purse == was.purse
     and now.post == was.post
@@ -51,6 +52,11 @@ spec fn leaves_its_mark(was: Valley, now: Valley, visit: Visit) -> Bool {
   id < was.bears.size
     and id < now.bears.size
     and now.bears[id].place == visit.place
+    and (if visit.outcome is :caught {
+      is_over_the_pass(now, id)
+    } else {
+      now.bears[id].caught == was.bears[id].caught
+    })
     and visit.is_cub == (was.bears[id].born == was.year)
     and (every other: Place {
       other == visit.place or lore.memory(now.lore, id, other) == lore.memory(was.lore, id, other)
@@ -62,7 +68,8 @@ spec fn leaves_its_mark(was: Valley, now: Valley, visit: Visit) -> Bool {
     }
 }
 
-// A bear that made no visit is no fatter, has made no raid, and remembers just what it did.
+// A bear that made no visit has made no raid, wasn't caught, and remembers just what it did. It's
+// no fatter, but for the 8 that a week over the pass gives.
 spec fn absent_bears_gain_nothing(was: Valley, now: Valley) -> Bool {
   was.bears.size == now.bears.size and every id in 0..was.bears.size {
     gains_nothing(was, now, id) or any visit in now.visits { visit.bear == id }
@@ -72,7 +79,8 @@ spec fn absent_bears_gain_nothing(was: Valley, now: Valley) -> Bool {
 spec fn gains_nothing(was: Valley, now: Valley, id: BearId) -> Bool {
   id < was.bears.size
     and id < now.bears.size
-    and now.bears[id].fat <= was.bears[id].fat
+    and now.bears[id].fat <= was.bears[id].fat + (if is_family_away(was, id) { 8 } else { 0 })
+    and now.bears[id].caught == was.bears[id].caught
     and now.bears[id].raids == was.bears[id].raids
     and every place: Place {
       lore.memory(now.lore, id, place) == lore.memory(was.lore, id, place)
@@ -89,6 +97,15 @@ spec fn cubs_go_with_mothers(was: Valley, visits: [Visit]) -> Bool {
         and hers.outcome == visit.outcome
     }
   }
+}
+
+// From its catch until the year ends.
+spec fn is_over_the_pass(valley: Valley, id: BearId) -> Bool {
+  id < valley.bears.size and valley.bears[id].caught is some(date) and date.year == valley.year
+}
+
+spec fn is_family_away(valley: Valley, id: BearId) -> Bool {
+  leader(valley, id) is some(her) and is_over_the_pass(valley, her)
 }
 
 // Each new habit is dated today. It's a discovery if its bear is grown, and a lesson if it's a cub.

@@ -43,11 +43,12 @@ pub type Warden {
   claim every place: Place {
     if @plantings.get(place) is some(planted) { planted < 20 }
   }
+  claim if @trap is some(place) { place.kind is :bins | :orchard }
   claim every method except [start_year, sell] { @purse <= old @purse }
 
-// Work at one place changes no other, and doesn't move the watch.
+// Work at one place changes no other, and doesn't move the watch or the trap.
 spec fn leaves_the_rest(was: Warden, now: Warden, place: Place) -> Bool {
-  now.post == was.post and every other: Place {
+  now.post == was.post and now.trap == was.trap and every other: Place {
     other == place
       or (now.condition(other) == was.condition(other)
         and now.plantings.get(other) == was.plantings.get(other))
@@ -145,6 +146,10 @@ pub fn Warden.sell(edit self, place: Place) -> Size {
 
 // There's only one trap, so this moves it from wherever it stood.
 pub fn Warden.set_trap(edit self, place: Place) {
+  claim succeeds == (place.kind is :bins | :orchard and old @purse >= 10)
+  claim if fails { identical(self, old self) } else { @trap == place and @purse == old @purse - 10 }
+  claim identical(@conditions, old @conditions) and identical(@plantings, old @plantings)
+
   if not place.kind.is_village { fail Refusal.not_village }
   if trap_price > @purse { fail Refusal.too_dear }
   @purse -= trap_price

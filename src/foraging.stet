@@ -36,6 +36,7 @@ pub data Visit {
 }
 
 fn Valley.play_week(edit self, week: Week) {
+  require @season is not :over
   claim fades_only_by_failure(old @lore, @lore, @visits)
   claim sound_barriers_hold(old @warden, @visits)
   claim every visit in @visits { leaves_its_mark(old self, self, visit) }
@@ -43,6 +44,8 @@ fn Valley.play_week(edit self, week: Week) {
   claim @year == old @year and wears_only_by_shutting_out(old @warden, @warden, @visits)
   claim cubs_go_with_mothers(old self, @visits) and credits_new_habits(old self, self)
   claim @season == :awake(week) and memory_leads_to_the_best(old self, week, @visits)
+  claim every visit in @visits { heeds_past_catches(old self, visit) }
+  claim only_the_trap_catches(old @warden, @warden, @visits)
 
   @season = :awake(week)
   @visits.clear()
@@ -54,6 +57,9 @@ fn Valley.play_week(edit self, week: Week) {
     invariant absent_bears_gain_nothing(old self, self)
     invariant cubs_go_with_mothers(old self, @visits) and credits_new_habits(old self, self)
     invariant memory_leads_to_the_best(old self, week, @visits)
+    invariant every visit in @visits { heeds_past_catches(old self, visit) }
+    invariant only_the_trap_catches(old @warden, @warden, @visits)
+    invariant if families_are_whole(old self) { families_are_whole(self) }
 
     // Each family has one turn. So no later turn undoes a visit's mark, and a family that's still
     // to go is as it was when the week began.
@@ -184,6 +190,12 @@ pub fn Valley.human_disturbance(self, place: Place) -> Size {
 // Returns the cubs that follow this bear.
 fn Valley.cubs(self, id: BearId) -> List<BearId> {
   claim every cub in result { leader(self, cub) == id and @bears[cub].born == @year }
+  claim every cub in 0..@bears.size {
+    if leader(self, cub) == id and @bears[cub].born == @year and @bears[cub].fate is none {
+      result.has(cub)
+    }
+  }
+
   claim every a in 0..result.size {
     every b in 0..a { result[b] != result[a] }
   }
@@ -199,6 +211,7 @@ fn Valley.rest(edit self, id: BearId, meal: Meal?) {
   }
 
   claim has_same_families(old self, self)
+  claim if is_grown(old self, id) and families_are_whole(old self) { families_are_whole(self) }
   claim every other: BearId {
     other == id or leader(old self, other) == id or is_untouched(old self, self, other)
   }
@@ -207,6 +220,15 @@ fn Valley.rest(edit self, id: BearId, meal: Meal?) {
   for done, member in family {
     invariant every other in 0..@bears.size {
       family[..done].has(other) or @bears[other] == (old @bears)[other]
+    }
+
+    invariant every other in 0..@bears.size {
+      if family[..done].has(other) { @bears[other].place is none }
+    }
+
+    invariant has_same_families(old self, self) and every other in 0..@bears.size {
+      @bears[other].caught == (old @bears)[other].caught
+        and @bears[other].fate == (old @bears)[other].fate
     }
 
     @bears[member].place = none
@@ -219,6 +241,7 @@ fn Valley.visit(edit self, id: BearId, place: Place, guide: Guide) {
   claim fades_only_by_failure(old @lore, @lore, @visits)
   claim if sound_barriers_hold(@warden, old @visits) { sound_barriers_hold(@warden, @visits) }
   claim has_same_families(old self, self)
+  claim if is_grown(old self, id) and families_are_whole(old self) { families_are_whole(self) }
 
   // Only this family changes, and each of them that does has a visit on record.
   claim every other: BearId {
@@ -234,12 +257,16 @@ fn Valley.visit(edit self, id: BearId, place: Place, guide: Guide) {
     and first.bear == id
     and first.place == place
     and first.guide == guide
+    and (first.outcome is :caught)
+      == ((old @warden).trap == place and (old @bears)[id].caught is none)
   claim every at in (old @visits).size + 1..@visits.size {
     @visits[at].is_cub
       and @visits[at].place == place
       and @visits[at].outcome == @visits[(old @visits).size].outcome
   }
 
+  claim @warden.trap
+    == if @visits[(old @visits).size].outcome is :caught { none } else { (old @warden).trap }
   claim if is_grown(old self, id) { credits_new_habits(old self, self) }
   claim if is_grown(old self, id) {
     every at in (old @visits).size..@visits.size {

@@ -108,6 +108,71 @@ spec fn is_family_away(valley: Valley, id: BearId) -> Bool {
   leader(valley, id) is some(her) and is_over_the_pass(valley, her)
 }
 
+// Each cub is where its mother is, in the valley or over the pass. This is true of a new valley,
+// and every public method keeps it true. It can't be a claim of the type, since a family's members
+// are moved one at a time.
+spec fn families_are_whole(valley: Valley) -> Bool {
+  valley.season is :over
+    or (has_sound_records(valley)
+      and every id in 0..valley.bears.size { is_grown(valley, id) or is_with_mother(valley, id) })
+}
+
+spec fn has_sound_records(valley: Valley) -> Bool {
+  valley.lore.mothers.size == valley.bears.size and every bear in valley.bears {
+    bear.born <= valley.year
+      and if bear.caught is some(date) { bear.born <= date.year <= valley.year }
+  }
+}
+
+spec fn has_only_founders(valley: Valley) -> Bool {
+  has_sound_records(valley) and every bear in valley.bears { bear.born < 0 }
+}
+
+spec fn is_with_mother(valley: Valley, cub: BearId) -> Bool {
+  mother = leader(valley, cub) else return false
+  is_grown(valley, mother)
+    and valley.bears[cub].fate is none
+    and valley.bears[mother].fate is none
+    and valley.bears[cub].place == valley.bears[mother].place
+    and is_over_the_pass(valley, cub) == is_over_the_pass(valley, mother)
+}
+
+spec fn stay_trap_wise(was: [Bear], now: [Bear]) -> Bool {
+  was.size <= now.size
+    and every id in 0..was.size { was[id].caught is none or now[id].caught is not none }
+}
+
+// A bear is caught only where the trap was set, and the trap stays set unless one is.
+spec fn only_the_trap_catches(was: Warden, now: Warden, visits: [Visit]) -> Bool {
+  (every visit in visits {
+    if visit.outcome is :caught { was.trap == visit.place and now.trap is none }
+  }) and (now.trap == was.trap or any visit in visits { visit.outcome is :caught })
+}
+
+spec fn nobody_is_caught_twice(was: Valley, visits: [Visit]) -> Bool {
+  every visit in visits {
+    visit.bear < was.bears.size
+      and if visit.outcome is :caught { was.bears[visit.bear].caught is none }
+  }
+}
+
+// A bear that's over the pass makes no visit, remembers just what it did, and stays there.
+spec fn the_pass_keeps_its_bears(was: Valley, now: Valley) -> Bool {
+  every id in 0..was.bears.size {
+    if is_over_the_pass(was, id) {
+      gains_nothing(was, now, id) and every visit in now.visits { visit.bear != id }
+    }
+  }
+}
+
+// No family that's away makes a visit, and none that's led by a trap-wise bear is caught.
+spec fn heeds_past_catches(was: Valley, visit: Visit) -> Bool {
+  her = leader(was, visit.bear) else return false
+  her < was.bears.size
+    and not is_over_the_pass(was, her)
+    and if visit.outcome is :caught { was.bears[her].caught is none }
+}
+
 // Each new habit is dated today. It's a discovery if its bear is grown, and a lesson if it's a cub.
 spec fn credits_new_habits(was: Valley, now: Valley) -> Bool {
   every id in was.lore.habits.size..now.lore.habits.size {

@@ -45,8 +45,21 @@ pub type Valley {
   rng: Rng,
 }
   claim every method { lore.keeps_history(old @lore, @lore) }
+  claim every method { stay_trap_wise(old @bears, @bears) }
   claim every method except [advance, play_week, visit, arrive] {
     lore.nothing_fades(old @lore, @lore)
+  }
+  claim every method except [
+    settle_founder,
+    add_bear,
+    start_year,
+    rest,
+    visit,
+    arrive,
+    sleep,
+    give_birth,
+  ] {
+    if families_are_whole(old self) { families_are_whole(self) }
   }
 
 // The same date, bears and history, and the same luck to come.
@@ -56,11 +69,16 @@ pub spec fn differs_only_in_warden(a: Valley, b: Valley) -> Bool {
 
 pub fn Valley.new(seed: u32) -> Valley uses nothing {
   claim result.year == 1 and result.season is :winter
+  claim families_are_whole(result)
 
   var rng = random.new(seed)
   crops = food.deal_crops(edit rng)
   var valley = Valley { year: 0, warden: Warden.new(), lore: Lore.new(), crops, rng }
-  for founder in 0..founder_count { valley.settle_founder(founder) }
+  for founder in 0..founder_count {
+    invariant has_only_founders(valley) and valley.bears.size == founder
+
+    valley.settle_founder(founder)
+  }
 
   // The eldest has had one lucky night already, so the first winter has a habit to deal with.
   bins = valley.rng.choice(Place.all.filter(place => place.kind is :bins)) else panic("no bins")
@@ -72,6 +90,9 @@ pub fn Valley.new(seed: u32) -> Valley uses nothing {
 
 // A founder knows the two nearest places of each wild kind.
 fn Valley.settle_founder(edit self, founder: Size) {
+  claim @bears.size == (old @bears).size + 1
+  claim if founder < founder_count and has_only_founders(old self) { has_only_founders(self) }
+
   den = 2 * founder + 1
   born = 2 * founder - 9
   id = @add_bear(Bear { is_female: founder != 2, born, den, fat: founder_fat }, none)
@@ -95,6 +116,8 @@ fn Valley.add_bear(edit self, bear: Bear, mother: BearId?) -> BearId {
 }
 
 fn Valley.start_year(edit self) {
+  claim if has_sound_records(old self) { families_are_whole(self) }
+
   @year += 1
   @season = :winter
   @visits.clear()
@@ -115,6 +138,7 @@ pub fn Valley.today(self) -> Date {
 
 pub fn Valley.living(self) -> List<BearId> {
   claim every id in result { id < @bears.size }
+  claim every id in 0..@bears.size { result.has(id) == (@bears[id].fate is none) }
   claim every a in 0..result.size {
     every b in 0..a { result[b] < result[a] }
   }
@@ -191,6 +215,11 @@ pub fn Valley.advance(edit self) uses nothing {
   claim if @season is :awake(_) { absent_bears_gain_nothing(old self, self) }
   claim if @season is :awake(week) { memory_leads_to_the_best(old self, week, @visits) }
   claim if @season is :awake(_) { cubs_go_with_mothers(old self, @visits) }
+  claim if @season is :awake(_) and families_are_whole(old self) {
+    nobody_is_caught_twice(old self, @visits) and the_pass_keeps_its_bears(old self, self)
+  }
+
+  claim if @season is :awake(_) { only_the_trap_catches(old @warden, @warden, @visits) }
   claim credits_new_habits(old self, self)
   claim if @season is :awake(_) { wears_only_by_shutting_out(old @warden, @warden, @visits) }
   claim @warden.purse == (old @warden).purse + warden.yearly_grant * (@year - old @year)

@@ -8,6 +8,8 @@ const newcomer_age = 3
 const fewest_bears = 4
 
 fn Valley.end_year(edit self) {
+  require @season is not :over
+
   for id in @living() { @sleep(id) }
   if @year == calendar.last_year {
     @season = :over

@@ -38,6 +38,7 @@ try:
     # The first weeks pass by the clock, and the rest by key.
     play("s", "Apr week 2")
     play("n" * 28 + REDRAW, "Year 2 · Winter")
+    play("c" + REDRAW, "Set the trap at")
     for year in range(3, 21):
         play("s" + "n" * 28 + REDRAW, f"Year {year} · Winter")
 

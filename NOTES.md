@@ -1,8 +1,8 @@
 # Notes
 
 ## Open questions about the spec
-- **Is a bear over the pass in the week of its catch?** Not yet. The map shows it at the trap, and the "!" and the panels count it, until the next week. Its own page, which looks a week ahead, says "Over the pass" at once.
-- **Who would settle, in October week 4?** A trap that's set then can catch nothing before April, so the panel goes by next year's ages. It marks this year's cubs and not the two-year-olds, and in year 20 it marks nobody.
+- **What if the wanted bear is a cub?** Catching it alone would break rule 8, so the trap takes its whole family, though the others aren't wanted. If its mother is trap-wise, the family passes, the trap stays set, and the cub is still wanted when it goes out alone next year.
+- **What if the wanted bear is trap-wise?** It can be wanted like any other, but by rule 8 it isn't caught again. So the trap catches nobody until I call it off or want another, or the bear dies. If it's wanted while over the pass and settles there, that ends it too.
 
 ## Rules that must always hold
 1. Every place that a bear knows traces to exactly one discovery, its own or one handed down through its mothers.
@@ -15,6 +15,8 @@
 8. No bear is caught twice, and a cub is never parted from its mother in its first summer.
 9. A bear that's over the pass makes no visit, and neither learns nor forgets anything.
 10. If the trap catches nothing, each seed plays as it would without one, apart from what I paid for it.
+11. While a bear is wanted, the trap stays set until that bear is caught, unless I take it up.
+12. Wanting a bear changes nothing for the bears in a week when no trap is set.
 
 ## Other rules
 ### Memory
@@ -46,7 +48,7 @@
 - The watch stays where it's put, through the winter too.
 - Latches, fences and the trap are sold even in the very last week.
 - Anything bought or sold can be undone until time next moves, and so can setting the trap or taking it up.
-- A week is settled when it begins. If I build, mend, sell, move my watch, or set or take up the trap while the bears walk, they all arrive at once, and then the work is done, at today's price. It counts from the next week played. Moving the cursor, or a job that's refused, leaves them walking.
+- A week is settled when it begins. If I build, mend, sell, move my watch, set or take up the trap, or want a bear or call it off while the bears walk, they all arrive at once, and then the work is done, at today's price. It counts from the next week played. Moving the cursor, or a job that's refused, leaves them walking.
 - While they walk, the panel offers the jobs and prices that I'd get once they've arrived. So it may offer to mend a latch that's still drawn as new, or to set a trap that's still drawn as set.
 - If they were walking when I latched, fenced, mended or set the trap at a place that's raided in that week, the notice ends "Too late for this week's raid."
 - Time stops at that notice, at each first meal in the village, at each catch, at each winter, and while the map is hidden.
@@ -54,8 +56,11 @@
 ### The trap
 - There's one trap. Setting it at bins or an orchard costs $10 in any season, and moves it from wherever it stood. Anywhere else is refused, whatever is in the purse. Taking it up is free, with no refund.
 - It stays through the winter, and adds no disturbance.
-- It catches the first bear to come that has never been caught, and her cubs with her, before the food or any barrier. That's a failed visit for each, with no raid and no wear, and the trap is no longer set. Later families find the place as usual, and count hers as having gone before them.
+- With no bear wanted, it catches the first bear to come that has never been caught, and her cubs with her, before the food or any barrier. That's a failed visit for each, with no raid and no wear, and the trap is no longer set. Later families find the place as usual, and count hers as having gone before them.
 - A bear that has been caught, even as a cub, is trap-wise for life. She and any cubs that follow her visit as if no trap were there, and it stays set.
+- One bear at a time can be wanted. That's free, in any season until the verdict, whether or not the trap is set, and undo doesn't touch it.
+- While a bear is wanted, the trap catches only that bear, with its family. The others visit as if no trap were there. Being wanted draws no bear to the trap.
+- A bear stays wanted through the winter, and when the trap is moved or taken up. That ends when it's caught, dies or settles.
 - Caught bears spend the year's remaining weeks over the pass. They keep their dens, and end each week 8 fatter, up to 600, which doesn't count as going without. Neither a catch nor a week away uses any luck.
 
 ### Winter
@@ -67,8 +72,9 @@
 ### The screen
 - A game isn't saved, so q asks first, on every page and after the verdict too. Then y leaves, and n or Esc stays.
 - The news has the year's last four lines, but the latest week's first meals and catch are the last to be pushed out. The cursor and the notice go to the earliest first meal, or to the catch if there's none.
-- The map, its "!" and the places' panels leave out a bear in its weeks over the pass. Its habits live on in the family trees until it settles, and are then marked "moved", unless it gave them up.
-- A village place's panel has "trap-wise" in place of a bear's bar, or "may settle" if a catch in the next week played would settle it. Marked bears that don't fit are given by their initials, as in "wise AF, settle IJ".
+- The map, its "!" and the places' panels leave out a bear in its weeks over the pass. Those begin the week after its catch, though its own page, which looks a week ahead, says "Over the pass" at once. Its habits live on in the family trees until it settles, and are then marked "moved", unless it gave them up.
+- A village place's panel has "trap-wise" in place of a bear's bar, or "may settle" if a catch in the next week played would settle it. In October week 4 that goes by next year's ages, and in year 20 it then marks nobody. Marked bears that don't fit are given by their initials, as in "wise AF, settle IJ".
+- The wanted bear's page says "Wanted for the trap.", and every village place's panel names it, as in "Wanted: Ivy". Like the trap, the name stays on the panel while that bear walks to its catch.
 - A year's events have its catches. They and the winter report tell who settled, and "Lost" counts those. The verdict mentions moved bears only if there are any. Until then, the page of years shows the trouble so far.
 - The verdict writes its points and its raids with a comma, as in 1,880. Money has none.
 - No text is cut off at 80 by 24. A place lists the bears that remember it best, and counts any that don't fit.

@@ -274,9 +274,9 @@ fn Valley.visit(edit self, id: BearId, place: Place, guide: Guide) {
     }
   }
 
-  is_caught = @warden.trap == place and not @bears[id].is_trap_wise()
-  outcome: Outcome = if is_caught { :caught } else { @try_for_food(place) }
   cubs = @cubs(id)
+  is_caught = @warden.trap == place and @springs_trap(id, cubs)
+  outcome: Outcome = if is_caught { :caught } else { @try_for_food(place) }
   @arrive(id, place, guide, outcome)
   for done, cub in cubs {
     invariant has_same_families(old self, self) and @lore.habits.size == (old @lore).habits.size
@@ -304,6 +304,7 @@ fn Valley.visit(edit self, id: BearId, place: Place, guide: Guide) {
   if outcome is :shut_out { @note(:shut_out(id, place)) }
   if is_caught {
     @warden.take_up_trap()
+    @warden.wanted = none
     @note(:caught(id, place, cubs.size))
   }
 
@@ -333,6 +334,14 @@ fn Valley.visit(edit self, id: BearId, place: Place, guide: Guide) {
     is_new = @lore.habits.size > next
     if is_new and place.kind.is_village { @note(:taught(next)) }
   }
+}
+
+// A family is caught whole or not at all. So a wanted cub takes its mother with it, unless she's
+// trap-wise.
+fn Valley.springs_trap(self, id: BearId, cubs: [BearId]) -> Bool {
+  if @bears[id].is_trap_wise() { return false }
+  wanted = @warden.wanted else return true
+  wanted == id or cubs.has(wanted)
 }
 
 fn Valley.try_for_food(edit self, place: Place) -> Outcome {

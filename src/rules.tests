@@ -7,7 +7,8 @@ import ./wardens
 import ./weeks
 import ./winters
 
-type Decision = build(Place) | sell(Place) | trap(Place) | watch(Place?) | wait
+// `want` picks one of twelve rows on the page of bears, and calls it off if that row is empty.
+type Decision = build(Place) | sell(Place) | trap(Place) | watch(Place?) | want(u8) | wait
 
 // Finds a discovery by going up through the mothers, and not by the links between habits.
 fn finder_by_mothers(game: Valley, habit: Habit) -> Habit {
@@ -66,6 +67,7 @@ fn play(seed: u32, decisions: [Decision], is_checked: Bool) -> Valley {
         game.toggle_trap(place) catch _ {}
       }
       :watch(post) => game.stand_watch(post)
+      :want(pick) => game.want(game.living().get(pick % 12))
       :wait => {}
     }
 
@@ -101,6 +103,24 @@ fn each_week(seed: u32, strategy: wardens.Strategy, look: fn(Valley, Valley)) {
 test "every week keeps the rules under each simple warden" {
   set_time_limit(120s)
   each_week(each(1, 2, 3), each(wardens.Strategy.all), (was, now) => check_week(was, now))
+}
+
+test "the stalker's games have catches of wanted bears and cubs, and others that pass the trap" {
+  set_time_limit(120s)
+  var grown = 0, cubs = 0, passed = 0
+  for seed in 1..=3 {
+    each_week(u32(seed), :stalker, (was, now) => {
+      for visit in now.visits.filter(made => made.place == was.warden.trap) {
+        if visit.outcome is not :caught {
+          if was.bears[visit.bear].caught is none { passed += 1 }
+        } else if visit.bear == was.warden.wanted {
+          if visit.is_cub { cubs += 1 } else { grown += 1 }
+        }
+      }
+    })
+  }
+
+  expect grown >= 10 and cubs >= 3 and passed >= 10
 }
 
 // Passes if about one in `odds` is true, to within three standard deviations.

@@ -197,6 +197,8 @@ pub fn Valley.sell(edit self, place: Place) -> Size { @warden.sell(place) }
 
 pub fn Valley.stand_watch(edit self, post: Place?) { @warden.post = post }
 
+pub fn Valley.want(edit self, id: BearId?) { @warden.wanted = id }
+
 // Sets the trap at this place, or takes it up if it's there already.
 pub fn Valley.toggle_trap(edit self, place: Place) {
   if @warden.trap == place { @warden.take_up_trap() } else { @warden.set_trap(place) }

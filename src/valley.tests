@@ -321,22 +321,101 @@ test "neither a catch at a worn latch nor the weeks away use any luck, and fat s
   expect valley.next_luck() == luck and valley.bears[0].fat == 600
 }
 
+fn expect_same_for_bears(valley: Valley, other: Valley) {
+  expect valley.bears == other.bears and valley.lore == other.lore
+  expect valley.visits == other.visits and valley.journal == other.journal
+  expect valley.warden.conditions == other.warden.conditions
+  expect valley.next_luck() == other.next_luck()
+}
+
 test "a week or a winter in which the trap catches nothing goes as it would with none" (seed: u32) {
   set_time_limit(120s)
+  strategy: wardens.Strategy = each(:trapper, :stalker)
   var valley = Valley.new(seed)
   while valley.season is not :over {
-    wardens.take_turn(edit valley, :trapper)
+    wardens.take_turn(edit valley, strategy)
     var without = copy valley
     without.warden.take_up_trap()
     without.advance()
     valley.advance()
     if valley.visits.any(visit => visit.outcome is :caught) { continue }
 
-    expect valley.bears == without.bears and valley.lore == without.lore
-    expect valley.visits == without.visits and valley.journal == without.journal
-    expect valley.warden.conditions == without.warden.conditions
-    expect valley.next_luck() == without.next_luck()
+    expect_same_for_bears(valley, without)
   }
+}
+
+test "with no trap set, a week or a winter goes as it would with no bear wanted" (seed: u32) {
+  set_time_limit(120s)
+  strategy: wardens.Strategy = each(:idle, :balanced)
+  var valley = Valley.new(seed), without = Valley.new(seed), rng = random.new(seed)
+  while valley.season is not :over {
+    wardens.take_turn(edit valley, strategy)
+    wardens.take_turn(edit without, strategy)
+    valley.want(rng.choice(valley.living()))
+    valley.advance()
+    without.advance()
+    expect_same_for_bears(valley, without)
+  }
+}
+
+test "the trap lets the others by, and takes the wanted bear with her cubs" {
+  var valley = lone_bear([:inn])
+  _ = valley.add_cub()
+  rival = valley.add_bear(valley.bears[0], none)
+  valley.want(0)
+  valley.toggle_trap(:inn)
+  valley.send(rival, :inn)
+  expect valley.warden.trap == :inn and valley.warden.wanted == 0
+  valley.send(0, :inn)
+  expect valley.visits.map(visit => visit.outcome) == [:fed(50), :caught, :caught]
+  expect valley.warden.trap is none and valley.warden.wanted is none
+}
+
+test "a wanted cub is caught with its whole family" {
+  var valley = lone_bear([:inn])
+  cubs = List.filled_by(2, _ => valley.add_cub())
+  valley.want(cubs[each(0, 1)])
+  valley.toggle_trap(:inn)
+  valley.send(0, :inn)
+  expect valley.events() == [:caught(0, :inn, 2)] and valley.bears.all(bear => bear.is_trap_wise())
+  expect valley.warden.trap is none and valley.warden.wanted is none
+}
+
+test "a trap-wise mother's wanted cub passes the trap, until it comes alone the next year" {
+  var valley = lone_bear([:inn])
+  valley.bears[0].caught = Date { year: 0, week: 0 }
+  cub = valley.add_cub()
+  valley.want(cub)
+  valley.toggle_trap(:inn)
+  valley.send(0, :inn)
+  expect valley.visits.map(visit => visit.outcome) == [:fed(50), :fed(50)]
+  valley.start_year()
+  valley.send(cub, :inn)
+  expect valley.visits.map(visit => visit.outcome) == [:caught] and valley.warden.wanted is none
+}
+
+test "while a trap-wise bear is wanted, the trap catches nobody" {
+  var valley = lone_bear([:inn])
+  rival = valley.add_bear(valley.bears[0], none)
+  valley.bears[0].caught = Date { year: 0, week: 0 }
+  valley.want(0)
+  valley.toggle_trap(:inn)
+  for id in [0, rival] { valley.send(id, :inn) }
+  expect valley.visits.map(visit => visit.outcome) == [:fed(50), :fed(50)]
+  expect valley.warden.trap == :inn and valley.warden.wanted == 0
+}
+
+test "a bear stays wanted when the trap is moved or taken up, and through a winter that it survives" {
+  var valley = Valley { ..lone_bear([]), year: each(1, 20) }
+  (fat, raids, is_settler): (bears.Fat, Size, Bool) =
+    each((300, 0, false), (0, 0, false), (300, 25, false), (300, 0, true))
+  caught = if is_settler { valley.today() } else { none }
+  valley.bears[0] = Bear { ..valley.bears[0], born: valley.year - 2, fat, raids, caught }
+  valley.want(0)
+  for place in [Place.inn, Place.mill, Place.mill] { valley.toggle_trap(place) }
+  expect valley.warden.wanted == 0
+  valley.end_year()
+  expect (valley.warden.wanted == 0) == (fat == 300 and raids == 0 and not is_settler)
 }
 
 test "a fat female has cubs every other winter, and they know nothing at birth" {

@@ -1,5 +1,6 @@
 // The warden's money, and what it has built.
 import ./calendar { Year }
+import ./lore { BearId }
 import ./places { Place }
 
 pub const yearly_grant = 65
@@ -37,6 +38,8 @@ pub type Warden {
   pub post: Place? = none,
   // Where the trap is set.
   pub readonly trap: Place? = none,
+  // The bear that the trap is saved for, whether or not it's set.
+  pub wanted: BearId? = none,
 }
   claim @purse >= 0
   // Nobody pays for bushes that won't bear by the twentieth year.

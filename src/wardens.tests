@@ -2,7 +2,7 @@
 import ./places { Place }
 import ./valley { Valley }
 
-pub type Strategy = idle | barriers_only | berries_only | balanced | trapper
+pub type Strategy = idle | barriers_only | berries_only | balanced | trapper | stalker
 
 // Spends what it can on the places in the village that most need it.
 fn protect(edit game: Valley, is_thorough: Bool) {
@@ -35,6 +35,19 @@ fn set_trap(edit game: Valley) {
   game.toggle_trap(busiest) catch _ {}
 }
 
+// Wants each bear that knows the village in turn, cubs and the trap-wise too, and keeps the trap at
+// the place that it remembers best.
+fn stalk(edit game: Valley) {
+  habits = game.lore.habits.filter(habit => habit.place.kind.is_village and game.is_carried(habit))
+  if habits.is_empty() or game.today().week % 7 != 0 { return }
+  id = habits[game.journal.size % habits.size].bear
+  favorite = habits.filter(habit => habit.bear == id).max_by(habit => habit.reward)?.place
+  game.want(id)
+  if favorite is some(place) and game.warden.trap != place {
+    game.toggle_trap(place) catch _ {}
+  }
+}
+
 pub fn take_turn(edit game: Valley, strategy: Strategy) {
   is_winter = game.season is :winter
   match strategy {
@@ -56,6 +69,7 @@ pub fn take_turn(edit game: Valley, strategy: Strategy) {
       if is_winter and game.year % 2 == 0 { protect(edit game, false) }
       if game.warden.trap is none { set_trap(edit game) }
     }
+    :stalker => stalk(edit game)
   }
 }
 

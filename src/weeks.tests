@@ -118,9 +118,16 @@ pub fn free_choices(was: Valley, now: Valley) -> List<Choice> {
     })
 }
 
+// Says whether the trap is meant for the family that this bear leads.
+fn is_trap_for(was: Valley, id: BearId) -> Bool {
+  wanted = was.warden.wanted else return true
+  if was.bears[wanted].born == was.year { was.lore.mothers[wanted] == id } else { wanted == id }
+}
+
 fn check_outcome(was: Valley, visit: Visit, earlier: [Visit]) {
   is_set = was.warden.trap == visit.place and earlier.all(other => other.outcome is not :caught)
-  expect (visit.outcome is :caught) == (is_set and was.bears[visit.bear].caught is none)
+  expect (visit.outcome is :caught)
+    == (is_set and was.bears[visit.bear].caught is none and is_trap_for(was, visit.bear))
   if visit.outcome is :caught { return }
 
   condition = was.warden.condition(visit.place)
@@ -213,6 +220,9 @@ fn check_warden(was: Valley, now: Valley) {
     and now.warden.plantings == was.warden.plantings
   is_sprung = now.visits.any(visit => visit.outcome is :caught)
   expect now.warden.trap == if is_sprung { none } else { was.warden.trap }
+  is_found = now.visits.any(visit => visit.outcome is :caught and visit.bear == was.warden.wanted)
+  expect now.warden.wanted == if is_found { none } else { was.warden.wanted }
+  if was.warden.wanted is not none and not is_found { expect now.warden.trap == was.warden.trap }
   for place in Place.all {
     lost = was.warden.condition(place) - now.warden.condition(place)
     expect 0 <= lost <= families_shut_out(now, place)

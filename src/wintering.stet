@@ -29,6 +29,7 @@ fn Valley.sleep(edit self, id: BearId) {
   bear.place = none
   bear.fate = bear.peril() else if is_worn_out { bears.Fate.old_age } else { none }
   if bear.fate is some(fate) { @note(:gone(id, fate)) } else { bear.fat -= bears.winter_burn }
+  if @warden.wanted == id and not @bears[id].is_alive() { @warden.wanted = none }
 }
 
 // The fattest mothers get the free dens, which is how a raider's line can take over the valley.

@@ -103,6 +103,8 @@ pub fn check(was: Valley, now: Valley) {
   for id in 0..was.bears.size { check_sleeper(was, now, id) }
   check_news(was, now)
   expect now.lore.habits == was.lore.habits
+  is_gone = was.warden.wanted is some(wanted) and now.bears[wanted].fate is not none
+  expect now.warden.wanted == if is_gone { none } else { was.warden.wanted }
   if was.year == 20 {
     expect now.season is :over and now.bears.size == was.bears.size
     return

@@ -61,6 +61,7 @@ pub type App {
     undo_last,
     toggle_trap,
     toggle_watch,
+    toggle_wanted,
     wake_bears,
     step,
     on_tick,
@@ -166,6 +167,7 @@ pub fn App.sell(edit self) {
 
 pub fn App.undo_last(edit self) {
   claim @game.warden.post == (old @game).warden.post
+  claim @game.warden.wanted == (old @game).warden.wanted
   claim if (old @undo).last() is some(last) {
     @game.warden.purse == last.warden.purse
       and @game.warden.trap == last.warden.trap
@@ -181,9 +183,10 @@ pub fn App.undo_last(edit self) {
     return
   }
 
-  post = @game.warden.post
+  (post, wanted) = (@game.warden.post, @game.warden.wanted)
   @game = before
   @game.stand_watch(post)
+  @game.want(wanted)
   @notice = "Undone."
 }
 
@@ -198,6 +201,11 @@ pub fn App.toggle_watch(edit self) {
     @game.stand_watch(@cursor)
     @notice = "You stand watch at {@cursor.title}. Bears are put off, but won't forget."
   }
+}
+
+pub fn App.toggle_wanted(edit self, id: BearId) {
+  @finish_walk()
+  @game.want(if @game.warden.wanted == id { none } else { id })
 }
 
 // Opens the story of the worst habit at the place under the cursor.

@@ -27,7 +27,13 @@ pub fn show(edit state: App) {
     })
   })
 
-  styles.key_line([("↑↓", "pick a bear"), ("Tab", "scroll its places"), ("Esc", "back")])
+  var keys: List<(Text, Text)> = [("↑↓", "pick a bear"), ("Tab", "scroll its places")]
+  if state.game.season is not :over and living.get(was) is some(id) {
+    keys.push(("c", if state.game.warden.wanted == id { "call it off" } else { "want it" }))
+    if ui.is_pressed(:char('c')) { state.toggle_wanted(id) }
+  }
+
+  styles.key_line(keys + [("Esc", "back")])
 }
 
 fn bear_line(game: Valley, id: BearId) {
@@ -80,6 +86,7 @@ fn describe(game: Valley, id: BearId) {
   is_hungry = week is some(next) and bear.is_hungry(next)
   hunger = if not is_hungry { "" } else if chooses { " Hungry, so bold." } else { " Hungry." }
   ui.label("Fat {bear.fat}, and a winter burns {bears.winter_burn}.{hunger}")
+  if game.warden.wanted == id { ui.label("Wanted for the trap.", style: styles.warning) }
   if bear.is_trap_wise() { ui.label("Trap-wise, so it won't be caught again.") }
 
   prospects = if week is some(next) and chooses {

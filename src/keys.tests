@@ -3,7 +3,9 @@
 import random
 import extra/term_ui as ui
 import ./app { App }
+import ./bears
 import ./calendar
+import ./lore { BearId }
 import ./places { Place }
 import ./valley { Valley }
 import ./view
@@ -48,6 +50,7 @@ type Decisions {
   began: Warden,
   jobs: List<Job> = [],
   post: Place?,
+  wanted: BearId?,
 }
 
 fn do_job(edit game: Valley, job: Job) -> Bool {
@@ -64,6 +67,7 @@ fn Decisions.game(self) -> Valley {
   var game = copy @settled
   for job in @jobs { _ = do_job(edit game, job) }
   game.stand_watch(@post)
+  game.want(@wanted)
   game
 }
 
@@ -76,6 +80,7 @@ fn Decisions.advance(edit self) {
   @settled = @game()
   @began = @settled.warden
   @settled.advance()
+  @wanted = @settled.warden.wanted
   @jobs.clear()
 }
 
@@ -102,7 +107,12 @@ fn Match.new(game: Valley) -> Match {
   var played = Match {
     state: App.showing(0, game),
     session: ui.Session.new((80, 24)),
-    decisions: Decisions { settled: game, began: game.warden, post: game.warden.post },
+    decisions: Decisions {
+      settled: game,
+      began: game.warden,
+      post: game.warden.post,
+      wanted: game.warden.wanted,
+    },
   }
 
   played.state.dialog = none
@@ -154,13 +164,27 @@ fn Match.check(self) {
   @expect_shown(if @is_walking() { @decisions.began } else { decided.warden })
 }
 
-fn Match.is_on_map(self) -> Bool {
-  @state.page is :valley and @state.dialog is none and not @is_small
+fn Match.is_on(self, page: app.Page) -> Bool {
+  @state.page == page and @state.dialog is none and not @is_small
+}
+
+fn Match.is_on_map(self) -> Bool { @is_on(:valley) }
+
+// Reads off the page of bears which one is picked.
+fn Match.picked_bear(self) -> BearId {
+  @state.game.living().first_where(id => @screen.contains("││ {bears.name(id)}, a "))
+    else panic("no bear's page is showing")
 }
 
 fn Match.decide(edit self, move: Move) {
   (place, season) = (@state.cursor, @decisions.settled.season)
-  if not @is_on_map() or season is :over { return }
+  if season is :over { return }
+  if @is_on(:bears) and move is :trap {
+    id = @picked_bear()
+    @decisions.wanted = if @decisions.wanted == id { none } else { id }
+  }
+
+  if not @is_on_map() { return }
   match move {
     :build => @decisions.decide(:build(place))
     :sell => @decisions.decide(:sell(place))
@@ -231,8 +255,20 @@ test "a purchase can be undone after any move that doesn't let time pass" {
   for move in moves { played.play(move) }
 }
 
+test "c wants the bear whose page is showing, whichever side has the focus, and undo leaves that" {
+  var played = Match.new(Valley.new(1))
+  if each(false, true) { played.play(:spring) }
+  moves: List<Move> = [:trap, :bears, :down, each(Move.down, Move.tab), :trap, :escape, :undo]
+  for move in moves { played.play(move) }
+  expect played.state.game.warden.wanted is some(1 | 2) and played.state.game.warden.trap is none
+}
+
 // Returns any move, but mostly one that spends money, moves time or leads back to the map.
 fn Match.restless_move(self, edit rng: random.Rng) -> Move {
+  if @is_on(:bears) and rng.below(3) > 0 {
+    return if rng.below(2) == 0 { :down } else { :trap }
+  }
+
   if not @is_on_map() and rng.below(3) > 0 {
     return if @is_small and @state.dialog != :quit { :shrink } else { :escape }
   }

@@ -376,10 +376,7 @@ test "a two-year-old that's caught after its 25th raid settles, and its habit le
 }
 
 test "the verdict counts the bears that moved" {
-  var player = trap_at_the_inn(4, :awake(22))
-  var game = copy player.state.game
-  while game.season is not :over { game.advance() }
-  player = Player.joining(game)
+  var player = trap_at_the_inn(4, :awake(22)).left_alone()
   screen = player.press("4")
   expect screen.contains("Overrun: 1,528 points of trouble") and not screen.contains("so far")
   expect screen.contains("925 raids at 1 each, 1 moved at 3 each, and 24 shot and 0 starved at 25")
@@ -479,6 +476,128 @@ test "work and the trap are sold in the very last week, and not after the verdic
   _ = player.press_at(:inn, "\rcn")
   _ = player.press_at(:mill, "1c")
   expect player.trap_and_purse() == (:inn, 1300 - 36 - 10)
+}
+
+const bramble = 1
+const clover = 2
+const ivy = 8
+const kestrel = 10
+
+// Opens the page of bears, and goes down its list to this one.
+fn Player.page_of(edit self, id: Size) -> Text {
+  row = @state.game.living().find(id) else panic("it's alive")
+  @press("3\x1b[H{"\x1b[B".repeat(row)}")
+}
+
+// Presses c on this bear, and goes back to the map.
+fn Player.want(edit self, id: Size) -> Text {
+  _ = @page_of(id)
+  @press("c1")
+}
+
+// Returns the bears whose pages say that they're wanted.
+fn Player.wanted_on_pages(edit self) -> List<Size> {
+  ids = @state.game.living().filter(id => @page_of(id).contains("Wanted for the trap."))
+  _ = @press("1")
+  ids
+}
+
+fn Player.left_alone(self) -> Player {
+  var game = copy @state.game
+  while game.season is not :over { game.advance() }
+  Player.joining(game)
+}
+
+test "c on the page of bears wants the picked bear, in place of any other, or calls it off" {
+  var player = Player.joining(Valley.new(0))
+  expect player.page_of(bramble).lines()[23].contains(" c want it ")
+  expect player.press("c").lines()[23]
+    == " ↑↓ pick a bear  Tab scroll its places  c call it off  Esc back  ? help  q quit"
+  expect player.wanted_on_pages() == [bramble] and player.trap_and_purse() == (none, 65)
+  _ = player.want(clover)
+  expect player.wanted_on_pages() == [clover]
+  _ = player.want(clover)
+  expect player.wanted_on_pages().is_empty()
+}
+
+test "undo takes back the trap and leaves the bear wanted, which alone changes nothing" {
+  var player = trap_at_the_inn(1, :winter)
+  _ = player.want(bramble)
+  _ = player.press("u")
+  expect player.trap_and_purse() == (none, 65) and player.wanted_on_pages() == [bramble]
+  var ended = player.left_alone()
+  expect ended.press("4").contains("Overrun: 1,880 points of trouble")
+}
+
+test "a bear that isn't wanted is shut out as if no trap were there" {
+  var player = Player.joining(Valley.new(0))
+  _ = player.press("\rc")
+  _ = player.want(bramble)
+  expect player.inn_reward(alder) == 75
+  expect player.press("sn").contains("Apr 2 Alder was shut out of the inn's bins.")
+  expect player.inn_reward(alder) == 50 and player.trap_and_purse() == (:inn, 31)
+  expect not player.page_of(alder).contains("Trap-wise")
+}
+
+test "the trap waits for the wanted youngster, though an older bear comes first" {
+  var player = trap_at_the_inn(4, :awake(22))
+  _ = player.want(ivy)
+  _ = player.press(" ")
+  screen = player.wait(3s)
+  expect screen.contains("Oct week 1") and notice(screen) == "Ivy was caught at the inn's bins."
+  (_, later) = screen.cut_text("Oct 1 Fern raided the inn's bins.")
+  expect later is some(lines) and lines.contains("Oct 1 Ivy was caught at the inn's bins.")
+  expect player.state.game.warden.trap is none and player.wanted_on_pages().is_empty()
+
+  expect player.press("nnnn").contains("Year 5 · Winter")
+  report = news.winter_report(player.state.game).map(run => run.text)
+  expect report.has("Ivy has settled over the pass. ")
+  expect report.has("Fern was shot. ") and report.has("Kestrel was shot. ")
+  expect player.press("4").contains("Trouble so far: 229")
+}
+
+test "the trap waits for a bear that never comes, and works as usual once it has died" {
+  var player = trap_at_the_inn(4, :awake(22))
+  _ = player.want(kestrel)
+  for week in [1, 3] {
+    screen = player.press("nn")
+    for name in ["Fern", "Ivy"] {
+      expect screen.contains("Oct {week} {name} raided the inn's bins.")
+    }
+  }
+
+  expect player.press("nn").contains("Year 5 · Winter")
+  game = player.state.game
+  expect game.bears[kestrel].fate == :shot
+    and game.warden.wanted is none
+    and game.warden.trap == :inn
+  expect player.press("s").contains("Apr 1 Ivy was caught at the inn's bins")
+}
+
+test "a bear stays wanted through the winter, and when the trap is moved" {
+  var player = trap_at_the_inn(3, :awake(27))
+  _ = player.want(kestrel)
+  expect player.press("n").contains("Year 4 · Winter") and player.wanted_on_pages() == [kestrel]
+  _ = player.press_at(:camp, "c")
+  expect player.trap_and_purse() == (:camp, 240)
+  expect player.press("s").contains("Apr 1 Kestrel was caught at the campsite bins")
+}
+
+test "calling it off brings walking bears in first, and counts from the next week" {
+  var player = alder_sets_off("c3\x1b[Bc1")
+  expect player.state.game.warden.wanted == bramble
+  screen = player.want(bramble)
+  expect player.have_all_arrived() and player.coat_on_arrival("Alder") == red
+  expect screen.contains("Apr 2 Alder raided the inn's bins.") and screen.contains("Inn!#")
+  caught = player.wait(3s)
+  expect caught.contains("Apr week 4") and notice(caught) == "Alder was caught at the inn's bins."
+}
+
+test "after the verdict, the page of bears doesn't offer c, and it does nothing" {
+  var player = at_the_verdict()
+  screen = player.press("3")
+  expect not screen.lines()[23].contains(" c ") and player.press("c") == screen
+  expect player.state.game.warden.wanted is none
 }
 
 test "time stops for the next winter" {

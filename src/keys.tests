@@ -130,8 +130,13 @@ fn Match.is_walking(self) -> Bool {
   @state.tick < app.walking_ticks and not @state.game.visits.is_empty()
 }
 
-// Reads every latch, fence, watch and trap off the map, and the picked one off the panel.
+// Reads every latch, fence, watch and trap off the map, and the picked one and the wanted bear off
+// the panel.
 fn Match.expect_shown(self, keeper: Warden) {
+  named = if @state.cursor.kind.is_village { keeper.wanted } else { none }
+  expect @screen.lines().filter_map(line => line.cut_text(" Wanted: ").1).join("")
+    == if named is some(id) { bears.name(id) } else { "" }
+
   rows = @screen.lines().map(line => line.pad_end(80).char_list())
   for place in Place.all {
     points = keeper.condition(place)

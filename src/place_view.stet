@@ -11,19 +11,23 @@ import ./valley { Valley }
 import ./warden { Warden }
 import ./words
 
-// The barrier is drawn from `shown`, but the jobs are the game's, so that each price is the one
-// that would be paid.
+// The barrier and the wanted bear are drawn from `shown`, but the jobs are the game's, so that each
+// price is the one that would be paid.
 pub fn show(game: Valley, shown: Warden, place: Place) {
   ui.column(width: :fixed(26), padding: (1, 0), () => {
     ui.label(words.capitalized(place.title), style: styles.heading)
     describe_food(game, place)
     if place.kind.is_village { describe_barrier(shown, place) }
     ui.label("Disturbance {game.human_disturbance(place)}", style: styles.muted)
-    if game.season is not :over {
+
+    // The name takes the separator's row, since a crowded list of bears has none to spare.
+    if place.kind.is_village and shown.wanted is some(id) {
+      ui.label("Wanted: {bears.name(id)}", style: styles.warning)
+    } else if game.season is not :over {
       ui.separator()
-      list_jobs(game, place)
     }
 
+    if game.season is not :over { list_jobs(game, place) }
     ui.separator()
     list_regulars(game, place)
   })

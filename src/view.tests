@@ -520,6 +520,41 @@ test "c on the page of bears wants the picked bear, in place of any other, or ca
   expect player.wanted_on_pages().is_empty()
 }
 
+test "every village panel names the wanted bear, and no other panel does" {
+  var player = Player.joining(Valley.new(0))
+  for (id, line) in [(bramble, "Wanted: Bramble"), (clover, "Wanted: Clover")] {
+    _ = player.want(id)
+    for place in Place.all {
+      screen = player.press_at(place, "")
+      expect screen.contains(line) == (place.kind is :bins | :orchard)
+      expect screen.count("Wanted") == screen.count(line)
+    }
+  }
+
+  _ = player.want(clover)
+  for place in Place.all { expect not player.press_at(place, "").contains("Wanted") }
+  for page in Page.all { expect not player.press("{page.key}").contains("Wanted") }
+}
+
+test "the panel names the wanted bear until it has walked into the trap" {
+  var player = alder_sets_off("c3c1")
+  expect player.press("").contains("Wanted: Alder")
+  caught = player.wait(2s)
+  expect notice(caught) == "Alder was caught at the inn's bins." and not caught.contains("Wanted")
+}
+
+test "the wanted bear's name pushes nothing off a panel, however crowded" {
+  set_time_limit(120s)
+  for game in trapped_winters() {
+    var plain = Player.joining(game), wanting = Player.joining(game)
+    _ = wanting.want(game.living()[0])
+    for place in Place.all.filter(each => each.kind.is_village) {
+      (without, named) = (plain.press_at(place, ""), wanting.press_at(place, ""))
+      expect named.lines()[6].contains("Wanted: ") and named.lines()[7..] == without.lines()[7..]
+    }
+  }
+}
+
 test "undo takes back the trap and leaves the bear wanted, which alone changes nothing" {
   var player = trap_at_the_inn(1, :winter)
   _ = player.want(bramble)

@@ -204,6 +204,10 @@ pub fn App.toggle_watch(edit self) {
 }
 
 pub fn App.toggle_wanted(edit self, id: BearId) {
+  claim identical(@undo, old @undo) and valley.differs_only_in_warden(old @game, @game)
+  claim @game.warden.purse == (old @game).warden.purse
+    and @game.warden.trap == (old @game).warden.trap
+
   @finish_walk()
   @game.want(if @game.warden.wanted == id { none } else { id })
 }

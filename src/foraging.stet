@@ -46,6 +46,8 @@ fn Valley.play_week(edit self, week: Week) {
   claim @season == :awake(week) and memory_leads_to_the_best(old self, week, @visits)
   claim every visit in @visits { heeds_past_catches(old self, visit) }
   claim only_the_trap_catches(old @warden, @warden, @visits)
+  claim the_trap_waits(old @warden, @warden, @visits)
+  claim every visit in @visits { heeds_the_wanted(old self, visit) }
 
   @season = :awake(week)
   @visits.clear()
@@ -59,6 +61,8 @@ fn Valley.play_week(edit self, week: Week) {
     invariant memory_leads_to_the_best(old self, week, @visits)
     invariant every visit in @visits { heeds_past_catches(old self, visit) }
     invariant only_the_trap_catches(old @warden, @warden, @visits)
+    invariant the_trap_waits(old @warden, @warden, @visits)
+    invariant every visit in @visits { heeds_the_wanted(old self, visit) }
     invariant if families_are_whole(old self) { families_are_whole(self) }
 
     // Each family has one turn. So no later turn undoes a visit's mark, and a family that's still
@@ -258,7 +262,9 @@ fn Valley.visit(edit self, id: BearId, place: Place, guide: Guide) {
     and first.place == place
     and first.guide == guide
     and (first.outcome is :caught)
-      == ((old @warden).trap == place and (old @bears)[id].caught is none)
+      == ((old @warden).trap == place
+        and (old @bears)[id].caught is none
+        and ((old @warden).wanted is none or leads_the_wanted(old self, id)))
   claim every at in (old @visits).size + 1..@visits.size {
     @visits[at].is_cub
       and @visits[at].place == place
@@ -267,6 +273,12 @@ fn Valley.visit(edit self, id: BearId, place: Place, guide: Guide) {
 
   claim @warden.trap
     == if @visits[(old @visits).size].outcome is :caught { none } else { (old @warden).trap }
+  claim @warden.wanted
+    == if @visits[(old @visits).size].outcome is :caught { none } else { (old @warden).wanted }
+  claim if leads_the_wanted(old self, id) {
+    any at in (old @visits).size..@visits.size { @visits[at].bear == (old @warden).wanted }
+  }
+
   claim if is_grown(old self, id) { credits_new_habits(old self, self) }
   claim if is_grown(old self, id) {
     every at in (old @visits).size..@visits.size {

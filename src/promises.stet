@@ -22,7 +22,7 @@ spec fn sound_barriers_hold(keeper: Warden, visits: [Visit]) -> Bool {
 }
 
 // A barrier is damaged only where a bear was shut out, and nothing else of the warden's changes,
-// apart from the trap.
+// apart from the trap and the wanted bear.
 spec fn wears_only_by_shutting_out(was: Warden, now: Warden, visits: [Visit]) -> Bool {
   now.purse == was.purse
     and now.post == was.post
@@ -147,6 +147,36 @@ spec fn only_the_trap_catches(was: Warden, now: Warden, visits: [Visit]) -> Bool
   (every visit in visits {
     if visit.outcome is :caught { was.trap == visit.place and now.trap is none }
   }) and (now.trap == was.trap or any visit in visits { visit.outcome is :caught })
+}
+
+// The trap and the wanted bear stay as they were, unless that very bear is caught. Then none is
+// wanted.
+spec fn the_trap_waits(was: Warden, now: Warden, visits: [Visit]) -> Bool {
+  wanted = was.wanted else return now.wanted is none
+  if any visit in visits { visit.bear == wanted and visit.outcome is :caught } {
+    now.wanted is none
+  } else {
+    now.wanted == wanted and now.trap == was.trap
+  }
+}
+
+// The wanted bear is this one, or a living cub of hers.
+spec fn leads_the_wanted(valley: Valley, id: BearId) -> Bool {
+  wanted = valley.warden.wanted else return false
+  wanted == id or (leader(valley, wanted) == id and valley.bears[wanted].fate is none)
+}
+
+// While a bear is wanted, a visit ends in a catch just if it's to the trap, by that bear's family,
+// and the one that leads them has never been caught.
+spec fn heeds_the_wanted(was: Valley, visit: Visit) -> Bool {
+  her = leader(was, visit.bear) else return false
+  her < was.bears.size
+    and if was.warden.wanted is not none {
+      (visit.outcome is :caught)
+        == (was.warden.trap == visit.place
+          and leads_the_wanted(was, her)
+          and was.bears[her].caught is none)
+    }
 }
 
 spec fn nobody_is_caught_twice(was: Valley, visits: [Visit]) -> Bool {

@@ -222,6 +222,12 @@ pub fn Valley.advance(edit self) uses nothing {
   }
 
   claim if @season is :awake(_) { only_the_trap_catches(old @warden, @warden, @visits) }
+  claim if @season is :awake(_) { the_trap_waits(old @warden, @warden, @visits) }
+  claim if @season is :awake(_) {
+    every visit in @visits { heeds_the_wanted(old self, visit) }
+  }
+
+  claim if @season is not :awake(_) { @warden.trap == (old @warden).trap }
   claim credits_new_habits(old self, self)
   claim if @season is :awake(_) { wears_only_by_shutting_out(old @warden, @warden, @visits) }
   claim @warden.purse == (old @warden).purse + warden.yearly_grant * (@year - old @year)

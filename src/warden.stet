@@ -49,13 +49,16 @@ pub type Warden {
   claim if @trap is some(place) { place.kind is :bins | :orchard }
   claim every method except [start_year, sell] { @purse <= old @purse }
 
-// Work at one place changes no other, and doesn't move the watch or the trap.
+// Work at one place changes no other, and leaves the watch, the trap and the wanted bear.
 spec fn leaves_the_rest(was: Warden, now: Warden, place: Place) -> Bool {
-  now.post == was.post and now.trap == was.trap and every other: Place {
-    other == place
-      or (now.condition(other) == was.condition(other)
-        and now.plantings.get(other) == was.plantings.get(other))
-  }
+  now.post == was.post
+    and now.trap == was.trap
+    and now.wanted == was.wanted
+    and every other: Place {
+      other == place
+        or (now.condition(other) == was.condition(other)
+          and now.plantings.get(other) == was.plantings.get(other))
+    }
 }
 
 pub fn Warden.new() -> Warden { Warden {} }

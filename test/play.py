@@ -39,6 +39,8 @@ try:
     play("s", "Apr week 2")
     play("n" * 28 + REDRAW, "Year 2 · Winter")
     play("c" + REDRAW, "Set the trap at")
+    play("3c" + REDRAW, "Wanted for the trap.")
+    play("1" + REDRAW, "Wanted: ")
     for year in range(3, 21):
         play("s" + "n" * 28 + REDRAW, f"Year {year} · Winter")
 

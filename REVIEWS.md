@@ -26,4 +26,4 @@ It's rare, and the score isn't affected. It didn't come up in 1,200 games by the
 - Wanting a grown bear, a cub and a trap-wise bear, and keeping one wanted through a winter.
 - Resizing from 1 by 1 to 400 by 150, q on a tiny screen, keys typed over the help, keys that aren't ASCII, and Ctrl-Z and `fg`.
 - The largest seed, bad seeds and arguments, and no terminal.
-- About 12,000 more games or parts of games, with barriers left to wear out or bought and sold in summer. None panicked.
+- About 11,000 more games or parts of games, with barriers left to wear out or bought and sold in summer. None panicked.

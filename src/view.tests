@@ -242,11 +242,16 @@ test "a trap that's set while a raider walks comes after it, and time stops" {
   expect player.wait(2s).contains("Apr week 2 · fair crop · $55")
 }
 
+// Leaves a valley alone until the bears of that week have arrived.
+fn Player.idle_until(seed: u32, year: Int, season: valley.Season) -> Player {
+  var game = wardens.play(seed, :idle, year)
+  while game.season != season { game.advance() }
+  Player.joining(game)
+}
+
 // Leaves valley 0 alone until the bears of that week have arrived, and sets the trap at the inn.
 fn trap_at_the_inn(year: Int, season: valley.Season) -> Player {
-  var game = wardens.play(0, :idle, year)
-  while game.season != season { game.advance() }
-  var player = Player.joining(game)
+  var player = Player.idle_until(0, year, season)
   expect notice(player.press("c")) == "Set the trap at the inn's bins for $10."
   player
 }
@@ -1002,4 +1007,54 @@ test "no keys break the screen, in any year" (
     if player.session.has_quit() { break }
     expect player.state.game.warden.purse >= 0
   }
+}
+
+const heather = 31
+const kale = 34
+
+fn news_lines(screen: Str) -> List<Text> { screen.lines()[19..23].map(line => "{line.trim()}") }
+
+test "time stops at a 25th raid, and four other raids don't push its warning out" {
+  var player = Player.idle_until(0, 19, :awake(19))
+  _ = player.press(" ")
+  screen = player.wait(2s)
+  expect screen.contains("Year 19 · Sep week 1") and not player.state.is_running
+  expect news_lines(screen)
+    .has("Sep 1 That's 25 raids. The village will have Heather shot this winter.")
+  expect notice(screen) == "" and player.state.cursor == :inn
+  expect player.page_of(heather).contains("To be shot this winter.")
+  expect not player.page_of(kale).contains("shot")
+
+  var ended = player.left_alone()
+  expect ended.press("4").contains("Overrun: 1,880 points of trouble")
+}
+
+test "a condemned youngster that's caught in time is said to be spared" {
+  var player = trap_at_the_inn(4, :awake(22))
+  expect player.page_of(fern).contains("To be shot this winter.")
+  _ = player.press("1 ")
+  screen = player.wait(3s)
+  expect screen.contains("Oct week 1")
+  expect notice(screen) == "Fern was caught at the inn's bins, and won't be shot."
+  expect news_lines(screen).has("Oct 1 {notice(screen)}")
+
+  page = player.page_of(fern)
+  expect page.contains("Over the pass for good.") and not page.contains("shot")
+  later = player.press_at(:inn, "1n")
+  expect later.contains("Oct week 2") and later.contains("Known to 1 bear\n")
+  expect later.contains("Ivy       may settle")
+}
+
+test "a condemned bear that will come home is still to be shot" {
+  var player = Player.idle_until(0, 2, :awake(19))
+  _ = player.press(" ")
+  expect player.wait(2s).contains("Sep week 1") and player.state.game.bears[alder].raids == 25
+  _ = player.press_at(:inn, "c ")
+  screen = player.wait(3s)
+  expect screen.contains("Sep week 3")
+  expect notice(screen) == "Alder was caught at the inn's bins, with 1 cub."
+
+  page = player.page_of(alder)
+  expect page.contains("Over the pass until winter.") and page.contains("To be shot this winter.")
+  expect player.press("1{"n".repeat(6)}").contains("Alder was shot.")
 }

@@ -1033,6 +1033,8 @@ test "a condemned youngster that's caught in time is said to be spared" {
   var player = trap_at_the_inn(4, :awake(22))
   expect player.page_of(fern).contains("To be shot this winter.")
   _ = player.press("1 ")
+  expect player.wait(3s).contains("Sep 4 That's 25 raids. The village will have Kestrel shot")
+  _ = player.press(" ")
   screen = player.wait(3s)
   expect screen.contains("Oct week 1")
   expect notice(screen) == "Fern was caught at the inn's bins, and won't be shot."
@@ -1057,4 +1059,103 @@ test "a condemned bear that will come home is still to be shot" {
   page = player.page_of(alder)
   expect page.contains("Over the pass until winter.") and page.contains("To be shot this winter.")
   expect player.press("1{"n".repeat(6)}").contains("Alder was shot.")
+}
+
+// Like `play_on`, but it's the clock that plays the week.
+fn Player.run_on(edit self, strategy: wardens.Strategy) {
+  var game = copy @state.game
+  wardens.take_turn(edit game, strategy)
+  self = Player.joining(game)
+  if game.season is :winter { return @state.wake_bears() }
+  @state.toggle_running()
+  @state.on_tick()
+}
+
+// Returns the valley once the year is over, if no more bears are caught.
+fn next_winter(game: Valley) -> Valley {
+  var later = copy game
+  if later.warden.trap is some(place) { later.toggle_trap(place) }
+  while later.season is :awake(_) { later.advance() }
+  later
+}
+
+// A bear's page says that it's to be shot just if it has 25 raids, and the winter does shoot it.
+fn Player.check_sentences(edit self) {
+  (game, winter) = (copy @state.game, next_winter(@state.game))
+  for id in game.living() {
+    @state.followed = id
+    expect @press("3").contains("To be shot this winter.")
+      == (game.bears[id].raids >= 25 and winter.bears[id].fate == :shot)
+  }
+}
+
+// Checks what's said of the week that followed `was`, and returns how many bears it spared.
+fn Player.check_warnings(edit self, was: Valley) -> Int {
+  game = copy @state.game
+  condemned = was.living().filter(id => was.bears[id].raids < 25 <= game.bears[id].raids)
+  catches = game.visits.filter(visit => visit.outcome is :caught and not visit.is_cub)
+  first_meals = game.lore.habits[was.lore.habits.size..].count(
+    habit => habit.place.kind.is_village and habit.taught_by is none
+  )
+
+  headlines = first_meals + catches.size
+  expect @state.is_running == (headlines == 0 and condemned.is_empty())
+  if condemned.is_empty() and catches.is_empty() { return 0 }
+
+  screen = @press("")
+  date = "{calendar.month(game.today().week)[..3]} {game.today().week % 4 + 1} "
+  lines = news_lines(screen).filter(line => line.starts_with(date))
+  expect lines.count(line => line.contains("A first meal!") or line.contains(" was caught "))
+    == min(headlines, 4)
+  expect condemned.count(id => lines.any(line => line.contains(" {bears.name(id)} shot this ")))
+    == min(condemned.size, max(4 - headlines, 0))
+
+  spared = catches.count(visit => {
+    game.bears[visit.bear].raids >= 25 and next_winter(game).bears[visit.bear].fate != :shot
+  })
+
+  if headlines <= 4 {
+    expect lines.count(line => line.ends_with(", and won't be shot.")) == spared
+  }
+
+  if first_meals == 0 {
+    expect notice(screen).ends_with(", and won't be shot.") == (spared > 0)
+  }
+
+  if headlines == 0 { expect notice(screen) == "" and @state.cursor == :inn }
+  @check_sentences()
+  spared
+}
+
+// Plays a whole game, in which the warden goes after each bear as it's condemned.
+fn watch_for_warnings(seed: u32, strategy: wardens.Strategy) -> Int {
+  var player = Player.joining(Valley.new(seed)), spared = 0
+  while player.state.game.season is not :over {
+    var game = copy player.state.game
+    if game.visits.first_where(visit => game.bears[visit.bear].raids == 25) is some(last) {
+      game.want(last.bear)
+      if game.warden.trap != last.place {
+        game.toggle_trap(last.place) catch _ {}
+      }
+    }
+
+    player = Player.joining(game)
+    player.run_on(strategy)
+    if player.state.game.season is :awake(_) { spared += player.check_warnings(game) }
+  }
+
+  spared
+}
+
+test "time stops for each bear that's condemned, and the screen tells what the winter will do" (
+  seed: u32,
+  strategy: wardens.Strategy,
+) {
+  set_time_limit(120s)
+  _ = watch_for_warnings(seed, strategy)
+}
+
+test "a warden that goes after the condemned spares some, and is told of each" {
+  set_time_limit(120s)
+  expect watch_for_warnings(each(0, 1), :idle) >= 2
 }

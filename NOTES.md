@@ -51,7 +51,7 @@
 - A week is settled when it begins. If I build, mend, sell, move my watch, set or take up the trap, or want a bear or call it off while the bears walk, they all arrive at once, and then the work is done, at today's price. It counts from the next week played. Moving the cursor, or a job that's refused, leaves them walking.
 - While they walk, the panel offers the jobs and prices that I'd get once they've arrived. So it may offer to mend a latch that's still drawn as new, or to set a trap that's still drawn as set.
 - If they were walking when I latched, fenced, mended or set the trap at a place that's raided in that week, the notice ends "Too late for this week's raid."
-- Time stops at that notice, at each first meal in the village, at each catch, at each winter, and while the map is hidden.
+- Time stops at that notice, at each first meal in the village, at each catch, at a bear's 25th raid, at each winter, and while the map is hidden.
 
 ### The trap
 - There's one trap. Setting it at bins or an orchard costs $10 in any season, and moves it from wherever it stood. Anywhere else is refused, whatever is in the purse. Taking it up is free, with no refund.
@@ -71,7 +71,8 @@
 
 ### The screen
 - A game isn't saved, so q asks first, on every page and after the verdict too. Then y leaves, and n or Esc stays.
-- The news has the year's last four lines, but the latest week's first meals and catch are the last to be pushed out. The cursor and the notice go to the earliest first meal, or to the catch if there's none.
+- The news has the year's last four lines, but the latest week's first meals and catch are the last to be pushed out, and its warnings of a 25th raid outlast all the rest. The cursor and the notice go to the earliest first meal, or to the catch if there's none. A warning has no notice, and doesn't move the cursor.
+- From its 25th raid, a bear's page says "To be shot this winter.", unless it's over the pass for good. If such a bear is caught and will settle, its catch ends "and won't be shot.", in the notice, the news and the year's events.
 - The map, its "!" and the places' panels leave out a bear in its weeks over the pass. Those begin the week after its catch, though its own page, which looks a week ahead, says "Over the pass" at once. Its habits live on in the family trees until it settles, and are then marked "moved", unless it gave them up.
 - A village place's panel has "trap-wise" in place of a bear's bar, or "may settle" if a catch in the next week played would settle it. In October week 4 that goes by next year's ages, and in year 20 it then marks nobody. Marked bears that don't fit are given by their initials, as in "wise AF, settle IJ".
 - The wanted bear's page says "Wanted for the trap.", and every village place's panel names it, as in "Wanted: Ivy". Like the trap, the name stays on the panel while that bear walks to its catch.

@@ -286,6 +286,7 @@ fn App.play_week(edit self) {
   if @game.season is :over { (@page, @tick) = (:years, ticks_per_week) }
 
   for entry in @game.journal[heard..] {
+    if entry.event is :condemned(_) { @is_running = false }
     :caught(_, place, _) = entry.event else continue
     @is_running = false
     @cursor = place

@@ -79,6 +79,9 @@ pub fn Bear.is_of_settling_age(self, year: Year) -> Bool { 1 <= year - @born <= 
 
 pub fn Bear.will_settle(self) -> Bool { @caught is some(date) and @is_of_settling_age(date.year) }
 
+// Says whether it would have been shot, had it not been caught in time to settle.
+pub fn Bear.is_spared(self) -> Bool { @raids >= fatal_raids and @will_settle() }
+
 // A bear is hungry if it went without last week, or is behind on the fat that it needs for the
 // winter.
 pub fn Bear.is_hungry(self, week: Week) -> Bool {

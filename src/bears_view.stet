@@ -86,6 +86,7 @@ fn describe(game: Valley, id: BearId) {
   is_hungry = week is some(next) and bear.is_hungry(next)
   hunger = if not is_hungry { "" } else if chooses { " Hungry, so bold." } else { " Hungry." }
   ui.label("Fat {bear.fat}, and a winter burns {bears.winter_burn}.{hunger}")
+  if bear.peril() == :shot { ui.label("To be shot this winter.", style: styles.alarm) }
   if game.warden.wanted == id { ui.label("Wanted for the trap.", style: styles.warning) }
   if bear.is_trap_wise() { ui.label("Trap-wise, so it won't be caught again.") }
 

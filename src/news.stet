@@ -59,7 +59,8 @@ pub fn describe(game: Valley, entry: Entry) -> Run {
     :shut_out(id, place) => ("{bears.name(id)} was shut out of {place.title}.", styles.plain)
     :caught(id, place, cubs) => {
       family = if cubs == 0 { "" } else { ", with {cubs.with_noun("cub", "cubs")}" }
-      ("{bears.name(id)} was caught at {place.title}{family}.", styles.good)
+      reprieve = if game.bears[id].is_spared() { ", and won't be shot" } else { "" }
+      ("{bears.name(id)} was caught at {place.title}{family}{reprieve}.", styles.good)
     }
     :condemned(id) => (
       "That's {bears.fatal_raids} raids. The village will have {bears.name(id)} shot this winter.",
@@ -76,23 +77,33 @@ pub fn describe(game: Valley, entry: Entry) -> Run {
   Run { text, style }
 }
 
-// Returns the year's latest lines, with the oldest first. Time stops for a first meal or a catch,
-// so the rest of its week can't push it out.
+// The least urgent lines are the first to be pushed out of the news.
+type Urgency = routine | warning | headline
+
+// Time stops for a first meal, a catch or a warning, so the rest of its week can't push it out.
+fn urgency(game: Valley, entry: Entry) -> Urgency {
+  if game.season != :awake(entry.date.week) { return :routine }
+  if entry.event is :caught(_, _, _) or record.first_meal(game, entry) is not none {
+    return :headline
+  }
+
+  if entry.event is :condemned(_) { :warning } else { :routine }
+}
+
+// Returns the year's latest lines, with the oldest first.
 pub fn latest(game: Valley, count: Size) -> List<List<Run>> {
   opening = Run { text: "The bears are awake. {outlook(game.crops[game.year])}" }
   var lines: List<List<Run>> = [[Run { text: "Apr 1 ", style: styles.muted }, opening]]
-  var headlines = Set<Int>()
+  var urgencies: List<Urgency> = [:routine]
   for entry in record.year_entries(game, game.year) {
     if entry.event is :born(_) | :arrived(_) { continue }
-    is_this_week = game.season == :awake(entry.date.week)
-    stops_time = entry.event is :caught(_, _, _) or record.first_meal(game, entry) is not none
-    if is_this_week and stops_time { headlines.add(lines.size) }
+    urgencies.push(urgency(game, entry))
     date = "{calendar.month(entry.date.week)[..3]} {entry.date.week % 4 + 1} "
     lines.push([Run { text: date, style: styles.muted }, describe(game, entry)])
   }
 
-  headlines_last = List.filled_by(lines.size, at => at).sorted_by(at => headlines.has(at))
-  headlines_last.last_items(count).sorted().map(at => copy lines[at])
+  urgent_last = List.filled_by(lines.size, at => at).sorted_by(at => Int(urgencies[at]))
+  urgent_last.last_items(count).sorted().map(at => copy lines[at])
 }
 
 table outlook(crop: food.Crop) -> Str {

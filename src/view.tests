@@ -359,7 +359,8 @@ test "an older bear that's caught after its 25th raid is shot all the same" {
 test "a two-year-old that's caught after its 25th raid settles, and its habit leaves with it" {
   var player = trap_at_the_inn(4, :awake(22))
   expect player.state.game.bears[fern].raids == 25
-  (_, later) = player.press("nn").cut_text("Oct 1 Fern was caught at the inn's bins.")
+  (_, later) =
+    player.press("nn").cut_text("Oct 1 Fern was caught at the inn's bins, and won't be shot.")
   expect later is some(lines) and lines.contains("Oct 1 Ivy raided the inn's bins.")
   player.state.followed = fern
   expect player.press("3").contains("Over the pass for good.")
@@ -582,6 +583,8 @@ test "a bear that isn't wanted is shut out as if no trap were there" {
 test "the trap waits for the wanted youngster, though an older bear comes first" {
   var player = trap_at_the_inn(4, :awake(22))
   _ = player.want(ivy)
+  _ = player.press(" ")
+  expect player.wait(3s).contains("Sep week 4") and player.state.game.bears[kestrel].raids == 25
   _ = player.press(" ")
   screen = player.wait(3s)
   expect screen.contains("Oct week 1") and notice(screen) == "Ivy was caught at the inn's bins."

@@ -420,11 +420,16 @@ test "nobody would settle once the last week has been played" {
   }
 }
 
+fn panel_rows(screen: Str) -> List<Text> {
+  screen.lines()[1..18].map(line => {
+    "{line.pad_end(80).char_list()[55..].map(char => "{char}").join("").trim()}"
+  })
+}
+
 // Returns the initials of the bears that the panel marks, in their own rows or among the rest.
 fn marked_on_panel(screen: Str, label: Str, word: Str) -> List<Char> {
   var initials = List<Char>()
-  for line in screen.lines()[1..18] {
-    row = line.pad_end(80).char_list()[55..].map(char => "{char}").join("")
+  for row in panel_rows(screen) {
     if row.contains(label) { initials.push(row.char_list()[0]) }
     for group in row.split(',') {
       if group.trim().strip_prefix("{word} ") is some(rest) { initials.append(rest.char_list()) }
@@ -1161,4 +1166,26 @@ test "time stops for each bear that's condemned, and the screen tells what the w
 test "a warden that goes after the condemned spares some, and is told of each" {
   set_time_limit(120s)
   expect watch_for_warnings(each(0, 1), :idle) >= 2
+}
+
+// Returns the panel's last rows, from the one that says how many bears know the place.
+fn known_to(screen: Str) -> List<Text> {
+  rows = panel_rows(screen).filter(row => not row.is_empty())
+  first = rows.find_where(row => row.starts_with("Known to ") or row == "No bear knows it")
+    else panic("the panel doesn't say who knows the place")
+  copy rows[first..]
+}
+
+test "a panel lists a bear that will come home from over the pass, though the map has no !" {
+  var player = trap_at_the_inn(1, :winter)
+  _ = player.press("snn")
+  screen = player.wait(1s)
+  expect screen.contains("Apr week 3") and not screen.contains("Inn!")
+  expect known_to(screen) == ["Known to 1 bear", "Alder     away        50"]
+  expect known_to(player.press_at(:larch, ""))
+    == ["Known to 2 bears", "Bramble   ■■■■■·····  44", "Alder     away        44"]
+
+  home = player.press_at(:inn, "n".repeat(26))
+  expect home.contains("Year 2 · Winter")
+  expect known_to(home) == ["Known to 1 bear", "Alder     trap-wise   50"]
 }

@@ -1189,3 +1189,72 @@ test "a panel lists a bear that will come home from over the pass, though the ma
   expect home.contains("Year 2 · Winter")
   expect known_to(home) == ["Known to 1 bear", "Alder     trap-wise   50"]
 }
+
+// Checks who's listed on each panel against who will be in the valley, dead or alive, in winter.
+// Returns how many of the bears that didn't fit are away.
+fn Player.check_regulars(edit self) -> Int {
+  (game, winter) = (copy @state.game, next_winter(@state.game))
+  away = game.living().filter(id => {
+    game.bears[id].caught is some(date) and date.year == game.year and date != game.today()
+  })
+
+  var hidden = 0
+  for place in Place.all {
+    habits = game.lore.habits
+      .filter(habit => habit.place == place and habit.reward > 0 and game.living().has(habit.bear))
+      .filter(habit => not away.has(habit.bear) or winter.bears[habit.bear].fate != :moved)
+      .sorted_by(habit => (away.has(habit.bear), -habit.reward))
+    screen = @press_at(place, "")
+    rows = known_to(screen)
+    expect not screen.contains("…")
+    expect rows[0] == match habits.size {
+      0 => "No bear knows it"
+      else => "Known to {habits.size.with_noun("bear", "bears")}"
+    }
+
+    shown = rows[1..].find_where(row => row.starts_with("and ")) else rows.size - 1
+    for at, habit in habits[..shown] {
+      row = rows[at + 1]
+      expect row.starts_with(bears.name(habit.bear)) and row.ends_with(" {habit.reward}")
+      expect row.contains(" away ") == away.has(habit.bear)
+    }
+
+    if shown < habits.size { expect rows[shown + 1] == "and {habits.size - shown} more" }
+    hidden += habits[shown..].count(habit => away.has(habit.bear))
+    is_in_danger = place.kind.is_village
+      and game.warden.condition(place) < 3
+      and habits.any(habit => not away.has(habit.bear))
+    expect screen.contains("{place.label}!") == is_in_danger
+  }
+
+  hidden
+}
+
+// Traps for a year in a valley that was left alone until then, so that its panels are crowded.
+// It looks in the week of each catch, and in the next.
+fn watch_the_panels(seed: u32, year: Int) -> Int {
+  var game = wardens.play(seed, :idle, year), hidden = 0, follows_catch = false
+  for _ in 0..=calendar.last_week {
+    wardens.take_turn(edit game, :trapper)
+    game.advance()
+    has_catch = game.visits.any(visit => visit.outcome is :caught)
+    var player = Player.joining(game)
+    if has_catch or follows_catch { hidden += player.check_regulars() }
+    follows_catch = has_catch
+  }
+
+  hidden
+}
+
+test "a panel counts each bear that knows its place, if it's in the valley or will come home" (
+  seed: u32,
+  year: calendar.Year,
+) {
+  set_time_limit(120s)
+  _ = watch_the_panels(seed, max(year, 1))
+}
+
+test "a crowded panel counts the bears that are away, though they don't fit" {
+  set_time_limit(120s)
+  expect watch_the_panels(each(4, 5), 12) > 0
+}

@@ -96,6 +96,7 @@ fn job_line(key: Str, job: Str, is_affordable: Bool) {
 
 fn list_regulars(game: Valley, place: Place) {
   regulars = game.regulars(place).sorted_by(habit => -habit.reward)
+    + game.absent_regulars(place).sorted_by(habit => -habit.reward)
   if regulars.is_empty() { return ui.label("No bear knows it", style: styles.muted) }
 
   ui.label("Known to {regulars.size.with_noun("bear", "bears")}", style: styles.heading)
@@ -109,7 +110,9 @@ fn list_regulars(game: Valley, place: Place) {
     for habit in regulars[..shown] {
       ui.styled_text([
         Run { text: bears.name(habit.bear).pad_end(10) },
-        if trap_mark(game, habit) is some(mark) {
+        if game.is_away(habit.bear) {
+          Run { text: "away".pad_end(10), style: styles.muted }
+        } else if trap_mark(game, habit) is some(mark) {
           Run { text: mark.label.pad_end(10), style: styles.warning }
         } else {
           Run { text: words.reward_bar(habit.reward), style }
@@ -134,7 +137,7 @@ table TrapMark | label: Str {
 }
 
 fn trap_mark(game: Valley, habit: Habit) -> TrapMark? {
-  if not habit.place.kind.is_village { return none }
+  if not habit.place.kind.is_village or game.is_away(habit.bear) { return none }
   if game.bears[habit.bear].is_trap_wise() { return :wise }
   if game.would_settle(habit.bear) { :settle } else { none }
 }

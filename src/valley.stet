@@ -171,6 +171,13 @@ pub fn Valley.regulars(self, place: Place) -> List<lore.Habit> {
   )
 }
 
+// Likewise for the bears that are over the pass, and will come home.
+pub fn Valley.absent_regulars(self, place: Place) -> List<lore.Habit> {
+  @lore.habits
+    .filter(habit => habit.place == place and @is_carried(habit) and @is_away(habit.bear))
+    .filter(habit => not @bears[habit.bear].will_settle())
+}
+
 pub fn Valley.is_carried(self, habit: lore.Habit) -> Bool {
   habit.is_remembered() and @bears[habit.bear].is_alive()
 }

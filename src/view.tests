@@ -287,7 +287,7 @@ test "a catch at a latch stops time, and the bear fattens over the pass until wi
 
   _ = player.press("n")
   away = player.wait(1s)
-  expect bears_on_map(away) == "BCDE" and away.contains("No bear knows it")
+  expect bears_on_map(away) == "BCDE" and away.contains("Alder     away        50")
   page = player.press("3")
   expect page.contains("Fat 144") and page.contains("Over the pass until winter.")
   expect not page.contains("first choice") and page.count("not next week") == 7
@@ -1256,5 +1256,5 @@ test "a panel counts each bear that knows its place, if it's in the valley or wi
 
 test "a crowded panel counts the bears that are away, though they don't fit" {
   set_time_limit(120s)
-  expect watch_the_panels(each(4, 5), 12) > 0
+  expect [8, 11, 14, 17].sum(year => watch_the_panels(4, year) + watch_the_panels(5, year)) > 0
 }

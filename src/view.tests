@@ -1258,3 +1258,42 @@ test "a crowded panel counts the bears that are away, though they don't fit" {
   set_time_limit(120s)
   expect [8, 11, 14, 17].sum(year => watch_the_panels(4, year) + watch_the_panels(5, year)) > 0
 }
+
+// Alder was caught in the first spring. She's home again, with her cub Kestrel.
+fn after_alder_came_home() -> Player {
+  var player = trap_at_the_inn(1, :winter)
+  expect player.press_at(:inn, "s{"n".repeat(28)}").contains("Year 2 · Winter")
+  player
+}
+
+fn wanted_line(screen: Str) -> Text { panel_rows(screen)[5] }
+
+test "a village panel says so if the wanted bear can't be caught, and the trap is still sold" {
+  var player = after_alder_came_home()
+  expect wanted_line(player.want(alder)) == "Can't catch Alder"
+  expect player.page_of(alder).contains("Wanted for the trap.")
+  expect wanted_line(player.want(fern)) == "Wanted: Fern"
+  expect wanted_line(player.want(kestrel)) == "Can't catch Kestrel"
+  for place in Place.all {
+    screen = player.press_at(place, "")
+    expect screen.contains("Can't catch Kestrel") == (place.kind is :bins | :orchard)
+    expect not screen.contains("Wanted")
+  }
+
+  page = player.page_of(kestrel)
+  expect page.contains("Wanted, but its mother is trap-wise.") and not page.contains("Wanted for")
+  _ = player.press_at(:inn, "1c")
+  expect player.trap_and_purse() == (:inn, 110)
+}
+
+test "a trap-wise mother's cub can be caught again from the last week of October" {
+  var player = after_alder_came_home()
+  _ = player.want(kestrel)
+  screen = player.press_at(:inn, "cs{"n".repeat(26)}")
+  expect screen.contains("Oct week 3") and player.state.game.warden.trap == :inn
+  expect wanted_line(player.press_at(:inn, "")) == "Can't catch Kestrel"
+  for date in ["Year 2 · Oct week 4", "Year 3 · Winter"] {
+    expect player.press("n").contains(date) and player.wanted_on_pages() == [kestrel]
+    expect wanted_line(player.press_at(:inn, "")) == "Wanted: Kestrel"
+  }
+}

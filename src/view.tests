@@ -1297,3 +1297,71 @@ test "a trap-wise mother's cub can be caught again from the last week of October
     expect wanted_line(player.press_at(:inn, "")) == "Wanted: Kestrel"
   }
 }
+
+// Plays the next week, and the winter too if that comes first.
+fn next_week(game: Valley) -> Valley {
+  var later = copy game
+  later.advance()
+  if later.season is :winter { later.advance() }
+  later
+}
+
+// Wants this bear, and tries what the screen says of that by setting the trap wherever the bear is
+// about to go. Returns true if it came to the trap, and passed it.
+fn try_the_wanted_line(valley: Valley, id: Size) -> Bool {
+  var game = copy valley
+  game.want(id)
+  if game.warden.trap is some(place) { game.toggle_trap(place) }
+  var player = Player.joining(game)
+  line = wanted_line(player.press(""))
+  is_hopeless = line == "Can't catch {bears.name(id)}"
+  expect is_hopeless or line == "Wanted: {bears.name(id)}"
+
+  player.state.followed = id
+  page = player.press("3")
+  blames_mother = is_hopeless and game.bears[id].caught is none
+  expect page.contains("Wanted, but its mother is trap-wise.") == blames_mother
+  expect page.contains("Wanted for the trap.") == not blames_mother
+
+  visit = next_week(game).visits.first_where(made => made.bear == id) else {
+    if game.bears[id].caught is not none { expect is_hopeless }
+    return false
+  }
+
+  game.toggle_trap(visit.place) catch _ { return false }
+  expect next_week(game).visits.any(made => made.outcome is :caught) == not is_hopeless
+  is_hopeless
+}
+
+// Traps for a year in a valley that was left alone until then. In the next, it tries each bear
+// in the winter, in `week`, and in the last week of October. Returns the bears that passed the
+// trap.
+fn try_wanting_each(seed: u32, year: Int, week: calendar.Week) -> List<bears.Bear> {
+  var game = wardens.play(seed, :idle, year - 1), passed = List<bears.Bear>()
+  while game.year <= year and game.season is not :over {
+    is_due = game.season is :winter | :awake(27) or game.season == :awake(week)
+    if game.year == year and is_due {
+      passed += game.living().filter(id => try_the_wanted_line(game, id)).map(id => game.bears[id])
+    }
+
+    if game.year < year or game.today().week == week { wardens.take_turn(edit game, :trapper) }
+    game.advance()
+  }
+
+  passed
+}
+
+test "the panel says that it can't catch the wanted bear just when that bear would pass the trap" (
+  seed: u32,
+  year: calendar.Year,
+  week: calendar.Week,
+) {
+  set_time_limit(120s)
+  _ = try_wanting_each(seed, max(year, 2), week)
+}
+
+test "both the trap-wise and their cubs are seen to pass a trap that can't catch them" {
+  set_time_limit(120s)
+  passed = [3, 5, 7, 9, 20].flat_map(year => try_wanting_each(0, year, 12))
+  expect passed.any(bear => bear.caught is none) and passed.any(bear => bear.caught is not none)
+}

@@ -1,8 +1,7 @@
 # Notes
 
 ## Open questions about the spec
-- **What if the wanted bear is a cub?** Catching it alone would break rule 8, so the trap takes its whole family, though the others aren't wanted. If its mother is trap-wise, the family passes, the trap stays set, and the cub is still wanted when it goes out alone next year.
-- **What if the wanted bear is trap-wise?** It can be wanted like any other, but by rule 8 it isn't caught again. So the trap catches nobody until I call it off or want another, or the bear dies. If it's wanted while over the pass and settles there, that ends it too.
+None.
 
 ## Rules that must always hold
 1. Every place that a bear knows traces to exactly one discovery, its own or one handed down through its mothers.
@@ -18,6 +17,7 @@
 11. While a bear is wanted, the trap stays set until that bear is caught, unless I take it up.
 12. Wanting a bear changes nothing for the bears in a week when no trap is set.
 13. A panel says "No bear knows it" only if no bear that's in the valley, or will come home to it, knows the place.
+14. While a panel says "Can't catch", nobody is caught in the next week played, if that bear is still wanted.
 
 ## Other rules
 ### Memory
@@ -61,6 +61,8 @@
 - A bear that has been caught, even as a cub, is trap-wise for life. She and any cubs that follow her visit as if no trap were there, and it stays set.
 - One bear at a time can be wanted. That's free, in any season until the verdict, whether or not the trap is set, and undo doesn't touch it.
 - While a bear is wanted, the trap catches only that bear, with its family. The others visit as if no trap were there. Being wanted draws no bear to the trap.
+- A wanted cub is caught with its whole family. If its mother is trap-wise, the family passes, the trap stays set, and the cub is still wanted when it goes out alone next year.
+- A trap-wise bear can be wanted like any other, and the trap can still be set. It then catches nobody until I call that off or want another, or the bear dies or settles.
 - A bear stays wanted through the winter, and when the trap is moved or taken up. That ends when it's caught, dies or settles.
 - Caught bears spend the year's remaining weeks over the pass. They keep their dens, and end each week 8 fatter, up to 600, which doesn't count as going without. Neither a catch nor a week away uses any luck.
 
@@ -78,6 +80,7 @@
 - Every place's panel counts a bear that's over the pass and will come home, even to be shot. It's listed after the bears in the valley, with "away" in place of its bar or any mark, and gets no initial if it doesn't fit. One that will settle is left out.
 - A village place's panel has "trap-wise" in place of a bear's bar, or "may settle" if a catch in the next week played would settle it. In October week 4 that goes by next year's ages, and in year 20 it then marks nobody. Marked bears that don't fit are given by their initials, as in "wise AF, settle IJ".
 - The wanted bear's page says "Wanted for the trap.", and every village place's panel names it, as in "Wanted: Ivy". Like the trap, the name stays on the panel while that bear walks to its catch.
+- If the wanted bear is trap-wise, or follows a trap-wise mother, those panels say "Can't catch Ivy" instead. In October week 4 that goes by next year's ages, in year 20 too. While they say so of a cub that isn't trap-wise itself, its page says "Wanted, but its mother is trap-wise." in place of "Wanted for the trap."
 - A year's events have its catches. They and the winter report tell who settled, and "Lost" counts those. The verdict mentions moved bears only if there are any. Until then, the page of years shows the trouble so far.
 - The verdict writes its points and its raids with a comma, as in 1,880. Money has none.
 - No text is cut off at 80 by 24. A place lists the bears that remember it best, and counts any that don't fit.

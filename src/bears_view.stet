@@ -87,7 +87,17 @@ fn describe(game: Valley, id: BearId) {
   hunger = if not is_hungry { "" } else if chooses { " Hungry, so bold." } else { " Hungry." }
   ui.label("Fat {bear.fat}, and a winter burns {bears.winter_burn}.{hunger}")
   if bear.peril() == :shot { ui.label("To be shot this winter.", style: styles.alarm) }
-  if game.warden.wanted == id { ui.label("Wanted for the trap.", style: styles.warning) }
+  if game.warden.wanted == id {
+    is_shielded = game.would_pass_trap(id) and not bear.is_trap_wise()
+    wanted = if is_shielded {
+      "Wanted, but its mother is trap-wise."
+    } else {
+      "Wanted for the trap."
+    }
+
+    ui.label(wanted, style: styles.warning)
+  }
+
   if bear.is_trap_wise() { ui.label("Trap-wise, so it won't be caught again.") }
 
   prospects = if week is some(next) and chooses {

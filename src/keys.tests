@@ -130,12 +130,23 @@ fn Match.is_walking(self) -> Bool {
   @state.tick < app.walking_ticks and not @state.game.visits.is_empty()
 }
 
+// Says whether the trap can't catch this bear, as far as the player has seen.
+fn Match.is_hopeless(self, id: BearId) -> Bool {
+  game = @state.game
+  if @is_walking() and game.bears[id].caught == game.today() { return false }
+  follows = game.bears[id].born == game.year and game.season is not (:awake(27) | :over)
+  game.bears[id].caught is not none
+    or (follows and game.lore.mothers[id] is some(her) and game.bears[her].caught is not none)
+}
+
 // Reads every latch, fence, watch and trap off the map, and the picked one and the wanted bear off
 // the panel.
 fn Match.expect_shown(self, keeper: Warden) {
   named = if @state.cursor.kind.is_village { keeper.wanted } else { none }
-  expect @screen.lines().filter_map(line => line.cut_text(" Wanted: ").1).join("")
-    == if named is some(id) { bears.name(id) } else { "" }
+  for (words, is_hopeless) in [(" Wanted: ", false), (" Can't catch ", true)] {
+    expect @screen.lines().filter_map(line => line.cut_text(words).1).join("")
+      == if named is some(id) and @is_hopeless(id) == is_hopeless { bears.name(id) } else { "" }
+  }
 
   rows = @screen.lines().map(line => line.pad_end(80).char_list())
   for place in Place.all {

@@ -4,7 +4,7 @@ import extra/tui { Run }
 import ./bears
 import ./calendar
 import ./food
-import ./lore { Habit }
+import ./lore { BearId, Habit }
 import ./places { Place }
 import ./styles
 import ./valley { Valley }
@@ -22,7 +22,7 @@ pub fn show(game: Valley, shown: Warden, place: Place) {
 
     // The name takes the separator's row, since a crowded list of bears has none to spare.
     if place.kind.is_village and shown.wanted is some(id) {
-      ui.label("Wanted: {bears.name(id)}", style: styles.warning)
+      name_the_wanted(game, id)
     } else if game.season is not :over {
       ui.separator()
     }
@@ -61,6 +61,15 @@ fn describe_barrier(shown: Warden, place: Place) {
     :open => ui.label("No {barrier}", style: styles.trouble)
     :worn => ui.label("Worn {barrier} {bar}", style: styles.warning)
     :sound => ui.label("Sound {barrier} {bar}", style: styles.good)
+  }
+}
+
+fn name_the_wanted(game: Valley, id: BearId) {
+  // A bear that's still walking to its catch is trap-wise already, but no longer wanted.
+  if game.warden.wanted == id and game.would_pass_trap(id) {
+    ui.label("Can't catch {bears.name(id)}", style: styles.trouble)
+  } else {
+    ui.label("Wanted: {bears.name(id)}", style: styles.warning)
   }
 }
 

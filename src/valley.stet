@@ -156,12 +156,22 @@ pub fn Valley.is_away(self, id: BearId) -> Bool {
   @season is :awake(_) and @bears[id].was_caught_in(@year) and @bears[id].caught != @today()
 }
 
+// After the last week of October, the next week played is next year's first, if there is one.
+fn Valley.year_of_next_week(self) -> Year? {
+  Year.of(if @today().week == calendar.last_week { @year + 1 } else { @year })
+}
+
 // Says whether the bear would settle over the pass, if it came to the trap in the next week played.
-// After the last week of October, that's next year's first.
 pub fn Valley.would_settle(self, id: BearId) -> Bool {
-  is_year_over = @today().week == calendar.last_week
-  year = Year.of(if is_year_over { @year + 1 } else { @year }) else return false
+  year = @year_of_next_week() else return false
   not @bears[id].is_trap_wise() and @bears[id].is_of_settling_age(year)
+}
+
+// Says whether the bear would pass the trap in the next week played, even if it were wanted.
+pub fn Valley.would_pass_trap(self, id: BearId) -> Bool {
+  if @bears[id].is_trap_wise() { return true }
+  is_cub = @year_of_next_week() is some(year) and @bears[id].is_cub(year)
+  is_cub and @lore.mothers[id] is some(mother) and @bears[mother].is_trap_wise()
 }
 
 // Returns the habits by which the bears that are in the valley know this place.

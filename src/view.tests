@@ -558,10 +558,13 @@ test "the wanted bear's name pushes nothing off a panel, however crowded" {
   set_time_limit(120s)
   for game in trapped_winters() {
     var plain = Player.joining(game), wanting = Player.joining(game)
-    _ = wanting.want(game.living()[0])
+    id = game.living()[0]
+    _ = wanting.want(id)
+    line =
+      "{if game.bears[id].caught is none { "Wanted:" } else { "Can't catch" }} {bears.name(id)}"
     for place in Place.all.filter(each => each.kind.is_village) {
       (without, named) = (plain.press_at(place, ""), wanting.press_at(place, ""))
-      expect named.lines()[6].contains("Wanted: ") and named.lines()[7..] == without.lines()[7..]
+      expect wanted_line(named) == line and named.lines()[7..] == without.lines()[7..]
     }
   }
 }

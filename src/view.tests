@@ -7,6 +7,7 @@ import ./wardens
 
 const right = "\x1b[C"
 const page_down = "\x1b[6~"
+const brown = tui.Color.numbered(94)
 const red = tui.Color.numbered(160)
 const gray = tui.Color.numbered(243)
 
@@ -1367,4 +1368,39 @@ test "both the trap-wise and their cubs are seen to pass a trap that can't catch
   set_time_limit(120s)
   passed = [3, 5, 7, 9, 20].flat_map(year => try_wanting_each(0, year, 12))
   expect passed.any(bear => bear.caught is none) and passed.any(bear => bear.caught is not none)
+}
+
+// Returns the letter of the bear that's drawn in each cell of the map, by column and row.
+fn Player.bear_cells(edit self) -> Map<(Int, Int), Char> {
+  var cells = Map<(Int, Int), Char>()
+  for y, runs in @frame().runs()[1..] {
+    var x = 0
+    for run in runs {
+      is_coat = [brown, red, gray].has(run.style.background)
+      for char in run.text.chars {
+        if is_coat and char != '!' { cells[(x, y)] = char }
+        x += 1
+      }
+    }
+  }
+
+  cells
+}
+
+fn Player.cell_of(edit self, letter: Char) -> (Int, Int) {
+  @bear_cells().entry_list().first_where(entry => entry.value == letter)?.key
+    else panic("that bear isn't drawn")
+}
+
+test "a cub rests beside its mother, and sets off from her den" {
+  var player = Player.idle_until(66, 8, :awake(16))
+  expect player.cell_of('M') == (48, 2) and player.cell_of('y') == (49, 2)
+  expect not player.bear_cells().has((4, 2))
+
+  _ = player.press("n")
+  (x, y) = player.cell_of('M')
+  expect x >= 48 and y == 1 and player.cell_of('y') == (x + 1, y)
+
+  var winter = Player.joining(next_winter(player.state.game))
+  expect winter.bear_cells().get((4, 2)) == 'Y'
 }

@@ -1404,3 +1404,64 @@ test "a cub rests beside its mother, and sets off from her den" {
   var winter = Player.joining(next_winter(player.state.game))
   expect winter.bear_cells().get((4, 2)) == 'Y'
 }
+
+fn letter_of(game: Valley, id: Size) -> Char {
+  initial = bears.name(id).char_list()[0]
+  if game.bears[id].born == game.year { initial.lower_ascii() } else { initial }
+}
+
+// Returns the letters of each family that's in the valley, with the mother's first.
+fn families(game: Valley) -> List<List<Char>> {
+  present = game.living().filter(id => not game.is_away(id))
+  (cubs, grown) = (
+    present.filter(id => game.bears[id].born == game.year),
+    present.filter(id => game.bears[id].born != game.year),
+  )
+
+  grown.map(her => {
+    ([her] + cubs.filter(cub => game.lore.mothers[cub] == her)).map(id => letter_of(game, id))
+  })
+}
+
+// Each bear on the map is in a row with its whole family. While they walk, others may hide some.
+fn Player.check_families(edit self) {
+  (cells, all) = (@bear_cells(), families(@state.game))
+  is_walking = @state.tick < app.walking_ticks
+  if not is_walking { expect cells.size == all.sum(family => family.size) }
+  for (x, y), letter in cells {
+    expect all.any(family => {
+      own = family.find(letter) else return false
+      every at in 0..family.size {
+        cells.get((x - own + at, y)) is some(drawn) and (drawn == family[at] or is_walking)
+      }
+    })
+  }
+}
+
+fn watch_the_map(seed: u32, strategy: wardens.Strategy, year: Int) {
+  var player = Player.joining(wardens.play(seed, strategy, year))
+  asleep = copy player.state.game
+  dens = asleep.living().map(id => ((4 + 4 * asleep.bears[id].den, 2), letter_of(asleep, id)))
+  expect player.bear_cells() == Map.of_pairs(dens)
+
+  for _ in 0..=calendar.last_week {
+    player.play_on(strategy)
+    for _ in 0..=app.walking_ticks {
+      player.check_families()
+      player.state.on_tick()
+    }
+  }
+}
+
+test "a cub is drawn in its own den in winter, and beside its mother at every moment after it" (
+  seed: u32,
+  strategy: wardens.Strategy,
+  year: calendar.Year,
+) {
+  set_time_limit(120s)
+  watch_the_map(seed, strategy, max(year, 1))
+}
+
+test "a family that sets off in a crowd, from the map's right edge, is drawn whole" {
+  watch_the_map(2, :idle, 2)
+}

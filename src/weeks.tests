@@ -152,7 +152,8 @@ fn check_bear(was: Valley, now: Valley, id: BearId) {
   if before.born == was.year {
     mother = was.lore.mothers[id] else panic("a cub has a mother")
     hers = visit_of(now, mother)
-    expect visit?.place == hers?.place
+    expect visit?.from == hers?.from
+      and visit?.place == hers?.place
       and visit?.guide == hers?.guide
       and visit?.outcome == hers?.outcome
     expect is_away(now, id) == is_away(now, mother)
@@ -178,7 +179,8 @@ fn check_bear(was: Valley, now: Valley, id: BearId) {
   }
 
   made = visit else return
-  expect made.is_cub == (before.born == was.year) and made.from == before.point()
+  expect made.is_cub == (before.born == was.year)
+  if not made.is_cub { expect made.from == before.point() }
   expect reward_at(now, id, made.place)
     == reward_after(reward_at(was, id, made.place), made.outcome)
 }

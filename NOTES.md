@@ -77,6 +77,7 @@ None.
 - The news has the year's last four lines, but the latest week's first meals and catch are the last to be pushed out, and its warnings of a 25th raid outlast all the rest. The cursor and the notice go to the earliest first meal, or to the catch if there's none. A warning has no notice, and doesn't move the cursor.
 - From its 25th raid, a bear's page says "To be shot this winter.", unless it's over the pass for good. If such a bear is caught and will settle, its catch ends "and won't be shot.", in the notice, the news and the year's events.
 - The map and its "!" leave out a bear in its weeks over the pass. Those begin the week after its catch, though its own page, which looks a week ahead, says "Over the pass" at once. Its habits live on in the family trees until it settles, and are then marked "moved", unless it gave them up.
+- From April to October a cub is drawn beside its mother, whether she walks or rests, and a second cub beside the first. It keeps its own den, and is drawn there in winter.
 - Every place's panel counts a bear that's over the pass and will come home, even to be shot. It's listed after the bears in the valley, with "away" in place of its bar or any mark, and gets no initial if it doesn't fit. One that will settle is left out.
 - A village place's panel has "trap-wise" in place of a bear's bar, or "may settle" if a catch in the next week played would settle it. In October week 4 that goes by next year's ages, and in year 20 it then marks nobody. Marked bears that don't fit are given by their initials, as in "wise AF, settle IJ".
 - The wanted bear's page says "Wanted for the trap.", and every village place's panel names it, as in "Wanted: Ivy". Like the trap, the name stays on the panel while that bear walks to its catch.

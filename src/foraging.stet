@@ -25,7 +25,7 @@ pub type Outcome = fed(Meal) | shut_out | picked_bare | caught
 // What led a bear to a place. One that wanders goes by scent.
 pub type Guide = memory | scent
 
-// A cub's visit has the same place, guide and outcome as its mother's.
+// A cub's visit has the same start, place, guide and outcome as its mother's.
 pub data Visit {
   bear: BearId,
   from: Point,
@@ -192,7 +192,7 @@ pub fn Valley.human_disturbance(self, place: Place) -> Size {
 }
 
 // Returns the cubs that follow this bear.
-fn Valley.cubs(self, id: BearId) -> List<BearId> {
+pub fn Valley.cubs(self, id: BearId) -> List<BearId> {
   claim every cub in result { leader(self, cub) == id and @bears[cub].born == @year }
   claim every cub in 0..@bears.size {
     if leader(self, cub) == id and @bears[cub].born == @year and @bears[cub].fate is none {
@@ -289,7 +289,8 @@ fn Valley.visit(edit self, id: BearId, place: Place, guide: Guide) {
   cubs = @cubs(id)
   is_caught = @warden.trap == place and @springs_trap(id, cubs)
   outcome: Outcome = if is_caught { :caught } else { @try_for_food(place) }
-  @arrive(id, place, guide, outcome)
+  from = @bears[id].point()
+  @arrive(id, from, place, guide, outcome)
   for done, cub in cubs {
     invariant has_same_families(old self, self) and @lore.habits.size == (old @lore).habits.size
     invariant @visits.size == (old @visits).size + 1 + done
@@ -310,7 +311,7 @@ fn Valley.visit(edit self, id: BearId, place: Place, guide: Guide) {
       every at in (old @visits).size..@visits.size { leaves_its_mark(old self, self, @visits[at]) }
     }
 
-    @arrive(cub, place, guide, outcome)
+    @arrive(cub, from, place, guide, outcome)
   }
 
   if outcome is :shut_out { @note(:shut_out(id, place)) }
@@ -371,7 +372,7 @@ fn Valley.try_for_food(edit self, place: Place) -> Outcome {
 }
 
 // Moves one bear to a place, where it eats or else fails to.
-fn Valley.arrive(edit self, id: BearId, place: Place, guide: Guide, outcome: Outcome) {
+fn Valley.arrive(edit self, id: BearId, from: Point, place: Place, guide: Guide, outcome: Outcome) {
   claim @visits.size == (old @visits).size + 1 and @visits[..(old @visits).size] == old @visits
   claim @visits.last() is some(last)
     and last.bear == id
@@ -387,15 +388,7 @@ fn Valley.arrive(edit self, id: BearId, place: Place, guide: Guide, outcome: Out
 
   today = @today()
   edit bear = @bears[id]
-  @visits.push(Visit {
-    bear: id,
-    from: bear.point(),
-    place,
-    guide,
-    outcome,
-    is_cub: bear.is_cub(@year),
-  })
-
+  @visits.push(Visit { bear: id, from, place, guide, outcome, is_cub: bear.is_cub(@year) })
   bear.place = place
   if outcome is :fed(meal) { return bear.live_a_week(meal) }
 

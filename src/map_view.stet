@@ -92,14 +92,22 @@ fn draw_dens(edit frame: Frame, game: Valley) {
   }
 
   for id in game.living() {
-    if game.bears[id].place is not none or game.is_away(id) { continue }
-    (x, y) = cell_of(frame, game.bears[id].point())
-    draw_bear(edit frame, game, id, x, y, brown)
-    if game.season is not :awake(_) { put(edit frame, game, x + 1, y, "z", white) }
+    bear = game.bears[id]
+    if bear.place is not none or game.is_away(id) { continue }
+    (x, y) = cell_of(frame, bear.point())
+    if game.season is not :awake(_) {
+      draw_bear(edit frame, game, id, x, y, brown)
+      put(edit frame, game, x + 1, y, "z", white)
+    } else if not bear.is_cub(game.year) {
+      // Cubs rest beside their mother, and use their own dens only in winter.
+      for at, member in [id] + game.cubs(id) {
+        draw_bear(edit frame, game, member, x + at, y, brown)
+      }
+    }
   }
 }
 
-// The visitors to a place line up in the row above it.
+// The visitors to a place line up in the row above it, and the line never runs off the map.
 fn draw_visitor(edit frame: Frame, state: App, visit: Visit) {
   crowd = state.game.visits.filter(other => other.place == visit.place)
   position = crowd.find(visit) else panic("a visit is in its own crowd")
@@ -108,7 +116,8 @@ fn draw_visitor(edit frame: Frame, state: App, visit: Visit) {
   to_x = min(x, frame.columns - crowd.size) + position
 
   if state.tick < app.walking_ticks {
-    walked_x = from_x + position + (to_x - from_x - position) * state.tick / app.walking_ticks
+    start_x = min(from_x, frame.columns - crowd.size) + position
+    walked_x = start_x + (to_x - start_x) * state.tick / app.walking_ticks
     walked_y = from_y - 1 + (y - from_y) * state.tick / app.walking_ticks
     return draw_bear(edit frame, state.game, visit.bear, walked_x, walked_y, brown)
   }

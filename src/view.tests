@@ -1465,3 +1465,19 @@ test "a cub is drawn in its own den in winter, and beside its mother at every mo
 test "a family that sets off in a crowd, from the map's right edge, is drawn whole" {
   watch_the_map(2, :idle, 2)
 }
+
+test "a family tree counts a cub once, though it gave the habit up and was taught it again" {
+  var player = Player.idle_until(2143, 5, :awake(16))
+  expect notice(player.press_at(:cider, "\r")).starts_with("Fenced the cider orchard")
+  expect player.press("n".repeat(7)).contains("Sep week 4")
+  expect notice(player.press_at(:cider, "x")).starts_with("Sold the fence")
+  expect player.press("nnnn").contains("Oct week 4")
+
+  tree = player.press_at(:cider, "t")
+  expect tree.contains("Dusk and the cider orchard") and tree.contains("It lives on in 4 bears.")
+  expect tree.contains("It has led to 21 raids, and was handed down to")
+    and tree.contains("│ 3 cubs.")
+  (_, taught) = tree.cut_text("└ Juniper")
+  rows = (taught else "").lines().filter(row => row.contains(" Pebble "))
+  expect rows.map(row => row.contains("gave it up")) == [true, false]
+}

@@ -1,3 +1,6 @@
+import extra/term_ui as ui
+import ./app { App }
+import ./habits_view
 import ./wardens
 import ./weeks
 
@@ -550,4 +553,60 @@ test "the game is over after twenty years, and then nothing moves" {
   ended = copy valley
   valley.advance()
   expect valley.journal == ended.journal and valley.bears == ended.bears and valley.year == 20
+}
+
+// Whole games seldom have a cub learn a place twice, so these steps send the bears by hand. Each
+// number picks a bear, counting back from the youngest.
+type Turn = raid(u8) | give_up(u8) | give_birth(u8) | next_year
+
+fn Valley.take_turn(edit self, turn: Turn) {
+  grown = @foragers().reversed()
+  match turn {
+    :raid(pick) => {
+      @visits.clear()
+      @send(grown[pick % grown.size], :cider)
+    }
+    :give_up(pick) => {
+      id = @living().reversed()[pick % @bears.size]
+      while @lore.recall(id, :cider) is not none { @lore.go_hungry(id, :cider) }
+    }
+    :give_birth(pick) => {
+      cub = Bear { is_female: true, born: @year, den: 0, fat: 50 }
+      _ = @add_bear(cub, grown[pick % grown.size])
+    }
+    :next_year => if @year < calendar.last_year { @start_year() }
+  }
+}
+
+// Returns the page of a discovery as one line, without its list.
+fn story_of(valley: Valley, discovery: HabitId) -> Text {
+  var state = App.showing(0, valley), session = ui.Session.new((80, 24))
+  state.traced = discovery
+  frame =
+    session.render((edit provider) => with ui.View = edit provider { habits_view.show(edit state) })
+  frame.text().lines().filter_map(line => line.cut_text("││").1?.trim_suffix("│").trim()).join(" ")
+}
+
+test "a family tree counts each bear once, however often it gives up and learns again" (
+  turns: List<Turn>,
+) {
+  var valley = lone_bear([])
+  opening: List<Turn> = [:give_birth(0), :raid(0)]
+  for turn in opening + turns + turns { valley.take_turn(turn) }
+
+  for discovery, first in valley.lore.habits {
+    if first.taught_by is not none { continue }
+    var cubs = Set<BearId>(), carriers = Set<BearId>()
+    for id, habit in valley.lore.habits {
+      if valley.lore.discovery(id) != discovery { continue }
+      if habit.taught_by is not none { cubs.add(habit.bear) }
+      if habit.reward > 0 { carriers.add(habit.bear) }
+    }
+
+    story = story_of(valley, discovery)
+    expect story.contains("handed down") == (cubs.size > 0)
+    expect story.contains("handed down to {cubs.size.with_noun("cub", "cubs")}.") == (cubs.size > 0)
+    expect story.contains("lives on in {carriers.size.with_noun("bear", "bears")}.")
+      == (carriers.size > 0)
+  }
 }

@@ -82,6 +82,7 @@ None.
 - A village place's panel has "trap-wise" in place of a bear's bar, or "may settle" if a catch in the next week played would settle it. In October week 4 that goes by next year's ages, and in year 20 it then marks nobody. Marked bears that don't fit are given by their initials, as in "wise AF, settle IJ".
 - The wanted bear's page says "Wanted for the trap.", and every village place's panel names it, as in "Wanted: Ivy". Like the trap, the name stays on the panel while that bear walks to its catch.
 - If the wanted bear is trap-wise, or follows a trap-wise mother, those panels say "Can't catch Ivy" instead. In October week 4 that goes by next year's ages, in year 20 too. While they say so of a cub that isn't trap-wise itself, its page says "Wanted, but its mother is trap-wise." in place of "Wanted for the trap."
+- A cub that gives a habit up and is taught it again has two rows in the family tree, but counts once among the cubs that it was handed down to.
 - A year's events have its catches. They and the winter report tell who settled, and "Lost" counts those. The verdict mentions moved bears only if there are any. Until then, the page of years shows the trouble so far.
 - The verdict writes its points and its raids with a comma, as in 1,880. Money has none.
 - No text is cut off at 80 by 24. A place lists the bears that remember it best, and counts any that don't fit.

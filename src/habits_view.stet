@@ -53,7 +53,8 @@ fn tell(game: Valley, story: Story) {
   way_in = news.way_in(first.place, story.protection)
   ui.text("It began {first.learned.text()}{crop}, when {finder} found the place {way_in}.")
 
-  cubs = story.heirs.size - 1
+  // A cub has a row for each time that it learned the habit.
+  cubs = Set.of(story.heirs[1..].map(heir => game.lore.habits[heir.habit].bear)).size
   handed = if cubs == 0 { "" } else { ", and was handed down to {cubs.with_noun("cub", "cubs")}" }
   ui.text("It has led to {story.raids().with_noun("raid", "raids")}{handed}.")
   if story.carriers == 0 {

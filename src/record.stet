@@ -44,7 +44,7 @@ pub fn first_meal(game: Valley, entry: Entry) -> HabitId? {
   if habit.taught_by is none and habit.learned == entry.date { id } else { none }
 }
 
-// One bear's part in a story. `generation` is 0 for the finder, 1 for her cubs, and so on.
+// One habit's part in a story. `generation` is 0 for the finder, 1 for her cubs, and so on.
 pub data Heir { habit: HabitId, generation: Size, raids: Size }
 
 // All that came of one first meal in the village.

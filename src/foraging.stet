@@ -267,6 +267,7 @@ fn Valley.visit(edit self, id: BearId, place: Place, guide: Guide) {
         and ((old @warden).wanted is none or leads_the_wanted(old self, id)))
   claim every at in (old @visits).size + 1..@visits.size {
     @visits[at].is_cub
+      and @visits[at].from == @visits[(old @visits).size].from
       and @visits[at].place == place
       and @visits[at].outcome == @visits[(old @visits).size].outcome
   }
@@ -302,7 +303,8 @@ fn Valley.visit(edit self, id: BearId, place: Place, guide: Guide) {
     }
 
     invariant every at in (old @visits).size..@visits.size {
-      @visits[at].place == place
+      @visits[at].from == from
+        and @visits[at].place == place
         and @visits[at].outcome == outcome
         and (@visits[at].bear == id or cubs[..done].has(@visits[at].bear))
     }
@@ -376,6 +378,7 @@ fn Valley.arrive(edit self, id: BearId, from: Point, place: Place, guide: Guide,
   claim @visits.size == (old @visits).size + 1 and @visits[..(old @visits).size] == old @visits
   claim @visits.last() is some(last)
     and last.bear == id
+    and last.from == from
     and last.place == place
     and last.guide == guide
     and last.outcome == outcome

@@ -93,6 +93,7 @@ spec fn cubs_go_with_mothers(was: Valley, visits: [Visit]) -> Bool {
     any hers in visits {
       leader(was, visit.bear) == hers.bear
         and not hers.is_cub
+        and hers.from == visit.from
         and hers.place == visit.place
         and hers.outcome == visit.outcome
     }
@@ -177,6 +178,24 @@ spec fn heeds_the_wanted(was: Valley, visit: Visit) -> Bool {
           and leads_the_wanted(was, her)
           and was.bears[her].caught is none)
     }
+}
+
+// If the wanted bear is said to pass the trap, the next week catches nobody. If not, it's caught
+// when it comes to the trap. A winter between the two doesn't change the answer.
+spec fn cant_catch_comes_true(was: Valley, now: Valley) -> Bool {
+  wanted = was.warden.wanted else return true
+  if wanted >= was.bears.size { return true }
+  match now.season {
+    :awake(_) => every visit in now.visits {
+      if was.would_pass_trap(wanted) {
+        visit.outcome is not :caught
+      } else {
+        visit.bear != wanted or visit.place != was.warden.trap or visit.outcome is :caught
+      }
+    }
+    :winter => was.would_pass_trap(wanted) == now.would_pass_trap(wanted)
+    :over => true
+  }
 }
 
 spec fn nobody_is_caught_twice(was: Valley, visits: [Visit]) -> Bool {

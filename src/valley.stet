@@ -244,6 +244,7 @@ pub fn Valley.advance(edit self) uses nothing {
     every visit in @visits { heeds_the_wanted(old self, visit) }
   }
 
+  claim if families_are_whole(old self) { cant_catch_comes_true(old self, self) }
   claim if @season is not :awake(_) { @warden.trap == (old @warden).trap }
   claim credits_new_habits(old self, self)
   claim if @season is :awake(_) { wears_only_by_shutting_out(old @warden, @warden, @visits) }

@@ -578,13 +578,14 @@ fn Valley.take_turn(edit self, turn: Turn) {
   }
 }
 
-// Returns the page of a discovery as one line, without its list.
+// Returns the page of a discovery as one line, without its list, borders or scroll bar.
 fn story_of(valley: Valley, discovery: HabitId) -> Text {
   var state = App.showing(0, valley), session = ui.Session.new((80, 24))
   state.traced = discovery
   frame =
     session.render((edit provider) => with ui.View = edit provider { habits_view.show(edit state) })
-  frame.text().lines().filter_map(line => line.cut_text("││").1?.trim_suffix("│").trim()).join(" ")
+  rows = frame.text().lines().filter_map(line => line.cut_text("││").1.map(row => "{row}"))
+  rows.map(row => "{row.replace("│", "").replace("┃", "").trim()}").join(" ")
 }
 
 test "a family tree counts each bear once, however often it gives up and learns again" (
@@ -609,4 +610,11 @@ test "a family tree counts each bear once, however often it gives up and learns 
     expect story.contains("lives on in {carriers.size.with_noun("bear", "bears")}.")
       == (carriers.size > 0)
   }
+}
+
+test "a family tree that's long enough to scroll counts its cubs once each" {
+  var valley = lone_bear([])
+  relearning: List<Turn> = [:raid(0), :give_up(0), :raid(0)]
+  for turn in List.filled(14, Turn.give_birth(0)) + relearning { valley.take_turn(turn) }
+  expect story_of(valley, 0).contains("handed down to 14 cubs. It lives on in 15 bears.")
 }

@@ -1,40 +1,16 @@
-// A Session runs the view with no terminal.
 import ./bears
 import ./places { Place }
+import ./players {
+  Player, alder, alder_sets_off, at_the_verdict, bramble, clover, fern, heather, ivy, kale, kestrel,
+  kestrel_sets_off, next_winter, screen_after, trap_at_the_inn,
+}
 import ./record
+import ./screens { bears_on_map, brown, gray, news_lines, notice, panel_rows, red }
 import ./valley
 import ./wardens
 
 const right = "\x1b[C"
 const page_down = "\x1b[6~"
-const brown = tui.Color.numbered(94)
-const red = tui.Color.numbered(160)
-const gray = tui.Color.numbered(243)
-
-type Player { state: App, session: ui.Session }
-
-fn Player.new() -> Player { Player.joining(Valley.new(1)) }
-
-fn Player.joining(game: Valley) -> Player {
-  var state = App.showing(1, game)
-  state.dialog = none
-  Player { state, session: ui.Session.new((80, 24)) }
-}
-
-fn Player.frame(edit self) -> tui.Frame {
-  @session.render((edit provider) => with ui.View = edit provider { show(edit @state) })
-}
-
-// Returns the text on the screen after these keys are typed.
-fn Player.press(edit self, keys: Str) -> Text {
-  @session.send_keys(keys, uses_alt: false)
-  @frame().text()
-}
-
-fn screen_after(keys: Str) -> Text {
-  var player = Player.new()
-  player.press(keys)
-}
 
 test "the map names every place" {
   screen = screen_after("")
@@ -58,15 +34,6 @@ test "u takes back a sale and a purchase, and leaves the watch where it is" {
   expect player.press("u").contains("$41")
   expect player.press("u").contains("$65") and player.state.game.warden.post == :inn
   expect player.press("u").contains("There's nothing to undo.")
-}
-
-fn Player.wait(edit self, time: Duration) -> Text {
-  for _ in 0..time.ms() / 10 {
-    @session.advance(10ms)
-    _ = @press("")
-  }
-
-  @press("")
 }
 
 test "the map shows barriers, bushes, the watch and an open place that a bear knows" {
@@ -98,36 +65,6 @@ test "every bear is on the map once it has arrived" {
   var player = Player.new()
   _ = player.press("s ")
   expect bears_on_map(player.wait(1s)) == "ABCDE"
-}
-
-// Returns the color of a grown bear that's drawn at the place that it visits this week, or none if
-// it isn't there yet.
-fn Player.coat_on_arrival(edit self, name: Str) -> tui.Color? {
-  visits = copy @state.game.visits
-  visit = visits.first_where(each => bears.name(each.bear) == name) else panic("it went out")
-  crowd = visits.filter(other => other.place == visit.place)
-  position = crowd.find(visit) else panic("a visit is in its own crowd")
-  cells = @frame().runs()[visit.place.y].flat_map(run => {
-    run.text.char_list().map(char => Run { ..run, text: "{char}" })
-  })
-
-  cell = cells[visit.place.x + position]
-  if cell.text == name[..1] { cell.style.background } else { none }
-}
-
-fn Player.have_all_arrived(edit self) -> Bool {
-  names = @state.game.visits.map(visit => bears.name(visit.bear))
-  names.all(name => @coat_on_arrival(name) is not none)
-}
-
-fn notice(screen: Str) -> Text { screen.lines()[18].trim() }
-
-// Plays valley 0 until Alder sets off for the inn, in April week 2, with time running.
-fn alder_sets_off(winter_keys: Str = "") -> Player {
-  var player = Player.joining(Valley.new(0))
-  _ = player.press("{winter_keys}s")
-  expect player.wait(600ms).contains("Apr week 2") and player.coat_on_arrival("Alder") is none
-  player
 }
 
 test "a latch that's bought while a raider walks comes after it, and time stops for an undo" {
@@ -182,14 +119,6 @@ test "a latch that's sold while a bear walks has already shut it out" {
   expect record.year_tally(player.state.game, 1).raids == 0
 }
 
-// Plays until Kestrel sets off for the dairy, whose latch she takes from three points to two.
-fn kestrel_sets_off() -> Player {
-  var player = Player.joining(wardens.play(1, :barriers_only, 4))
-  for _ in 0..7 { player.play_on(:barriers_only) }
-  player.state.cursor = :dairy
-  player
-}
-
 test "while a bear walks, the panel's price is the one that's paid after its wear" {
   var player = kestrel_sets_off()
   expect player.press("").contains("sell for $4")
@@ -203,15 +132,6 @@ test "a latch that a bear wears down is shown as it was until the bear gets ther
   expect walking.contains("[■]Dairy ") and walking.contains("Sound latch ■■■···")
   arrived = player.wait(1s)
   expect arrived.contains("(■)Dairy!") and arrived.contains("Worn latch ■■····")
-}
-
-fn Player.press_at(edit self, place: Place, keys: Str) -> Text {
-  @state.cursor = place
-  @press(keys)
-}
-
-fn Player.trap_and_purse(self) -> (Place?, Int) {
-  (@state.game.warden.trap, @state.game.warden.purse)
 }
 
 test "c sets the trap, moves it and takes it up, and u takes those back" {
@@ -243,37 +163,10 @@ test "a trap that's set while a raider walks comes after it, and time stops" {
   expect player.wait(2s).contains("Apr week 2 · fair crop · $55")
 }
 
-// Leaves a valley alone until the bears of that week have arrived.
-fn Player.idle_until(seed: u32, year: Int, season: valley.Season) -> Player {
-  var game = wardens.play(seed, :idle, year)
-  while game.season != season { game.advance() }
-  Player.joining(game)
-}
-
-// Leaves valley 0 alone until the bears of that week have arrived, and sets the trap at the inn.
-fn trap_at_the_inn(year: Int, season: valley.Season) -> Player {
-  var player = Player.idle_until(0, year, season)
-  expect notice(player.press("c")) == "Set the trap at the inn's bins for $10."
-  player
-}
-
 fn Player.inn_reward(self, id: Size) -> Int? {
   known = @state.game.lore
   known.habits[try known.recall(id, :inn)].reward
 }
-
-// Returns the initials of the bears that are drawn. A z is a snore.
-fn bears_on_map(screen: Str) -> Text {
-  var map = screen.lines()[1..18]
-    .map(line => line.char_list().first_items(54).map(char => "{char}").join(""))
-    .join("\n")
-  for place in Place.all { map = map.replace(place.label, "") }
-  initials = map.char_list().filter(char => char is 'A'..='Z' | 'a'..='y')
-  initials.sorted().map(char => "{char}").join("")
-}
-
-const alder = 0
-const fern = 5
 
 test "a catch at a latch stops time, and the bear fattens over the pass until winter" {
   var player = alder_sets_off("\rc")
@@ -421,12 +314,6 @@ test "nobody would settle once the last week has been played" {
   }
 }
 
-fn panel_rows(screen: Str) -> List<Text> {
-  screen.lines()[1..18].map(line => {
-    "{line.pad_end(80).char_list()[55..].map(char => "{char}").join("").trim()}"
-  })
-}
-
 // Returns the initials of the bears that the panel marks, in their own rows or among the rest.
 fn marked_on_panel(screen: Str, label: Str, word: Str) -> List<Char> {
   var initials = List<Char>()
@@ -488,36 +375,6 @@ test "work and the trap are sold in the very last week, and not after the verdic
   _ = player.press_at(:inn, "\rcn")
   _ = player.press_at(:mill, "1c")
   expect player.trap_and_purse() == (:inn, 1300 - 36 - 10)
-}
-
-const bramble = 1
-const clover = 2
-const ivy = 8
-const kestrel = 10
-
-// Opens the page of bears, and goes down its list to this one.
-fn Player.page_of(edit self, id: Size) -> Text {
-  row = @state.game.living().find(id) else panic("it's alive")
-  @press("3\x1b[H{"\x1b[B".repeat(row)}")
-}
-
-// Presses c on this bear, and goes back to the map.
-fn Player.want(edit self, id: Size) -> Text {
-  _ = @page_of(id)
-  @press("c1")
-}
-
-// Returns the bears whose pages say that they're wanted.
-fn Player.wanted_on_pages(edit self) -> List<Size> {
-  ids = @state.game.living().filter(id => @page_of(id).contains("Wanted for the trap."))
-  _ = @press("1")
-  ids
-}
-
-fn Player.left_alone(self) -> Player {
-  var game = copy @state.game
-  while game.season is not :over { game.advance() }
-  Player.joining(game)
 }
 
 test "c on the page of bears wants the picked bear, in place of any other, or calls it off" {
@@ -690,14 +547,6 @@ test "both first meals of a busy week are on the screen when time stops" {
   var player = Player.joining(wardens.play(0, :idle, 6))
   screen = player.press("s{"n".repeat(18)}")
   expect screen.contains("Aug week 3") and screen.count("A first meal!") == 2
-}
-
-// Plays the next week or winter, after the warden's turn.
-fn Player.play_on(edit self, strategy: wardens.Strategy) {
-  var game = copy @state.game
-  wardens.take_turn(edit game, strategy)
-  self = Player.joining(game)
-  if game.season is :winter { @state.wake_bears() } else { @state.step() }
 }
 
 test "the news has each of the week's first meals, however much else happened" (
@@ -896,13 +745,6 @@ test "q asks first, on every page" {
   expect player.session.has_quit()
 }
 
-// Leaves valley 0 alone until its verdict is on the screen.
-fn at_the_verdict() -> Player {
-  var player = Player.joining(wardens.play(0, :idle, 20))
-  expect player.press("s{"n".repeat(28)}").contains("After twenty years")
-  player
-}
-
 test "the verdict writes its points as it writes its raids" {
   var player = at_the_verdict()
   screen = player.press("")
@@ -1021,11 +863,6 @@ test "no keys break the screen, in any year" (
   }
 }
 
-const heather = 31
-const kale = 34
-
-fn news_lines(screen: Str) -> List<Text> { screen.lines()[19..23].map(line => "{line.trim()}") }
-
 test "time stops at a 25th raid, and four other raids don't push its warning out" {
   var player = Player.idle_until(0, 19, :awake(19))
   _ = player.press(" ")
@@ -1071,24 +908,6 @@ test "a condemned bear that will come home is still to be shot" {
   page = player.page_of(alder)
   expect page.contains("Over the pass until winter.") and page.contains("To be shot this winter.")
   expect player.press("1{"n".repeat(6)}").contains("Alder was shot.")
-}
-
-// Like `play_on`, but it's the clock that plays the week.
-fn Player.run_on(edit self, strategy: wardens.Strategy) {
-  var game = copy @state.game
-  wardens.take_turn(edit game, strategy)
-  self = Player.joining(game)
-  if game.season is :winter { return @state.wake_bears() }
-  @state.toggle_running()
-  @state.on_tick()
-}
-
-// Returns the valley once the year is over, if no more bears are caught.
-fn next_winter(game: Valley) -> Valley {
-  var later = copy game
-  if later.warden.trap is some(place) { later.toggle_trap(place) }
-  while later.season is :awake(_) { later.advance() }
-  later
 }
 
 // A bear's page says that it's to be shot just if it has 25 raids, and the winter does shoot it.

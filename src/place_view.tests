@@ -1,5 +1,4 @@
 import ./app { Page }
-import ./calendar { Year }
 import ./players {
   Player, alder, alder_sets_off, bramble, clover, fern, kestrel, kestrel_sets_off, next_winter,
   trap_at_the_inn,

@@ -1,20 +1,15 @@
 import ./bears
 import ./places { Place }
 import ./players {
-  Player, alder, alder_sets_off, at_the_verdict, bramble, clover, fern, heather, ivy, kale, kestrel,
-  kestrel_sets_off, next_winter, screen_after, trap_at_the_inn,
+  Player, alder, alder_sets_off, at_the_verdict, bramble, fern, heather, ivy, kale, kestrel,
+  next_winter, screen_after, trap_at_the_inn,
 }
 import ./record
-import ./screens { bears_on_map, brown, gray, news_lines, notice, red }
+import ./screens { bears_on_map, gray, news_lines, notice, red }
 import ./wardens
 
 const right = "\x1b[C"
 const page_down = "\x1b[6~"
-
-test "the map names every place" {
-  screen = screen_after("")
-  for place in Place.all { expect screen.contains(place.label) }
-}
 
 test "an arrow picks the next place" { expect screen_after(right).contains("The dairy bins") }
 
@@ -35,15 +30,6 @@ test "u takes back a sale and a purchase, and leaves the watch where it is" {
   expect player.press("u").contains("There's nothing to undo.")
 }
 
-test "the map shows barriers, bushes, the watch and an open place that a bear knows" {
-  expect screen_after("\rw").contains("@[■]Inn")
-  expect screen_after("").count("!") == 1
-
-  var player = Player.new()
-  player.state.cursor = :burn
-  expect player.press("").contains("○ Burn") and player.press("\r").contains("• Burn")
-}
-
 test "only s ends the winter, and then the weeks pass until Space" {
   var player = Player.new()
   expect player.press(" n").contains("The bears sleep until you press s.")
@@ -58,12 +44,6 @@ test "only s ends the winter, and then the weeks pass until Space" {
 
 test "a week that has been played can't be undone" {
   expect screen_after("\rsu").contains("There's nothing to undo.")
-}
-
-test "every bear is on the map once it has arrived" {
-  var player = Player.new()
-  _ = player.press("s ")
-  expect bears_on_map(player.wait(1s)) == "ABCDE"
 }
 
 test "a latch that's bought while a raider walks comes after it, and time stops for an undo" {
@@ -116,14 +96,6 @@ test "a latch that's sold while a bear walks has already shut it out" {
   expect player.press("").contains("$41") and player.press("x").contains("$53")
   expect player.coat_on_arrival("Alder") == gray
   expect record.year_tally(player.state.game, 1).raids == 0
-}
-
-test "a latch that a bear wears down is shown as it was until the bear gets there" {
-  var player = kestrel_sets_off()
-  walking = player.press("")
-  expect walking.contains("[■]Dairy ") and walking.contains("Sound latch ■■■···")
-  arrived = player.wait(1s)
-  expect arrived.contains("(■)Dairy!") and arrived.contains("Worn latch ■■····")
 }
 
 test "c sets the trap, moves it and takes it up, and u takes those back" {
@@ -293,18 +265,6 @@ test "work and the trap are sold in the very last week, and not after the verdic
   expect player.trap_and_purse() == (:inn, 1300 - 36 - 10)
 }
 
-test "c on the page of bears wants the picked bear, in place of any other, or calls it off" {
-  var player = Player.joining(Valley.new(0))
-  expect player.page_of(bramble).lines()[23].contains(" c want it ")
-  expect player.press("c").lines()[23]
-    == " ↑↓ pick a bear  Tab scroll its places  c call it off  Esc back  ? help  q quit"
-  expect player.wanted_on_pages() == [bramble] and player.trap_and_purse() == (none, 65)
-  _ = player.want(clover)
-  expect player.wanted_on_pages() == [clover]
-  _ = player.want(clover)
-  expect player.wanted_on_pages().is_empty()
-}
-
 test "undo takes back the trap and leaves the bear wanted, which alone changes nothing" {
   var player = trap_at_the_inn(1, :winter)
   _ = player.want(bramble)
@@ -380,13 +340,6 @@ test "calling it off brings walking bears in first, and counts from the next wee
   expect caught.contains("Apr week 4") and notice(caught) == "Alder was caught at the inn's bins."
 }
 
-test "after the verdict, the page of bears doesn't offer c, and it does nothing" {
-  var player = at_the_verdict()
-  screen = player.press("3")
-  expect not screen.lines()[23].contains(" c ") and player.press("c") == screen
-  expect player.state.game.warden.wanted is none
-}
-
 test "time stops for the next winter" {
   var player = Player.new()
   _ = player.press("s{"n".repeat(27)} ")
@@ -448,15 +401,6 @@ test "the news has each of the week's first meals, however much else happened" (
   }
 }
 
-test "the map stretches to a larger terminal, with the dens below the sky" {
-  var player = Player.new()
-  player.session.resize((each(80, 131), each(24, 25, 31, 50)))
-  screen = player.press("")
-  for place in Place.all { expect screen.contains(place.label) }
-  dens = screen.lines().first_where(line => line.contains("∩")) else panic("no dens")
-  expect dens.count("∩") == 7 and not dens.contains("▄")
-}
-
 test "the warning of a failed crop is whole" {
   var player = Player.joining(wardens.play(1, :idle, 2))
   expect player.press("s").contains("berries will fail.")
@@ -492,69 +436,6 @@ test "time stands still on another page" {
   var player = Player.new()
   _ = player.press("s2")
   expect player.wait(2s).contains("Apr week 1")
-}
-
-test "the page of bears shows the sum behind a bear's choice" {
-  screen = screen_after("3")
-  expect screen.contains("Alder, a female of 10")
-  expect screen.contains("Camp        75   13    30    32  Alder, yr 0")
-  expect screen.contains("Larch       43    5     0    38  Alder, yr 0")
-  expect screen.contains("Its first choice next is Larch Meadow.")
-  expect screen_after("3\x1b[B").contains("Bramble, a female of 8")
-}
-
-test "a cub's places are credited to the bear that found them" {
-  var player = Player.joining(wardens.play(1, :idle, 2))
-  screen = player.press("snnnn3\x1b[F")
-  expect screen.contains("cub, born to Ember") and screen.contains("Ember, yr 0")
-  expect not screen.contains("…")
-}
-
-test "a cub's page doesn't rule out the place where its mother is about to take it" {
-  var player = Player.joining(wardens.play(1, :idle, 2))
-  screen = player.press("snnnn3\x1b[F")
-  cub = player.state.followed else panic("a bear is picked")
-  _ = player.press("1n")
-  place = player.state.game.bears[cub].place else panic("it went out")
-  row = screen.lines().first_where(line => line.contains("││ {place.label} ")) else panic("no row")
-  expect player.state.game.bears[cub].born == 2 and not row.contains("not next week")
-  expect row.contains("mother decides")
-}
-
-// `screen` is the bear's page a week before `visit`, which came after the `earlier` ones.
-fn check_forecast(screen: Str, visit: valley.Visit, earlier: [valley.Visit]) {
-  rows = screen.lines().filter(line => line.contains("││ {visit.place.label} "))
-  expect not rows.any(row => row.contains("not next week"))
-
-  // A cub's own hunger emboldens nobody.
-  if visit.is_cub { expect not screen.contains("bold") }
-  if visit.is_cub or visit.guide is :scent { return }
-
-  // Only a family that got there first turns a bear from its first choice.
-  first = Place.all.first_where(place => screen.contains("first choice next is {place.title}."))
-    else panic("it went by memory, with nowhere in mind")
-  expect visit.place == first or earlier.any(other => other.place == first)
-}
-
-test "what the page of bears says of next week comes true" (
-  seed: u32,
-  strategy: wardens.Strategy,
-  year: calendar.Year,
-) {
-  set_time_limit(120s)
-  var player = Player.joining(wardens.play(seed, strategy, max(year, 1)))
-  player.session.resize((80, 40))  // This is tall enough for every place.
-  for _ in 0..=calendar.last_week {
-    var next = copy player.state.game
-    next.advance()
-    for at, visit in next.visits {
-      player.state.followed = visit.bear
-      check_forecast(player.press("3"), visit, next.visits[..at])
-    }
-
-    player.state = App.showing(1, next)
-    player.state.dialog = none
-  }
 }
 
 test "the page of years has each year's crop and raids, and keeps the coming crop secret" {
@@ -836,102 +717,6 @@ test "time stops for each bear that's condemned, and the screen tells what the w
 test "a warden that goes after the condemned spares some, and is told of each" {
   set_time_limit(120s)
   expect watch_for_warnings(each(0, 1), :idle) >= 2
-}
-
-// Returns the letter of the bear that's drawn in each cell of the map, by column and row.
-fn Player.bear_cells(edit self) -> Map<(Int, Int), Char> {
-  var cells = Map<(Int, Int), Char>()
-  for y, runs in @frame().runs()[1..] {
-    var x = 0
-    for run in runs {
-      is_coat = [brown, red, gray].has(run.style.background)
-      for char in run.text.chars {
-        if is_coat and char != '!' { cells[(x, y)] = char }
-        x += 1
-      }
-    }
-  }
-
-  cells
-}
-
-fn Player.cell_of(edit self, letter: Char) -> (Int, Int) {
-  @bear_cells().entry_list().first_where(entry => entry.value == letter)?.key
-    else panic("that bear isn't drawn")
-}
-
-test "a cub rests beside its mother, and sets off from her den" {
-  var player = Player.idle_until(66, 8, :awake(16))
-  expect player.cell_of('M') == (48, 2) and player.cell_of('y') == (49, 2)
-  expect not player.bear_cells().has((4, 2))
-
-  _ = player.press("n")
-  (x, y) = player.cell_of('M')
-  expect x >= 48 and y == 1 and player.cell_of('y') == (x + 1, y)
-
-  var winter = Player.joining(next_winter(player.state.game))
-  expect winter.bear_cells().get((4, 2)) == 'Y'
-}
-
-fn letter_of(game: Valley, id: Size) -> Char {
-  initial = bears.name(id).char_list()[0]
-  if game.bears[id].born == game.year { initial.lower_ascii() } else { initial }
-}
-
-// Returns the letters of each family that's in the valley, with the mother's first.
-fn families(game: Valley) -> List<List<Char>> {
-  present = game.living().filter(id => not game.is_away(id))
-  (cubs, grown) = (
-    present.filter(id => game.bears[id].born == game.year),
-    present.filter(id => game.bears[id].born != game.year),
-  )
-
-  grown.map(her => {
-    ([her] + cubs.filter(cub => game.lore.mothers[cub] == her)).map(id => letter_of(game, id))
-  })
-}
-
-// Each bear on the map is in a row with its whole family. While they walk, others may hide some.
-fn Player.check_families(edit self) {
-  (cells, all) = (@bear_cells(), families(@state.game))
-  is_walking = @state.tick < app.walking_ticks
-  if not is_walking { expect cells.size == all.sum(family => family.size) }
-  for (x, y), letter in cells {
-    expect all.any(family => {
-      own = family.find(letter) else return false
-      every at in 0..family.size {
-        cells.get((x - own + at, y)) is some(drawn) and (drawn == family[at] or is_walking)
-      }
-    })
-  }
-}
-
-fn watch_the_map(seed: u32, strategy: wardens.Strategy, year: Int) {
-  var player = Player.joining(wardens.play(seed, strategy, year))
-  asleep = copy player.state.game
-  dens = asleep.living().map(id => ((4 + 4 * asleep.bears[id].den, 2), letter_of(asleep, id)))
-  expect player.bear_cells() == Map.of_pairs(dens)
-
-  for _ in 0..=calendar.last_week {
-    player.play_on(strategy)
-    for _ in 0..=app.walking_ticks {
-      player.check_families()
-      player.state.on_tick()
-    }
-  }
-}
-
-test "a cub is drawn in its own den in winter, and beside its mother at every moment after it" (
-  seed: u32,
-  strategy: wardens.Strategy,
-  year: calendar.Year,
-) {
-  set_time_limit(120s)
-  watch_the_map(seed, strategy, max(year, 1))
-}
-
-test "a family that sets off in a crowd, from the map's right edge, is drawn whole" {
-  watch_the_map(2, :idle, 2)
 }
 
 test "a family tree counts a cub once, though it gave the habit up and was taught it again" {

@@ -1,6 +1,3 @@
-import extra/term_ui as ui
-import ./app { App }
-import ./habits_view
 import ./wardens
 import ./weeks
 
@@ -555,9 +552,9 @@ test "the game is over after twenty years, and then nothing moves" {
   expect valley.journal == ended.journal and valley.bears == ended.bears and valley.year == 20
 }
 
-// Whole games seldom have a cub learn a place twice, so these steps send the bears by hand. Each
-// number picks a bear, counting back from the youngest.
-type Turn = raid(u8) | give_up(u8) | give_birth(u8) | next_year
+// Whole games seldom have a cub learn a place twice, so the family trees' tests send the bears by
+// hand. Each number picks a bear, counting back from the youngest.
+pub type Turn = raid(u8) | give_up(u8) | give_birth(u8) | next_year
 
 fn Valley.take_turn(edit self, turn: Turn) {
   grown = @foragers().reversed()
@@ -578,43 +575,8 @@ fn Valley.take_turn(edit self, turn: Turn) {
   }
 }
 
-// Returns the page of a discovery as one line, without its list, borders or scroll bar.
-fn story_of(valley: Valley, discovery: HabitId) -> Text {
-  var state = App.showing(0, valley), session = ui.Session.new((80, 24))
-  state.traced = discovery
-  frame =
-    session.render((edit provider) => with ui.View = edit provider { habits_view.show(edit state) })
-  rows = frame.text().lines().filter_map(line => line.cut_text("││").1.map(row => "{row}"))
-  rows.map(row => "{row.replace("│", "").replace("┃", "").trim()}").join(" ")
-}
-
-test "a family tree counts each bear once, however often it gives up and learns again" (
-  turns: List<Turn>,
-) {
+pub fn after_turns(turns: [Turn]) -> Valley {
   var valley = lone_bear([])
-  opening: List<Turn> = [:give_birth(0), :raid(0)]
-  for turn in opening + turns + turns { valley.take_turn(turn) }
-
-  for discovery, first in valley.lore.habits {
-    if first.taught_by is not none { continue }
-    var cubs = Set<BearId>(), carriers = Set<BearId>()
-    for id, habit in valley.lore.habits {
-      if valley.lore.discovery(id) != discovery { continue }
-      if habit.taught_by is not none { cubs.add(habit.bear) }
-      if habit.reward > 0 { carriers.add(habit.bear) }
-    }
-
-    story = story_of(valley, discovery)
-    expect story.contains("handed down") == (cubs.size > 0)
-    expect story.contains("handed down to {cubs.size.with_noun("cub", "cubs")}.") == (cubs.size > 0)
-    expect story.contains("lives on in {carriers.size.with_noun("bear", "bears")}.")
-      == (carriers.size > 0)
-  }
-}
-
-test "a family tree that's long enough to scroll counts its cubs once each" {
-  var valley = lone_bear([])
-  relearning: List<Turn> = [:raid(0), :give_up(0), :raid(0)]
-  for turn in List.filled(14, Turn.give_birth(0)) + relearning { valley.take_turn(turn) }
-  expect story_of(valley, 0).contains("handed down to 14 cubs. It lives on in 15 bears.")
+  for turn in turns { valley.take_turn(turn) }
+  valley
 }

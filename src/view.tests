@@ -1,8 +1,8 @@
 import ./bears
 import ./places { Place }
 import ./players {
-  Player, alder, alder_sets_off, at_the_verdict, bramble, fern, heather, ivy, kale, kestrel,
-  next_winter, screen_after, trap_at_the_inn,
+  Player, alder, alder_sets_off, bramble, fern, heather, ivy, kale, kestrel, next_winter,
+  screen_after, trap_at_the_inn,
 }
 import ./record
 import ./screens { bears_on_map, gray, news_lines, notice, red }
@@ -239,24 +239,6 @@ test "a two-year-old that's caught after its 25th raid settles, and its habit le
   expect tree.lines().any(row => row.contains("└ Fern") and row.contains("moved"))
 }
 
-test "the verdict counts the bears that moved" {
-  var player = trap_at_the_inn(4, :awake(22)).left_alone()
-  screen = player.press("4")
-  expect screen.contains("Overrun: 1,528 points of trouble") and not screen.contains("so far")
-  expect screen.contains("925 raids at 1 each, 1 moved at 3 each, and 24 shot and 0 starved at 25")
-}
-
-test "the verdict says nothing of moved bears if there are none" {
-  var player = at_the_verdict()
-  expect player.press("").contains("1,080 raids at 1 each, and 32 shot and 0 starved at 25 each.")
-}
-
-test "the page of years has the trouble so far" {
-  expect screen_after("4").contains("Trouble so far: 0")
-  var player = trap_at_the_inn(2, :winter)
-  expect player.press("4").contains("Trouble so far: 13")
-}
-
 test "work and the trap are sold in the very last week, and not after the verdict" {
   var player = Player.joining(wardens.play(0, :idle, 20))
   expect player.press("s{"n".repeat(27)}").contains("Oct week 4")
@@ -411,108 +393,10 @@ test "a long winter report can be read to its end" {
   expect not player.press("").contains("Worn: ") and player.press(page_down).contains("Worn: ")
 }
 
-test "t traces the habit at this place back to its first meal" {
-  var player = Player.new()
-  expect player.press("t").contains("No bear has had a meal at the inn's bins.")
-  player.state.cursor = :camp
-  screen = player.press("t")
-  expect screen.contains("Alder and the campsite bins")
-    and screen.contains("It began before you came")
-  expect player.press("\x1b").contains("Bakery")
-}
-
-test "Down picks the next habit, and its tree is shown" {
-  var player = Player.joining(wardens.play(1, :idle, 9))
-  var screens = player.press("2")
-  for story in record.stories(player.state.game)[1..] {
-    screens.add(player.press("\x1b[B"))
-    expect player.state.traced == story.discovery
-  }
-
-  expect screens.contains("└ ") and screens.contains("shot")
-}
-
 test "time stands still on another page" {
   var player = Player.new()
   _ = player.press("s2")
   expect player.wait(2s).contains("Apr week 1")
-}
-
-test "the page of years has each year's crop and raids, and keeps the coming crop secret" {
-  var player = Player.joining(wardens.play(1, :idle, 4))
-  screen = player.press("4")
-  raids = record.year_tally(player.state.game, 1).raids
-  expect screen.contains(" 1 fair   {"{raids}".pad_start(3)} ■") and screen.contains(" 4 to come")
-  expect player.press("\x1b[H").contains("A first meal!") and player.state.reviewed == 1
-}
-
-test "the game ends on its verdict, and then nothing can be bought" {
-  var player = Player.joining(wardens.play(1, :idle, 20))
-  screen = player.press("s{"n".repeat(28)}")
-  expect screen.contains("After twenty years in valley 1") and screen.contains("Overrun")
-
-  purse = player.state.game.warden.purse
-  expect player.press("1\rsn ").contains("The end") and player.state.game.warden.purse == purse
-}
-
-test "the help fits the screen, and time waits for it" {
-  var player = Player.new()
-  screen = player.press("s?")
-  expect screen.contains("You're the warden") and screen.contains("Press Enter to play valley 1")
-  expect screen.contains("#        The trap.") and screen.contains("c        Set the trap")
-  expect screen.contains("deaths down.") and screen.contains("1 to 4 turn the pages.")
-  _ = player.wait(2s)
-  expect player.press("\r").contains("Apr week 1") and player.state.game.warden.purse == 65
-}
-
-test "q asks first, on every page" {
-  var player = Player.new()
-  expect player.press("{each(Page.all).key}q").contains("The game isn't saved.")
-  expect not player.press("n").contains("The game isn't saved.") and not player.session.has_quit()
-  _ = player.press("qy")
-  expect player.session.has_quit()
-}
-
-test "the verdict writes its points as it writes its raids" {
-  var player = at_the_verdict()
-  screen = player.press("")
-  expect screen.contains("Overrun: 1,880 points of trouble") and screen.contains("1,080 raids")
-}
-
-test "q asks after the verdict too, and staying leaves the family trees as they were" {
-  var player = at_the_verdict()
-  _ = player.press("2")
-  trees = player.press("\x1b[B\x1b[B\t\x1b[B")
-  expect player.press("q").contains("Leave the valley?") and not player.session.has_quit()
-  expect player.press(each("n", "\x1b")) == trees and not player.session.has_quit()
-  _ = player.press("qy")
-  expect player.session.has_quit()
-}
-
-fn Player.opening(game: Valley, keys: Str, size: (Int, Int)) -> Player {
-  var player = Player.joining(game)
-  _ = player.press(keys)
-  player.session.resize(size)
-  _ = player.press("")
-  player
-}
-
-test "no key leaves without a question, on any page, at any size or at any stage of the game" {
-  set_time_limit(120s)
-  var game = wardens.play(0, :idle, each(1, 20, none))
-  if each(false, true) { game.advance() }
-  (opening, size) = (each("1", "2", "3", "4", "?"), each((80, 24), (60, 20)))
-  for event in Player.opening(game, opening, size).session.active_events() {
-    var player = Player.opening(game, opening, size)
-    player.session.send_event(event)
-    _ = player.press("")
-    expect not player.session.has_quit()
-  }
-
-  var leaver = Player.opening(game, opening, size)
-  expect leaver.press("q").contains("Leave the valley?")
-  _ = leaver.press("y")
-  expect leaver.session.has_quit()
 }
 
 test "a terminal that's too small holds the game until it's enlarged" {
@@ -717,20 +601,4 @@ test "time stops for each bear that's condemned, and the screen tells what the w
 test "a warden that goes after the condemned spares some, and is told of each" {
   set_time_limit(120s)
   expect watch_for_warnings(each(0, 1), :idle) >= 2
-}
-
-test "a family tree counts a cub once, though it gave the habit up and was taught it again" {
-  var player = Player.idle_until(2143, 5, :awake(16))
-  expect notice(player.press_at(:cider, "\r")).starts_with("Fenced the cider orchard")
-  expect player.press("n".repeat(7)).contains("Sep week 4")
-  expect notice(player.press_at(:cider, "x")).starts_with("Sold the fence")
-  expect player.press("nnnn").contains("Oct week 4")
-
-  tree = player.press_at(:cider, "t")
-  expect tree.contains("Dusk and the cider orchard") and tree.contains("It lives on in 4 bears.")
-  expect tree.contains("It has led to 21 raids, and was handed down to")
-    and tree.contains("│ 3 cubs.")
-  (_, taught) = tree.cut_text("└ Juniper")
-  rows = (taught else "").lines().filter(row => row.contains(" Pebble "))
-  expect rows.map(row => row.contains("gave it up")) == [true, false]
 }

@@ -1,3 +1,4 @@
+import ./players { Player }
 import ./wardens
 
 fn plain_text(runs: [Run]) -> Text { runs.map(run => run.text).join("") }
@@ -44,4 +45,55 @@ test "a first meal keeps its place in the news for its week, and no longer" {
 
   game.advance()
   expect latest(game, 4).all(line => plain_text(line).starts_with("Aug 4 "))
+}
+
+test "the news has each catch, however much else happened" {
+  set_time_limit(120s)
+  var player = Player.joining(Valley.new(each(1, 2))), catches = 0
+  while player.state.game.season is not :over {
+    player.play_on(:trapper)
+    visit = player.state.game.visits.first_where(made => made.outcome is :caught) else continue
+    line = "{bears.name(visit.bear)} was caught at {visit.place.title}"
+    expect player.press("").lines()[19..23].any(row => row.contains(line))
+    catches += 1
+  }
+
+  expect catches >= 10
+}
+
+test "both first meals of a busy week are on the screen when time stops" {
+  var player = Player.joining(wardens.play(0, :idle, 6))
+  screen = player.press("s{"n".repeat(18)}")
+  expect screen.contains("Aug week 3") and screen.count("A first meal!") == 2
+}
+
+test "the news has each of the week's first meals, however much else happened" (
+  seed: u32,
+  strategy: wardens.Strategy,
+) {
+  set_time_limit(120s)
+  var player = Player.joining(Valley.new(seed))
+  while player.state.game.season is not :over {
+    known = player.state.game.lore.habits.size
+    player.play_on(strategy)
+    found = player.state.game.lore.habits[known..].filter(
+      habit => habit.place.kind.is_village and habit.taught_by is none
+    )
+
+    // The news has only so many rows.
+    for habit in found.last_items(4) {
+      line = "A first meal! {bears.name(habit.bear)} found {habit.place.title}"
+      expect player.press("").contains(line)
+    }
+  }
+}
+
+test "the warning of a failed crop is whole" {
+  var player = Player.joining(wardens.play(1, :idle, 2))
+  expect player.press("s").contains("berries will fail.")
+}
+
+test "a long winter report can be read to its end" {
+  var player = Player.joining(wardens.play(3, :barriers_only, 20))
+  expect not player.press("").contains("Worn: ") and player.press("\x1b[6~").contains("Worn: ")
 }

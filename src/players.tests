@@ -110,6 +110,11 @@ pub fn Player.wanted_on_pages(edit self) -> List<BearId> {
   ids
 }
 
+pub fn Player.inn_reward(self, id: Size) -> Int? {
+  known = @state.game.lore
+  known.habits[try known.recall(id, :inn)].reward
+}
+
 pub fn Player.trap_and_purse(self) -> (Place?, Int) {
   (@state.game.warden.trap, @state.game.warden.purse)
 }

@@ -1,5 +1,5 @@
 // Jobs and undo, work while the bears walk, and the passing of time, in that order.
-import ./players { Player, alder_sets_off, bramble, screen_after, trap_at_the_inn }
+import ./players { Player, alder, alder_sets_off, bramble, screen_after, trap_at_the_inn }
 import ./screens { gray, notice, red }
 import ./wardens
 
@@ -65,7 +65,7 @@ test "a week that has been played can't be undone" {
 test "a latch that's bought while a raider walks comes after it, and time stops for an undo" {
   var player = alder_sets_off()
   screen = player.press("\r")
-  expect player.have_all_arrived() and player.coat_on_arrival("Alder") == red
+  expect player.have_all_arrived() and player.coat_on_arrival(alder) == red
   expect notice(screen) == "Latched the inn's bins for $36. Too late for this week's raid."
   expect player.wait(2s).contains("Apr week 2 · fair crop · $29")
 
@@ -96,7 +96,7 @@ test "a late latch counts from the next week, just like one that waited for the 
 test "a trap that's set while a raider walks comes after it, and time stops" {
   var player = alder_sets_off()
   screen = player.press("c")
-  expect player.have_all_arrived() and player.coat_on_arrival("Alder") == red
+  expect player.have_all_arrived() and player.coat_on_arrival(alder) == red
   expect notice(screen) == "Set the trap at the inn's bins for $10. Too late for this week's raid."
   expect player.wait(2s).contains("Apr week 2 · fair crop · $55")
 }
@@ -104,7 +104,7 @@ test "a trap that's set while a raider walks comes after it, and time stops" {
 test "a latch that's sold while a bear walks has already shut it out" {
   var player = alder_sets_off("\r")
   expect player.press("").contains("$41") and player.press("x").contains("$53")
-  expect player.coat_on_arrival("Alder") == gray
+  expect player.coat_on_arrival(alder) == gray
   expect record.year_tally(player.state.game, 1).raids == 0
 }
 
@@ -119,14 +119,14 @@ test "a job that's refused leaves the bears walking" {
   var player = alder_sets_off()
   player.state.cursor = :cider
   expect notice(player.press("\r")) == "You can't afford that."
-  expect player.coat_on_arrival("Alder") is none and player.wait(600ms).contains("Apr week 3")
+  expect player.coat_on_arrival(alder) is none and player.wait(600ms).contains("Apr week 3")
 }
 
 test "calling it off brings walking bears in first, and counts from the next week" {
   var player = alder_sets_off("c3\x1b[Bc1")
   expect player.state.game.warden.wanted == bramble
   screen = player.want(bramble)
-  expect player.have_all_arrived() and player.coat_on_arrival("Alder") == red
+  expect player.have_all_arrived() and player.coat_on_arrival(alder) == red
   expect screen.contains("Apr 2 Alder raided the inn's bins.") and screen.contains("Inn!#")
   caught = player.wait(3s)
   expect caught.contains("Apr week 4") and notice(caught) == "Alder was caught at the inn's bins."

@@ -1,7 +1,7 @@
 // Stories of the trap and the wanted bear, which each run through several pages.
 import ./news
 import ./players { Player, alder, alder_sets_off, bramble, fern, ivy, kestrel, trap_at_the_inn }
-import ./screens { bears_on_map, gray, notice }
+import ./screens { gray, notice }
 import ./valley { Valley }
 
 test "a catch at a latch stops time, and the bear fattens over the pass until winter" {
@@ -12,19 +12,20 @@ test "a catch at a latch stops time, and the bear fattens over the pass until wi
   caught = player.wait(2s)
   expect caught.contains("Apr week 2 · fair crop · $31") and not caught.contains("#")
   expect notice(caught) == "Alder was caught at the inn's bins."
-  expect caught.contains("Sound latch ■■■■■■") and player.coat_on_arrival("Alder") == gray
+  expect caught.contains("Sound latch ■■■■■■") and player.coat_on_arrival(alder) == gray
   expect player.inn_reward(alder) == 50 and player.state.game.bears[alder].fat == 136
 
   _ = player.press("n")
   away = player.wait(1s)
-  expect bears_on_map(away) == "BCDE" and away.contains("Alder     away        50")
+  expect player.initials_on_map() == "BCDE" and away.contains("Alder     away        50")
   page = player.press("3")
   expect page.contains("Fat 144") and page.contains("Over the pass until winter.")
   expect not page.contains("first choice") and page.count("not next week") == 7
 
   october = player.press("1{"n".repeat(25)}3")
   expect october.contains("Oct week 4") and october.contains("Fat 344")
-  expect bears_on_map(player.press("1n")).contains("A") and player.inn_reward(alder) == 50
+  _ = player.press("1n")
+  expect player.initials_on_map().contains("A") and player.inn_reward(alder) == 50
   home = player.press("3")
   expect home.contains("Fat 124") and home.contains("Trap-wise") and not home.contains("the pass")
 }
@@ -38,7 +39,7 @@ test "a cub that's caught with its mother learns nothing, and comes home with he
 
   _ = player.press("n")
   away = player.wait(1s)
-  expect not away.contains("Inn!") and not bears_on_map(away).contains("f")
+  expect not away.contains("Inn!") and not player.initials_on_map().contains("f")
   _ = player.press("n".repeat(26))
   expect player.state.game.bears[fern].fat == 264
 

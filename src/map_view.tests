@@ -29,7 +29,8 @@ test "the map stretches to a larger terminal, with the dens below the sky" {
 test "every bear is on the map once it has arrived" {
   var player = Player.new()
   _ = player.press("s ")
-  expect bears_on_map(player.wait(1s)) == "ABCDE"
+  _ = player.wait(1s)
+  expect player.initials_on_map() == "ABCDE"
 }
 
 test "a latch that a bear wears down is shown as it was until the bear gets there" {
@@ -40,39 +41,22 @@ test "a latch that a bear wears down is shown as it was until the bear gets ther
   expect arrived.contains("(■)Dairy!") and arrived.contains("Worn latch ■■····")
 }
 
-// Returns the letter of the bear that's drawn in each cell of the map, by column and row.
-fn Player.bear_cells(edit self) -> Map<(Int, Int), Char> {
-  var cells = Map<(Int, Int), Char>()
-  for y, runs in @frame().runs()[1..] {
-    var x = 0
-    for run in runs {
-      is_coat = [screens.brown, screens.red, screens.gray].has(run.style.background)
-      for char in run.text.chars {
-        if is_coat and char != '!' { cells[(x, y)] = char }
-        x += 1
-      }
-    }
-  }
-
-  cells
-}
-
 fn Player.cell_of(edit self, letter: Char) -> (Int, Int) {
-  @bear_cells().entry_list().first_where(entry => entry.value == letter)?.key
+  bears_on_map(@frame()).entry_list().first_where(entry => entry.value.letter == letter)?.key
     else panic("that bear isn't drawn")
 }
 
 test "a cub rests beside its mother, and sets off from her den" {
   var player = Player.idle_until(66, 8, :awake(16))
   expect player.cell_of('M') == (48, 2) and player.cell_of('y') == (49, 2)
-  expect not player.bear_cells().has((4, 2))
+  expect not bears_on_map(player.frame()).has((4, 2))
 
   _ = player.press("n")
   (x, y) = player.cell_of('M')
   expect x >= 48 and y == 1 and player.cell_of('y') == (x + 1, y)
 
   var winter = Player.joining(next_winter(player.state.game))
-  expect winter.bear_cells().get((4, 2)) == 'Y'
+  expect bears_on_map(winter.frame()).get((4, 2))?.letter == 'Y'
 }
 
 fn letter_of(game: Valley, id: Size) -> Char {
@@ -95,14 +79,14 @@ fn families(game: Valley) -> List<List<Char>> {
 
 // Each bear on the map is in a row with its whole family. While they walk, others may hide some.
 fn Player.check_families(edit self) {
-  (cells, all) = (@bear_cells(), families(@state.game))
+  (cells, all) = (bears_on_map(@frame()), families(@state.game))
   is_walking = @state.tick < app.walking_ticks
   if not is_walking { expect cells.size == all.sum(family => family.size) }
-  for (x, y), letter in cells {
+  for (x, y), figure in cells {
     expect all.any(family => {
-      own = family.find(letter) else return false
+      own = family.find(figure.letter) else return false
       every at in 0..family.size {
-        cells.get((x - own + at, y)) is some(drawn) and (drawn == family[at] or is_walking)
+        cells.get((x - own + at, y)) is some(drawn) and (drawn.letter == family[at] or is_walking)
       }
     })
   }
@@ -112,7 +96,8 @@ fn watch_the_map(seed: u32, strategy: wardens.Strategy, year: Int) {
   var player = Player.joining(wardens.play(seed, strategy, year))
   asleep = copy player.state.game
   dens = asleep.living().map(id => ((4 + 4 * asleep.bears[id].den, 2), letter_of(asleep, id)))
-  expect player.bear_cells() == Map.of_pairs(dens)
+  drawn = bears_on_map(player.frame()).map((cell, figure) => (cell, figure.letter))
+  expect Map.of_pairs(drawn) == Map.of_pairs(dens)
 
   for _ in 0..=calendar.last_week {
     player.play_on(strategy)

@@ -1,12 +1,12 @@
 // A player at a screen of 80 by 24, with no terminal, for the tests of each page to use.
 // screens.tests reads what the player sees.
 import extra/term_ui as ui
-import extra/tui { Run }
+import extra/tui
 import ./app { App }
 import ./bears
 import ./lore { BearId }
 import ./places { Place }
-import ./screens { notice }
+import ./screens { bears_on_map, notice }
 import ./valley { Season, Valley }
 import ./view
 import ./wardens
@@ -119,11 +119,33 @@ pub fn Player.trap_and_purse(self) -> (Place?, Int) {
   (@state.game.warden.trap, @state.game.warden.purse)
 }
 
+// Returns the letters of the bears on the map, in alphabetical order.
+pub fn Player.initials_on_map(edit self) -> Text {
+  bears_on_map(@frame()).map((_, figure) => "{figure.letter}").sorted().join("")
+}
+
+// Returns the color of a grown bear that's drawn at the place that it visits this week, or none if
+// it isn't there yet.
+pub fn Player.coat_on_arrival(edit self, id: BearId) -> tui.Color? {
+  figures = bears_on_map(@frame())
+  visits = @state.game.visits
+  visit = visits.first_where(each => each.bear == id) else panic("it went out")
+  crowd = visits.filter(other => other.place == visit.place)
+  position = crowd.find(visit) else panic("a visit is in its own crowd")
+  figure = try figures.get((visit.place.x + position, visit.place.y - 1))
+  if figure.letter == bears.name(id).char_list()[0] { figure.coat } else { none }
+}
+
+pub fn Player.have_all_arrived(edit self) -> Bool {
+  ids = @state.game.visits.map(visit => visit.bear)
+  ids.all(id => @coat_on_arrival(id) is not none)
+}
+
 // Plays valley 0 until Alder sets off for the inn, in April week 2, with time running.
 pub fn alder_sets_off(winter_keys: Str = "") -> Player {
   var player = Player.joining(Valley.new(0))
   _ = player.press("{winter_keys}s")
-  expect player.wait(600ms).contains("Apr week 2") and player.coat_on_arrival("Alder") is none
+  expect player.wait(600ms).contains("Apr week 2") and player.coat_on_arrival(alder) is none
   player
 }
 
@@ -155,24 +177,4 @@ pub fn next_winter(game: Valley) -> Valley {
   if later.warden.trap is some(place) { later.toggle_trap(place) }
   while later.season is :awake(_) { later.advance() }
   later
-}
-
-// Returns the color of a grown bear that's drawn at the place that it visits this week, or none if
-// it isn't there yet.
-pub fn Player.coat_on_arrival(edit self, name: Str) -> tui.Color? {
-  visits = copy @state.game.visits
-  visit = visits.first_where(each => bears.name(each.bear) == name) else panic("it went out")
-  crowd = visits.filter(other => other.place == visit.place)
-  position = crowd.find(visit) else panic("a visit is in its own crowd")
-  cells = @frame().runs()[visit.place.y].flat_map(run => {
-    run.text.char_list().map(char => Run { ..run, text: "{char}" })
-  })
-
-  cell = cells[visit.place.x + position]
-  if cell.text == name[..1] { cell.style.background } else { none }
-}
-
-pub fn Player.have_all_arrived(edit self) -> Bool {
-  names = @state.game.visits.map(visit => bears.name(visit.bear))
-  names.all(name => @coat_on_arrival(name) is not none)
 }

@@ -1,9 +1,9 @@
 // Reads the parts of the valley's page off a screen of 80 by 24, for other tests to use.
-import extra/tui { Color }
+import extra/tui { Color, Frame }
 import ./places { Place }
 
 // The coats that a bear is drawn in.
-pub const brown = Color.numbered(94)
+const brown = Color.numbered(94)
 pub const red = Color.numbered(160)
 pub const gray = Color.numbered(243)
 
@@ -17,12 +17,32 @@ pub fn panel_rows(screen: Str) -> List<Text> {
   })
 }
 
-// Returns the initials of the bears that are drawn. A z is a snore.
-pub fn bears_on_map(screen: Str) -> Text {
-  var map = screen.lines()[1..18]
-    .map(line => line.char_list().first_items(54).map(char => "{char}").join(""))
-    .join("\n")
-  for place in Place.all { map = map.replace(place.label, "") }
-  initials = map.char_list().filter(char => char is 'A'..='Z' | 'a'..='y')
-  initials.sorted().map(char => "{char}").join("")
+// A bear as it's drawn.
+pub data Figure { letter: Char, coat: Color }
+
+fn is_in_a_label(x: Int, y: Int) -> Bool {
+  Place.all.any(place => place.y == y and 0 <= x - (place.x + 2) < place.label.size)
+}
+
+// Returns the bear that's drawn in each cell of the map, by column and row.
+pub fn bears_on_map(frame: Frame) -> Map<(Int, Int), Figure> {
+  var figures = Map<(Int, Int), Figure>()
+  for y, runs in frame.runs()[1..18] {
+    var x = 0
+    for run in runs {
+      coat = run.style.background
+      for letter in run.text.chars {
+        if [brown, red, gray].has(coat) {
+          if letter != '!' { figures[(x, y)] = Figure { letter, coat } }
+        } else if x < 54 and letter is 'A'..='Z' | 'a'..='y' {
+          // So no bear goes unseen for want of a coat. A z is a snore.
+          expect is_in_a_label(x, y)
+        }
+
+        x += 1
+      }
+    }
+  }
+
+  figures
 }

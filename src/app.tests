@@ -1,5 +1,7 @@
 // Jobs and undo, work while the bears walk, and the passing of time, in that order.
-import ./players { Player, alder, alder_sets_off, bramble, screen_after, trap_at_the_inn }
+import ./players {
+  Player, alder, alder_sets_off, bramble, first_meals_since, screen_after, trap_at_the_inn,
+}
 import ./screens { gray, notice, red }
 import ./wardens
 
@@ -167,9 +169,7 @@ test "time stops in just the weeks when a bear discovers bins or an orchard" {
       state.is_running = true
       known = state.game.lore.habits.size
       for _ in 0..ticks_per_week { state.on_tick() }
-      found = state.game.lore.habits[known..].filter(
-        habit => habit.place.kind.is_village and habit.taught_by is none
-      )
+      found = first_meals_since(known, state.game)
       expect state.is_running == (found.is_empty() and state.game.season is :awake(_))
       for habit in found { kinds.add(habit.place.kind) }
     }

@@ -1,5 +1,6 @@
 // Stories of the trap and the wanted bear, which each run through several pages.
 import ./news
+import ./lore { reward_at }
 import ./players { Player, alder, alder_sets_off, bramble, fern, ivy, kestrel, trap_at_the_inn }
 import ./screens { gray, notice }
 import ./valley { Valley }
@@ -13,7 +14,8 @@ test "a catch at a latch stops time, and the bear fattens over the pass until wi
   expect caught.contains("Apr week 2 · fair crop · $31") and not caught.contains("#")
   expect notice(caught) == "Alder was caught at the inn's bins."
   expect caught.contains("Sound latch ■■■■■■") and player.coat_on_arrival(alder) == gray
-  expect player.inn_reward(alder) == 50 and player.state.game.bears[alder].fat == 136
+  expect reward_at(player.state.game.lore, alder, :inn) == 50
+    and player.state.game.bears[alder].fat == 136
 
   _ = player.press("n")
   away = player.wait(1s)
@@ -25,7 +27,8 @@ test "a catch at a latch stops time, and the bear fattens over the pass until wi
   october = player.press("1{"n".repeat(25)}3")
   expect october.contains("Oct week 4") and october.contains("Fat 344")
   _ = player.press("1n")
-  expect player.initials_on_map().contains("A") and player.inn_reward(alder) == 50
+  expect player.initials_on_map().contains("A")
+    and reward_at(player.state.game.lore, alder, :inn) == 50
   home = player.press("3")
   expect home.contains("Fat 124") and home.contains("Trap-wise") and not home.contains("the pass")
 }
@@ -53,7 +56,8 @@ test "a cub that's caught with its mother learns nothing, and comes home with he
 test "a bear that was caught as a cub passes the trap, and a first meal outranks a catch" {
   var player = trap_at_the_inn(2, :awake(0))
   expect notice(player.press("nn")) == "Alder was caught at the inn's bins, with 1 cub."
-  expect player.inn_reward(alder) == 66 and player.inn_reward(fern) == 50
+  expect reward_at(player.state.game.lore, alder, :inn) == 66
+    and reward_at(player.state.game.lore, fern, :inn) == 50
 
   expect player.press("n".repeat(26)).contains("Year 3 · Winter")
   expect player.press_at(:inn, "cs").contains("Apr 1 Fern raided the inn's bins.")
@@ -70,9 +74,10 @@ test "a bear that isn't wanted is shut out as if no trap were there" {
   var player = Player.joining(Valley.new(0))
   _ = player.press("\rc")
   _ = player.want(bramble)
-  expect player.inn_reward(alder) == 75
+  expect reward_at(player.state.game.lore, alder, :inn) == 75
   expect player.press("sn").contains("Apr 2 Alder was shut out of the inn's bins.")
-  expect player.inn_reward(alder) == 50 and player.trap_and_purse() == (:inn, 31)
+  expect reward_at(player.state.game.lore, alder, :inn) == 50
+    and player.trap_and_purse() == (:inn, 31)
   expect not player.page_of(alder).contains("Trap-wise")
 }
 

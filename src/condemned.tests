@@ -2,7 +2,9 @@
 import ./bears
 import ./calendar
 import ./news
-import ./players { Player, alder, fern, heather, kale, next_winter, trap_at_the_inn }
+import ./players {
+  Player, alder, fern, first_meals_since, heather, kale, next_winter, trap_at_the_inn,
+}
 import ./record
 import ./screens { news_lines, notice }
 import ./valley { Valley }
@@ -102,10 +104,7 @@ fn Player.check_warnings(edit self, was: Valley) -> Int {
   game = copy @state.game
   condemned = was.living().filter(id => was.bears[id].raids < 25 <= game.bears[id].raids)
   catches = game.visits.filter(visit => visit.outcome is :caught and not visit.is_cub)
-  first_meals = game.lore.habits[was.lore.habits.size..].count(
-    habit => habit.place.kind.is_village and habit.taught_by is none
-  )
-
+  first_meals = first_meals_since(was.lore.habits.size, game).size
   headlines = first_meals + catches.size
   expect @state.is_running == (headlines == 0 and condemned.is_empty())
   if condemned.is_empty() and catches.is_empty() { return 0 }
@@ -148,7 +147,7 @@ fn watch_for_warnings(seed: u32, strategy: wardens.Strategy) -> Int {
     }
 
     player = Player.joining(game)
-    player.run_on(strategy)
+    player.play_on(strategy, by_clock: true)
     if player.state.game.season is :awake(_) { spared += player.check_warnings(game) }
   }
 

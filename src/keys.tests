@@ -1,14 +1,13 @@
 // Games that are played through the keys, beside the same decisions made straight on a valley.
 // Whatever else the player does, the two have to stay the same game, and the screen has to show it.
 import random
-import extra/term_ui as ui
-import ./app { App }
+import ./app
 import ./bears
 import ./calendar
 import ./lore { BearId }
 import ./places { Place }
+import ./players { Player }
 import ./valley { Valley }
-import ./view
 import ./warden { Warden }
 import ./wardens
 
@@ -95,18 +94,11 @@ fn expect_same(played: Valley, decided: Valley) {
     and played.crops == decided.crops
 }
 
-type Match {
-  state: App,
-  session: ui.Session,
-  decisions: Decisions,
-  is_small: Bool = false,
-  screen: Text = "",
-}
+type Match { player: Player, decisions: Decisions, is_small: Bool = false, screen: Text = "" }
 
 fn Match.new(game: Valley) -> Match {
   var played = Match {
-    state: App.showing(0, game),
-    session: ui.Session.new((80, 24)),
+    player: Player.joining(game),
     decisions: Decisions {
       settled: game,
       began: game.warden,
@@ -115,24 +107,20 @@ fn Match.new(game: Valley) -> Match {
     },
   }
 
-  played.state.dialog = none
-  played.draw()
+  played.press("")
   played
 }
 
-fn Match.draw(edit self) {
-  frame =
-    @session.render((edit provider) => with ui.View = edit provider { view.show(edit @state) })
-  @screen = frame.text()
-}
+// Types these keys, and keeps the screen for the checks that follow.
+fn Match.press(edit self, keys: Str) { @screen = @player.press(keys) }
 
 fn Match.is_walking(self) -> Bool {
-  @state.tick < app.walking_ticks and not @state.game.visits.is_empty()
+  @player.state.tick < app.walking_ticks and not @player.state.game.visits.is_empty()
 }
 
 // Says whether the trap can't catch this bear, as far as the player has seen.
 fn Match.is_hopeless(self, id: BearId) -> Bool {
-  game = @state.game
+  game = @player.state.game
   if @is_walking() and game.bears[id].caught == game.today() { return false }
   follows = game.bears[id].born == game.year and game.season is not (:awake(27) | :over)
   game.bears[id].caught is not none
@@ -142,7 +130,7 @@ fn Match.is_hopeless(self, id: BearId) -> Bool {
 // Reads every latch, fence, watch and trap off the map, and the picked one and the wanted bear off
 // the panel.
 fn Match.expect_shown(self, keeper: Warden) {
-  named = if @state.cursor.kind.is_village { keeper.wanted } else { none }
+  named = if @player.state.cursor.kind.is_village { keeper.wanted } else { none }
   for (words, is_hopeless) in [(" Wanted: ", false), (" Can't catch ", true)] {
     expect @screen.lines().filter_map(line => line.cut_text(words).1).join("")
       == if named is some(id) and @is_hopeless(id) == is_hopeless { bears.name(id) } else { "" }
@@ -165,7 +153,7 @@ fn Match.expect_shown(self, keeper: Warden) {
     expect is_bear[place.x - 2] or (row[place.x - 2] == '@') == (keeper.post == place)
     trap_x = place.x + place.label.size + 3
     expect is_bear[trap_x] or (row[trap_x] == '#') == (keeper.trap == place)
-    if place == @state.cursor and place.kind.is_village {
+    if place == @player.state.cursor and place.kind.is_village {
       barrier = if place.kind is :orchard { "fence" } else { "latch" }
       bar = if points == 0 { "" } else { " {"■".repeat(points)}{"·".repeat(6 - points)}" }
       expect @screen.lines()[4].ends_with(" {word} {barrier}{bar}")
@@ -175,25 +163,25 @@ fn Match.expect_shown(self, keeper: Warden) {
 
 fn Match.check(self) {
   decided = @decisions.game()
-  expect_same(@state.game, decided)
+  expect_same(@player.state.game, decided)
   if not @is_on_map() { return }
   @expect_shown(if @is_walking() { @decisions.began } else { decided.warden })
 }
 
 fn Match.is_on(self, page: app.Page) -> Bool {
-  @state.page == page and @state.dialog is none and not @is_small
+  @player.state.page == page and @player.state.dialog is none and not @is_small
 }
 
 fn Match.is_on_map(self) -> Bool { @is_on(:valley) }
 
 // Reads off the page of bears which one is picked.
 fn Match.picked_bear(self) -> BearId {
-  @state.game.living().first_where(id => @screen.contains("││ {bears.name(id)}, a "))
+  @player.state.game.living().first_where(id => @screen.contains("││ {bears.name(id)}, a "))
     else panic("no bear's page is showing")
 }
 
 fn Match.decide(edit self, move: Move) {
-  (place, season) = (@state.cursor, @decisions.settled.season)
+  (place, season) = (@player.state.cursor, @decisions.settled.season)
   if season is :over { return }
   if @is_on(:bears) and move is :trap {
     id = @picked_bear()
@@ -218,26 +206,23 @@ fn Match.decide(edit self, move: Move) {
 fn Match.wait(edit self) {
   for _ in 0..app.ticks_per_week {
     season = @decisions.settled.season
-    may_run = @is_on_map() and @state.is_running and season is :awake(_)
-    @session.advance(app.Pace.slow.tick)
-    @draw()
-    if may_run and @state.game.season != season { @decisions.advance() }
+    may_run = @is_on_map() and @player.state.is_running and season is :awake(_)
+    @player.session.advance(app.Pace.slow.tick)
+    @press("")
+    if may_run and @player.state.game.season != season { @decisions.advance() }
     @check()
   }
 }
 
 fn Match.play(edit self, move: Move) {
   @decide(move)
-  match move {
-    :wait => return @wait()
-    :shrink => {
-      @is_small = not @is_small
-      @session.resize(if @is_small { (60, 20) } else { (80, 24) })
-    }
-    else => @session.send_keys(move.keys, uses_alt: false)
+  if move is :wait { return @wait() }
+  if move is :shrink {
+    @is_small = not @is_small
+    @player.session.resize(if @is_small { (60, 20) } else { (80, 24) })
   }
 
-  @draw()
+  @press(move.keys)
   @check()
 }
 
@@ -250,7 +235,7 @@ test "only the decisions make the game, whatever keys come between them" (
   var played = Match.new(wardens.play(seed, :balanced, year))
   for move in moves { played.play(move) }
 
-  var by_keys = played.state.game, decided = played.decisions.game()
+  var by_keys = played.player.state.game, decided = played.decisions.game()
   for _ in 0..10 {
     by_keys.advance()
     decided.advance()
@@ -276,7 +261,8 @@ test "c wants the bear whose page is showing, whichever side has the focus, and 
   if each(false, true) { played.play(:spring) }
   moves: List<Move> = [:trap, :bears, :down, each(Move.down, Move.tab), :trap, :escape, :undo]
   for move in moves { played.play(move) }
-  expect played.state.game.warden.wanted is some(1 | 2) and played.state.game.warden.trap is none
+  expect played.player.state.game.warden.wanted is some(1 | 2)
+    and played.player.state.game.warden.trap is none
 }
 
 // Returns any move, but mostly one that spends money, moves time or leads back to the map.
@@ -286,7 +272,7 @@ fn Match.restless_move(self, edit rng: random.Rng) -> Move {
   }
 
   if not @is_on_map() and rng.below(3) > 0 {
-    return if @is_small and @state.dialog != :quit { :shrink } else { :escape }
+    return if @is_small and @player.state.dialog != :quit { :shrink } else { :escape }
   }
 
   if not @decisions.jobs.is_empty() and rng.below(3) == 0 { return :undo }
@@ -301,12 +287,12 @@ test "the first and last two years of restless keys give the game that their dec
   set_time_limit(120s)
   year = each(1, 19)
   var played = Match.new(wardens.play(3, :idle, year)), rng = random.new(3), undone = 0, clocked = 0
-  while played.state.game.season is not :over and played.state.game.year < year + 2 {
+  while played.player.state.game.season is not :over and played.player.state.game.year < year + 2 {
     move = played.restless_move(edit rng)
-    (jobs, season) = (played.decisions.jobs.size, played.state.game.season)
+    (jobs, season) = (played.decisions.jobs.size, played.player.state.game.season)
     played.play(move)
     if move is :undo and played.decisions.jobs.size < jobs { undone += 1 }
-    if move is :wait and played.state.game.season != season { clocked += 1 }
+    if move is :wait and played.player.state.game.season != season { clocked += 1 }
   }
 
   expect undone >= 5 and clocked >= 5
@@ -314,23 +300,23 @@ test "the first and last two years of restless keys give the game that their dec
 
 // Makes a move at some moment of a week. Returns true if it was too late for a raid.
 fn Match.interrupt(edit self, move: Move) -> Bool {
-  (was_walking, was_running, tick) = (@is_walking(), @state.is_running, @state.tick)
-  before = copy @state.game
+  (was_walking, was_running, tick) = (@is_walking(), @player.state.is_running, @player.state.tick)
+  before = copy @player.state.game
   @play(move)
 
-  is_done = @state.game.warden != before.warden
-  if is_done { expect not @is_walking() } else { expect @state.tick == tick }
+  is_done = @player.state.game.warden != before.warden
+  if is_done { expect not @is_walking() } else { expect @player.state.tick == tick }
 
   is_raided = before.journal.any(entry => {
     entry.date == before.today()
       and entry.event is :raid(id, _)
-      and before.lore.habits[id].place == @state.cursor
+      and before.lore.habits[id].place == @player.state.cursor
   })
 
-  is_bought = move is :build or (move is :trap and before.warden.trap != @state.cursor)
+  is_bought = move is :build or (move is :trap and before.warden.trap != @player.state.cursor)
   is_late = was_walking and is_bought and is_done and is_raided
   expect @screen.contains(". Too late for this week's raid.") == is_late
-  expect @state.is_running == (was_running and not is_late)
+  expect @player.state.is_running == (was_running and not is_late)
   is_late
 }
 
@@ -351,10 +337,10 @@ test "in any moment of a week, work comes after the bears, and only late work st
       played.play(if game.season is :winter { :spring } else { :step })
       if next.season is :over { break }
 
-      played.state.cursor = place
+      played.player.state.cursor = place
       if rng.below(2) == 0 { played.play(:pause) }
-      for _ in 0..rng.below(app.ticks_per_week) { played.state.on_tick() }
-      played.draw()
+      for _ in 0..rng.below(app.ticks_per_week) { played.player.state.on_tick() }
+      played.press("")
       played.check()
       if played.is_walking() and next.warden != game.warden { worn += 1 }
       if played.interrupt(moves[rng.below(moves.size)]) { late += 1 }

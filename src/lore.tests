@@ -7,15 +7,16 @@ fn three_generations() -> Lore {
   known
 }
 
-fn Lore.reward_at(self, bear: BearId, place: Place) -> Int {
-  if @recall(bear, place) is some(id) { @habits[id].reward } else { 0 }
+// Returns 0 for a place that the bear doesn't know.
+pub fn reward_at(known: Lore, bear: BearId, place: Place) -> Int {
+  if known.recall(bear, place) is some(id) { known.habits[id].reward } else { 0 }
 }
 
 test "meals deepen a habit up to twice their worth, and a poor one doesn't weaken it" {
   var known = three_generations(), rewards = List<Int>()
   for meal in [40, 40, 40, 40, 40, 40, 5] {
     _ = known.eat(0, :inn, meal, today)
-    rewards.push(known.reward_at(0, :inn))
+    rewards.push(reward_at(known, 0, :inn))
   }
 
   expect rewards == [60, 70, 80, 80, 80, 80, 80] and known.habits.size == 1
@@ -26,7 +27,7 @@ test "four failed visits break the deepest habit" {
   for _ in 0..9 { _ = known.eat(0, :inn, max_meal, today) }
   for _ in 0..5 {
     known.go_hungry(0, :inn)
-    rewards.push(known.reward_at(0, :inn))
+    rewards.push(reward_at(known, 0, :inn))
   }
 
   expect rewards == [66, 44, 29, 0, 0]

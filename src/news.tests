@@ -1,4 +1,5 @@
-import ./players { Player }
+import ./players { Player, first_meals_since }
+import ./screens { news_lines }
 import ./wardens
 
 fn plain_text(runs: [Run]) -> Text { runs.map(run => run.text).join("") }
@@ -54,7 +55,7 @@ test "the news has each catch, however much else happened" {
     player.play_on(:trapper)
     visit = player.state.game.visits.first_where(made => made.outcome is :caught) else continue
     line = "{bears.name(visit.bear)} was caught at {visit.place.title}"
-    expect player.press("").lines()[19..23].any(row => row.contains(line))
+    expect news_lines(player.press("")).any(row => row.contains(line))
     catches += 1
   }
 
@@ -76,9 +77,7 @@ test "the news has each of the week's first meals, however much else happened" (
   while player.state.game.season is not :over {
     known = player.state.game.lore.habits.size
     player.play_on(strategy)
-    found = player.state.game.lore.habits[known..].filter(
-      habit => habit.place.kind.is_village and habit.taught_by is none
-    )
+    found = first_meals_since(known, player.state.game)
 
     // The news has only so many rows.
     for habit in found.last_items(4) {

@@ -4,7 +4,7 @@ import extra/term_ui as ui
 import extra/tui
 import ./app { App }
 import ./bears
-import ./lore { BearId }
+import ./lore { BearId, Habit }
 import ./places { Place }
 import ./screens { bears_on_map, notice }
 import ./valley { Season, Valley }
@@ -73,22 +73,20 @@ pub fn Player.wait(edit self, time: Duration) -> Text {
   @press("")
 }
 
-// Plays the next week or winter, after the warden's turn.
-pub fn Player.play_on(edit self, strategy: wardens.Strategy) {
+// Plays the next week or winter, after the warden's turn. A week is played as n plays it, or else
+// by the clock, which leaves time running unless the week stops it.
+pub fn Player.play_on(edit self, strategy: wardens.Strategy, by_clock: Bool = false) {
   var game = copy @state.game
   wardens.take_turn(edit game, strategy)
   self = Player.joining(game)
-  if game.season is :winter { @state.wake_bears() } else { @state.step() }
-}
-
-// Like `play_on`, but it's the clock that plays the week.
-pub fn Player.run_on(edit self, strategy: wardens.Strategy) {
-  var game = copy @state.game
-  wardens.take_turn(edit game, strategy)
-  self = Player.joining(game)
-  if game.season is :winter { return @state.wake_bears() }
-  @state.toggle_running()
-  @state.on_tick()
+  if game.season is :winter {
+    @state.wake_bears()
+  } else if by_clock {
+    @state.toggle_running()
+    @state.on_tick()
+  } else {
+    @state.step()
+  }
 }
 
 // Opens the page of bears, and goes down its list to this one.
@@ -108,11 +106,6 @@ pub fn Player.wanted_on_pages(edit self) -> List<BearId> {
   ids = @state.game.living().filter(id => @page_of(id).contains("Wanted for the trap."))
   _ = @press("1")
   ids
-}
-
-pub fn Player.inn_reward(self, id: Size) -> Int? {
-  known = @state.game.lore
-  known.habits[try known.recall(id, :inn)].reward
 }
 
 pub fn Player.trap_and_purse(self) -> (Place?, Int) {
@@ -169,6 +162,11 @@ pub fn at_the_verdict() -> Player {
   var player = Player.joining(wardens.play(0, :idle, 20))
   expect player.press("s{"n".repeat(28)}").contains("After twenty years")
   player
+}
+
+// Returns the discoveries in the village that have been made since there were `known` habits.
+pub fn first_meals_since(known: Size, game: Valley) -> List<Habit> {
+  game.lore.habits[known..].filter(habit => habit.place.kind.is_village and habit.taught_by is none)
 }
 
 // Returns the valley once the year is over, if no more bears are caught.

@@ -1,3 +1,4 @@
+import ./lore { reward_at }
 import ./wardens
 import ./weeks
 
@@ -27,10 +28,6 @@ fn Valley.add_cub(edit self) -> BearId {
 }
 
 fn Valley.send(edit self, id: BearId, place: Place) { @visit(id, place, :scent) }
-
-fn Valley.reward_at(self, id: BearId, place: Place) -> Int {
-  if @lore.recall(id, place) is some(habit) { @lore.habits[habit].reward } else { 0 }
-}
 
 fn Valley.favorite(self, week: Week) -> Place? { choice.pick(@prospects(0, week, [])) }
 
@@ -92,7 +89,7 @@ test "the watch keeps a bear away, but leaves its habit as it was" {
   expect valley.favorite(0) == :tarn
   for _ in 0..10 { valley.advance() }
   expect valley.journal.all(entry => entry.event is not :shut_out(_, _))
-  expect valley.reward_at(0, :inn) == 100
+  expect reward_at(valley.lore, 0, :inn) == 100
 }
 
 // Returns how many times in 1,200 the bear sets out for the place that it favors.
@@ -158,7 +155,7 @@ test "a latch breaks a habit, in the mother and in her cub" {
   valley.send(0, :inn)
   _ = valley.build(:inn)
   for _ in 0..4 { valley.send(0, :inn) }
-  expect valley.reward_at(0, :inn) == 0 and valley.reward_at(cub, :inn) == 0
+  expect reward_at(valley.lore, 0, :inn) == 0 and reward_at(valley.lore, cub, :inn) == 0
   expect valley.journal.count(entry => entry.event is :forgot(_)) == 2
   expect valley.bears[0].raids == 1
 }
@@ -180,7 +177,7 @@ test "a place that's picked bare weakens the habit, in the village as in the wil
   }
 
   valley.send(0, place)
-  expect valley.visits.last()?.outcome == :picked_bare and valley.reward_at(0, place) == faded
+  expect valley.visits.last()?.outcome == :picked_bare and reward_at(valley.lore, 0, place) == faded
 }
 
 test "a cub learns only where it has eaten with its mother" {

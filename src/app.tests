@@ -14,6 +14,17 @@ test "Enter buys what the panel offers, until the money runs out" {
   expect player.state.game.warden.purse == 17
 }
 
+test "x has nothing to sell at open bins, and w stands watch there and then goes home" {
+  var player = Player.joining(Valley.new(0))
+  expect notice(player.press("x")) == "There's no latch or fence here to sell."
+  watching = player.press("w")
+  expect notice(watching)
+    == "You stand watch at the inn's bins. Bears are put off, but won't forget."
+  expect watching.contains("Disturbance 90") and watching.contains("end your watch")
+  home = player.press("w")
+  expect notice(home) == "You go home." and home.contains("Disturbance 30")
+}
+
 test "c sets the trap, moves it and takes it up, and u takes those back" {
   var player = Player.joining(Valley.new(0))
   expect player.press("").contains("c     set trap for $10")

@@ -1,4 +1,4 @@
-import ./players { Player, at_the_verdict, bramble, clover, screen_after }
+import ./players { Player, aspen, at_the_verdict, bramble, clover, screen_after }
 import ./wardens
 
 test "the page of bears shows the sum behind a bear's choice" {
@@ -8,6 +8,13 @@ test "the page of bears shows the sum behind a bear's choice" {
   expect screen.contains("Larch       43    5     0    38  Alder, yr 0")
   expect screen.contains("Its first choice next is Larch Meadow.")
   expect screen_after("3\x1b[B").contains("Bramble, a female of 8")
+}
+
+test "a newcomer has nowhere in mind" {
+  var player = Player.idle_until(0, 12, :winter)
+  page = player.page_of(aspen)
+  expect page.contains("Aspen, a female of 3")
+  expect page.contains("It has nowhere in mind, so it will wander.")
 }
 
 test "a cub's places are credited to the bear that found them" {

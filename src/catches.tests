@@ -1,6 +1,6 @@
 // Stories of the trap and the wanted bear, which each run through several pages.
-import ./news
 import ./lore { reward_at }
+import ./news
 import ./players { Player, alder, alder_sets_off, bramble, fern, ivy, kestrel, trap_at_the_inn }
 import ./screens { gray, notice }
 import ./valley { Valley }

@@ -1,5 +1,5 @@
-import ./players { Player, first_meals_since }
-import ./screens { news_lines }
+import ./players { Player, fern, first_meals_since, gorse }
+import ./screens { news_lines, notice }
 import ./wardens
 
 fn plain_text(runs: [Run]) -> Text { runs.map(run => run.text).join("") }
@@ -19,6 +19,15 @@ test "a winter's report has its deaths and births, and the bears in danger" {
   }
 
   expect all_reports.contains("was shot") and all_reports.contains("from being shot")
+}
+
+test "a winter's report ends with its losses, and then its newcomer" {
+  (year, ending) = each(
+    (12, "Aspen came over the pass. "),
+    (14, "Clover died of old age. Yarrow was shot. Cinder came over the pass. "),
+  )
+
+  expect plain_text(winter_report(wardens.play(0, :idle, year))).ends_with(ending)
 }
 
 test "each discovery in the village is announced once, and so is each shooting" {
@@ -85,6 +94,40 @@ test "the news has each of the week's first meals, however much else happened" (
       expect player.press("").contains(line)
     }
   }
+}
+
+test "three first meals leave room for the later of two warnings, and the first has the notice" {
+  var player = Player.idle_until(1064, 3, :awake(25))
+  _ = player.press("n")
+  screen = player.wait(1s)
+  starts = [
+    "Oct 3 A first meal! Dusk ",
+    "Oct 3 A first meal! Ember ",
+    "Oct 3 That's 25 raids. The village will have Gorse shot",
+    "Oct 3 A first meal! Kestrel ",
+  ]
+
+  for at, start in starts { expect news_lines(screen)[at].starts_with(start) }
+  expect notice(screen) == "Dusk has a new habit at the abbey orchard. Space goes on."
+  for id in [fern, gorse] {
+    expect player.page_of(id).contains("To be shot this winter.")
+  }
+}
+
+test "the news tells of a worn latch that gives way, and Enter mends it" {
+  var player = Player.joining(Valley.new(14))
+  _ = player.press_at(:dairy, "\r")
+  _ = player.press("s{"n".repeat(28)}".repeat(4) + "s{"n".repeat(12)}")
+  first = news_lines(player.wait(1s))
+  expect first.has("Jul 1 A first meal! Dusk found the dairy bins behind a worn latch.")
+  expect first.has("Jul 1 Dusk taught her cub Olive to raid the dairy bins.")
+
+  _ = player.press_at(:dairy, "nn")
+  later = player.wait(1s)
+  expect later.contains("Year 5 · Jul week 3")
+  expect news_lines(later).has("Jul 3 Dusk forced the worn latch at the dairy bins.")
+  expect player.press_at(:dairy, "").contains("Enter mend for $24")
+  expect notice(player.press("\r")) == "Mended the dairy bins for $24."
 }
 
 test "the warning of a failed crop is whole" {

@@ -1,7 +1,7 @@
 import ./app { Page }
 import ./players {
   Player, alder, alder_sets_off, bramble, clover, fern, kestrel, kestrel_sets_off, next_winter,
-  trap_at_the_inn,
+  quill, trap_at_the_inn,
 }
 import ./screens { notice, panel_rows }
 import ./wardens
@@ -12,6 +12,18 @@ test "a place that's known to more bears than fit shows whole numbers, and count
   screen = player.press("")
   expect screen.contains("Known to 11 bears") and not screen.contains("4…")
   expect screen.count("■■■■■·····  44") == 8 and screen.contains("and 3 more")
+}
+
+test "a wild place needs no work, and a clearing has young bushes once it's planted" {
+  var player = Player.joining(Valley.new(0))
+  expect player.press_at(:bog, "").contains("The crop shows in April")
+  expect notice(player.press("\r")) == "This place is wild, and needs nothing from you."
+  expect notice(player.press("t")) == "Meals in the wild trouble nobody."
+
+  planted = player.press_at(:burn, "\r")
+  expect notice(planted) == "Planted berries at the Old Burn for $36."
+  expect planted.contains("Young bushes") and planted.contains("They fruit next year")
+  expect notice(player.press("u")) == "Undone."
 }
 
 test "berries aren't sold in the last year, in winter or after it" {
@@ -64,6 +76,17 @@ test "a panel lists a bear that will come home from over the pass, though the ma
   home = player.press_at(:inn, "n".repeat(26))
   expect home.contains("Year 2 · Winter")
   expect known_to(home) == ["Known to 1 bear", "Alder     trap-wise   50"]
+}
+
+test "a bear that will come home only to be shot is listed as away, and so is her cub" {
+  var player = trap_at_the_inn(2, :awake(20))
+  _ = player.press_at(:inn, "nnn")
+  _ = player.wait(1s)
+  screen = player.press_at(:inn, "")
+  expect screen.contains("Sep week 4")
+  expect known_to(screen)
+    == ["Known to 2 bears", "Alder     away        66", "Fern      away        66"]
+  expect player.page_of(alder).contains("To be shot this winter.")
 }
 
 // Checks who's listed on each panel against who will be in the valley, dead or alive, in winter.
@@ -286,6 +309,22 @@ test "a trap-wise mother's cub can be caught again from the last week of October
     expect player.press("n").contains(date) and player.wanted_on_pages() == [kestrel]
     expect wanted_line(player.press_at(:inn, "")) == "Wanted: Kestrel"
   }
+}
+
+test "the very last week goes by next year's ages too, though there's no next year" {
+  var player = Player.idle_until(0, 19, :winter)
+  _ = player.press_at(:camp, "cs{"n".repeat(28)}")
+  expect player.page_of(quill).contains("cub, born to Garnet")
+  _ = player.want(quill)
+  expect wanted_line(player.press_at(:inn, "")) == "Can't catch Quill"
+
+  expect player.press("s{"n".repeat(26)}").contains("Year 20 · Oct week 3")
+  _ = player.wait(1s)
+  expect wanted_line(player.press_at(:inn, "")) == "Can't catch Quill"
+  _ = player.press("n")
+  expect player.wait(1s).contains("Year 20 · Oct week 4")
+  expect wanted_line(player.press_at(:inn, "")) == "Wanted: Quill"
+  expect player.page_of(quill).contains("Wanted for the trap.")
 }
 
 // Plays the next week, and the winter too if that comes first.

@@ -16,10 +16,13 @@ pub const alder = 0
 pub const bramble = 1
 pub const clover = 2
 pub const fern = 5
+pub const gorse = 6
 pub const ivy = 8
 pub const kestrel = 10
+pub const aspen = 24
 pub const heather = 31
 pub const kale = 34
+pub const quill = 40
 
 pub data Player { state: App, session: ui.Session }
 

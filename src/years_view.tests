@@ -24,6 +24,16 @@ test "the game ends on its verdict, and then nothing can be bought" {
   expect player.press("1\rsn ").contains("The end") and player.state.game.warden.purse == purse
 }
 
+test "a warden that builds, plants and watches earns one of the two best verdicts" {
+  (seed, judged): (u32, Str) = each(
+    (3, "Keeper of the peace: 126 points of trouble"),
+    (0, "A good neighbor: 198 points of trouble"),
+  )
+
+  var player = Player.joining(wardens.play(seed, :balanced))
+  expect player.press("4").contains(judged)
+}
+
 test "the verdict writes its points as it writes its raids" {
   var player = at_the_verdict()
   screen = player.press("")

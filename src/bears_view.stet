@@ -38,7 +38,7 @@ pub fn show(edit state: App) {
 
 fn bear_line(game: Valley, id: BearId) {
   bear = game.bears[id]
-  is_hungry = next_week(game) is some(week) and bear.is_hungry(week)
+  is_hungry = week_ahead(game) is some(week) and bear.is_hungry(week)
   is_raider = known_habits(game, id).any(habit => game.lore.habits[habit].place.kind.is_village)
   ui.styled_text(
     [
@@ -56,12 +56,10 @@ fn bear_line(game: Valley, id: BearId) {
   )
 }
 
-fn next_week(game: Valley) -> Week? {
-  match game.season {
-    :winter => 0
-    :awake(week) => Week.of(week + 1)
-    :over => none
-  }
+// This page doesn't look past a winter, which changes every bear's fat and where it sets off from.
+fn week_ahead(game: Valley) -> Week? {
+  next = try game.next_week()
+  if next.year == game.year { next.week } else { none }
 }
 
 // The strongest is first.
@@ -80,15 +78,15 @@ fn describe(game: Valley, id: BearId) {
   ui.label("{bears.name(id)}, {age}{mother}", style: styles.heading)
 
   // This page looks ahead, so it counts a bear as gone from the moment of its catch.
-  is_over_the_pass = game.season is :awake(_) and bear.was_caught_in(game.year)
-  chooses = not is_cub and not is_over_the_pass
-  week = next_week(game)
+  is_out = game.is_out_for_the_year(id)
+  chooses = not is_cub and not is_out
+  week = week_ahead(game)
   is_hungry = week is some(next) and bear.is_hungry(next)
   hunger = if not is_hungry { "" } else if chooses { " Hungry, so bold." } else { " Hungry." }
   ui.label("Fat {bear.fat}, and a winter burns {bears.winter_burn}.{hunger}")
   if bear.peril() == :shot { ui.label("To be shot this winter.", style: styles.alarm) }
   if game.warden.wanted == id {
-    is_shielded = game.would_pass_trap(id) and not bear.is_trap_wise()
+    is_shielded = game.would_ignore_trap(id) and not bear.is_trap_wise()
     wanted = if is_shielded {
       "Wanted, but its mother is trap-wise."
     } else {
@@ -106,7 +104,7 @@ fn describe(game: Valley, id: BearId) {
     List<Prospect>()
   }
 
-  if is_over_the_pass {
+  if is_out {
     ui.label("Over the pass {if bear.will_settle() { "for good" } else { "until winter" }}.")
   } else if is_cub {
     ui.label("It goes where its mother goes, and learns.")
@@ -118,7 +116,7 @@ fn describe(game: Valley, id: BearId) {
 
   ui.label("")
   ui.label("Place   Reward -Far -Busy =Pull  First found by", style: styles.muted)
-  follows = is_cub and week is not none and not is_over_the_pass
+  follows = is_cub and week is not none and not is_out
   unweighed = if follows { "mother decides" } else { "not next week" }
   for habit in known_habits(game, id) { habit_line(game, habit, prospects, unweighed) }
 }

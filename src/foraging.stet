@@ -77,7 +77,7 @@ fn Valley.play_week(edit self, week: Week) {
       }
     }
 
-    if @bears[id].was_caught_in(@year) {
+    if @is_out_for_the_year(id) {
       @rest(id, bears.meal_over_the_pass)
     } else if @destination(id, week) is some((place, guide)) {
       @visit(id, place, guide)
@@ -210,7 +210,7 @@ pub fn Valley.cubs(self, id: BearId) -> List<BearId> {
 // The family makes no visit this week.
 fn Valley.rest(edit self, id: BearId, meal: Meal?) {
   claim if meal is none
-      or (meal == 20 and is_grown(old self, id) and is_over_the_pass(old self, id)) {
+      or (meal == 20 and is_grown(old self, id) and is_out_for_the_year(old self, id)) {
     every other in 0..@bears.size { gains_nothing(old self, self, other) }
   }
 

@@ -68,13 +68,17 @@ fn draw_place(edit frame: Frame, state: App, place: Place) {
   is_picked = place == state.cursor
   label = ink(frame, game, y, if is_bare and not is_picked { pale } else { white })
   frame.put(x + 2, y, place.label, Style { ..label, reverse: is_picked, bold: is_picked })
-  if place.kind.is_village and protection is not :sound and not game.regulars(place).is_empty() {
+  if place.kind.is_village and protection is not :sound and is_known_in_the_valley(game, place) {
     frame.put(x + 2 + place.label.size, y, "!", Style { color: white, background: red, bold: true })
   }
 
   if state.shown_warden().post == place { frame.put(x - 2, y, "@", warden_mark) }
 
   if state.shown_warden().trap == place { frame.put(x + 3 + place.label.size, y, "#", warden_mark) }
+}
+
+fn is_known_in_the_valley(game: Valley, place: Place) -> Bool {
+  game.regulars(place).any(habit => not game.is_away_this_week(habit.bear))
 }
 
 fn ink(frame: Frame, game: Valley, y: Int, color: Color) -> Style {
@@ -93,7 +97,7 @@ fn draw_dens(edit frame: Frame, game: Valley) {
 
   for id in game.living() {
     bear = game.bears[id]
-    if bear.place is not none or game.is_away(id) { continue }
+    if bear.place is not none or game.is_away_this_week(id) { continue }
     (x, y) = cell_of(frame, bear.point())
     if game.season is not :awake(_) {
       draw_bear(edit frame, game, id, x, y, brown)

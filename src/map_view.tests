@@ -66,7 +66,7 @@ fn letter_of(game: Valley, id: Size) -> Char {
 
 // Returns the letters of each family that's in the valley, with the mother's first.
 fn families(game: Valley) -> List<List<Char>> {
-  present = game.living().filter(id => not game.is_away(id))
+  present = game.living().filter(id => not game.is_away_this_week(id))
   (cubs, grown) = (
     present.filter(id => game.bears[id].born == game.year),
     present.filter(id => game.bears[id].born != game.year),

@@ -66,7 +66,7 @@ fn describe_barrier(shown: Warden, place: Place) {
 
 fn name_the_wanted(game: Valley, id: BearId) {
   // A bear that's still walking to its catch is trap-wise already, but no longer wanted.
-  if game.warden.wanted == id and game.would_pass_trap(id) {
+  if game.warden.wanted == id and game.would_ignore_trap(id) {
     ui.label("Can't catch {bears.name(id)}", style: styles.trouble)
   } else {
     ui.label("Wanted: {bears.name(id)}", style: styles.warning)
@@ -104,8 +104,8 @@ fn job_line(key: Str, job: Str, is_affordable: Bool) {
 }
 
 fn list_regulars(game: Valley, place: Place) {
-  regulars = game.regulars(place).sorted_by(habit => -habit.reward)
-    + game.absent_regulars(place).sorted_by(habit => -habit.reward)
+  regulars =
+    game.regulars(place).sorted_by(habit => (game.is_away_this_week(habit.bear), -habit.reward))
   if regulars.is_empty() { return ui.label("No bear knows it", style: styles.muted) }
 
   ui.label("Known to {regulars.size.with_noun("bear", "bears")}", style: styles.heading)
@@ -119,7 +119,7 @@ fn list_regulars(game: Valley, place: Place) {
     for habit in regulars[..shown] {
       ui.styled_text([
         Run { text: bears.name(habit.bear).pad_end(10) },
-        if game.is_away(habit.bear) {
+        if game.is_away_this_week(habit.bear) {
           Run { text: "away".pad_end(10), style: styles.muted }
         } else if trap_mark(game, habit) is some(mark) {
           Run { text: mark.label.pad_end(10), style: styles.warning }
@@ -146,7 +146,7 @@ table TrapMark | label: Str {
 }
 
 fn trap_mark(game: Valley, habit: Habit) -> TrapMark? {
-  if not habit.place.kind.is_village or game.is_away(habit.bear) { return none }
+  if not habit.place.kind.is_village or game.is_away_this_week(habit.bear) { return none }
   if game.bears[habit.bear].is_trap_wise() { return :wise }
   if game.would_settle(habit.bear) { :settle } else { none }
 }

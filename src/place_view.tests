@@ -328,7 +328,7 @@ test "the very last week goes by next year's ages too, though there's no next ye
 }
 
 // Plays the next week, and the winter too if that comes first.
-fn next_week(game: Valley) -> Valley {
+fn after_next_week(game: Valley) -> Valley {
   var later = copy game
   later.advance()
   if later.season is :winter { later.advance() }
@@ -352,13 +352,13 @@ fn try_the_wanted_line(valley: Valley, id: Size) -> Bool {
   expect page.contains("Wanted, but its mother is trap-wise.") == blames_mother
   expect page.contains("Wanted for the trap.") == not blames_mother
 
-  visit = next_week(game).visits.first_where(made => made.bear == id) else {
+  visit = after_next_week(game).visits.first_where(made => made.bear == id) else {
     if game.bears[id].caught is not none { expect is_hopeless }
     return false
   }
 
   game.toggle_trap(visit.place) catch _ { return false }
-  expect next_week(game).visits.any(made => made.outcome is :caught) == not is_hopeless
+  expect after_next_week(game).visits.any(made => made.outcome is :caught) == not is_hopeless
   is_hopeless
 }
 

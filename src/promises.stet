@@ -53,7 +53,7 @@ spec fn leaves_its_mark(was: Valley, now: Valley, visit: Visit) -> Bool {
     and id < now.bears.size
     and now.bears[id].place == visit.place
     and (if visit.outcome is :caught {
-      is_over_the_pass(now, id)
+      is_out_for_the_year(now, id)
     } else {
       now.bears[id].caught == was.bears[id].caught
     })
@@ -79,7 +79,8 @@ spec fn absent_bears_gain_nothing(was: Valley, now: Valley) -> Bool {
 spec fn gains_nothing(was: Valley, now: Valley, id: BearId) -> Bool {
   id < was.bears.size
     and id < now.bears.size
-    and now.bears[id].fat <= was.bears[id].fat + (if is_family_away(was, id) { 8 } else { 0 })
+    and now.bears[id].fat
+      <= was.bears[id].fat + (if is_family_out_for_the_year(was, id) { 8 } else { 0 })
     and now.bears[id].caught == was.bears[id].caught
     and now.bears[id].raids == was.bears[id].raids
     and every place: Place {
@@ -101,12 +102,12 @@ spec fn cubs_go_with_mothers(was: Valley, visits: [Visit]) -> Bool {
 }
 
 // From its catch until the year ends.
-spec fn is_over_the_pass(valley: Valley, id: BearId) -> Bool {
+spec fn is_out_for_the_year(valley: Valley, id: BearId) -> Bool {
   id < valley.bears.size and valley.bears[id].caught is some(date) and date.year == valley.year
 }
 
-spec fn is_family_away(valley: Valley, id: BearId) -> Bool {
-  leader(valley, id) is some(her) and is_over_the_pass(valley, her)
+spec fn is_family_out_for_the_year(valley: Valley, id: BearId) -> Bool {
+  leader(valley, id) is some(her) and is_out_for_the_year(valley, her)
 }
 
 // Each cub is where its mother is, in the valley or over the pass. This is true of a new valley,
@@ -135,7 +136,7 @@ spec fn is_with_mother(valley: Valley, cub: BearId) -> Bool {
     and valley.bears[cub].fate is none
     and valley.bears[mother].fate is none
     and valley.bears[cub].place == valley.bears[mother].place
-    and is_over_the_pass(valley, cub) == is_over_the_pass(valley, mother)
+    and is_out_for_the_year(valley, cub) == is_out_for_the_year(valley, mother)
 }
 
 spec fn stay_trap_wise(was: [Bear], now: [Bear]) -> Bool {
@@ -180,20 +181,20 @@ spec fn heeds_the_wanted(was: Valley, visit: Visit) -> Bool {
     }
 }
 
-// If the wanted bear is said to pass the trap, the next week catches nobody. If not, it's caught
+// If the wanted bear is said to ignore the trap, the next week catches nobody. If not, it's caught
 // when it comes to the trap. A winter between the two doesn't change the answer.
 spec fn cant_catch_comes_true(was: Valley, now: Valley) -> Bool {
   wanted = was.warden.wanted else return true
   if wanted >= was.bears.size { return true }
   match now.season {
     :awake(_) => every visit in now.visits {
-      if was.would_pass_trap(wanted) {
+      if was.would_ignore_trap(wanted) {
         visit.outcome is not :caught
       } else {
         visit.bear != wanted or visit.place != was.warden.trap or visit.outcome is :caught
       }
     }
-    :winter => was.would_pass_trap(wanted) == now.would_pass_trap(wanted)
+    :winter => was.would_ignore_trap(wanted) == now.would_ignore_trap(wanted)
     :over => true
   }
 }
@@ -208,7 +209,7 @@ spec fn nobody_is_caught_twice(was: Valley, visits: [Visit]) -> Bool {
 // A bear that's over the pass makes no visit, remembers just what it did, and stays there.
 spec fn the_pass_keeps_its_bears(was: Valley, now: Valley) -> Bool {
   every id in 0..was.bears.size {
-    if is_over_the_pass(was, id) {
+    if is_out_for_the_year(was, id) {
       gains_nothing(was, now, id) and every visit in now.visits { visit.bear != id }
     }
   }
@@ -218,7 +219,7 @@ spec fn the_pass_keeps_its_bears(was: Valley, now: Valley) -> Bool {
 spec fn heeds_past_catches(was: Valley, visit: Visit) -> Bool {
   her = leader(was, visit.bear) else return false
   her < was.bears.size
-    and not is_over_the_pass(was, her)
+    and not is_out_for_the_year(was, her)
     and if visit.outcome is :caught { was.bears[her].caught is none }
 }
 

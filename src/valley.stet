@@ -136,6 +136,17 @@ pub fn Valley.today(self) -> Date {
   Date { year: @year, week }
 }
 
+// Returns the date of the next week that will be played, which may be on the other side of a
+// winter. It's none once the game's last week has been played.
+pub fn Valley.next_week(self) -> Date? {
+  match @season {
+    :winter => Date { year: @year, week: 0 }
+    :awake(week) if week < calendar.last_week => Date { year: @year, week: week + 1 }
+    :awake(_) => Date { year: try Year.of(@year + 1), week: 0 }
+    :over => none
+  }
+}
+
 pub fn Valley.living(self) -> List<BearId> {
   claim every id in result { id < @bears.size }
   claim every id in 0..@bears.size { result.has(id) == (@bears[id].fate is none) }
@@ -151,41 +162,40 @@ pub fn Valley.living(self) -> List<BearId> {
   ids
 }
 
-// A bear that was caught is seen at the trap in that week, and is then away until winter.
-pub fn Valley.is_away(self, id: BearId) -> Bool {
-  @season is :awake(_) and @bears[id].was_caught_in(@year) and @bears[id].caught != @today()
+// From the moment of its catch until winter, a bear has no more visits to make.
+pub fn Valley.is_out_for_the_year(self, id: BearId) -> Bool {
+  @season is :awake(_) and @bears[id].was_caught_in(@year)
 }
 
-// After the last week of October, the next week played is next year's first, if there is one.
-fn Valley.year_of_next_week(self) -> Year? {
-  Year.of(if @today().week == calendar.last_week { @year + 1 } else { @year })
+// Says whether the bear spent the week that was played last over the pass. This begins a week later
+// than `is_out_for_the_year`, since a bear is still seen at the trap in the week of its catch.
+pub fn Valley.is_away_this_week(self, id: BearId) -> Bool {
+  @is_out_for_the_year(id) and @bears[id].caught != @today()
 }
 
 // Says whether the bear would settle over the pass, if it came to the trap in the next week played.
 pub fn Valley.would_settle(self, id: BearId) -> Bool {
-  year = @year_of_next_week() else return false
-  not @bears[id].is_trap_wise() and @bears[id].is_of_settling_age(year)
+  next = @next_week() else return false
+  not @bears[id].is_trap_wise() and @bears[id].is_of_settling_age(next.year)
 }
 
-// Says whether the bear would pass the trap in the next week played, even if it were wanted.
-pub fn Valley.would_pass_trap(self, id: BearId) -> Bool {
+// Says whether the bear would ignore the trap in the next week played, even if it were wanted.
+pub fn Valley.would_ignore_trap(self, id: BearId) -> Bool {
   if @bears[id].is_trap_wise() { return true }
-  is_cub = @year_of_next_week() is some(year) and @bears[id].is_cub(year)
+  is_cub = @next_week() is some(next) and @bears[id].is_cub(next.year)
   is_cub and @lore.mothers[id] is some(mother) and @bears[mother].is_trap_wise()
 }
 
-// Returns the habits by which the bears that are in the valley know this place.
+// Returns the habits by which this place is known to the bears that are in the valley this week,
+// and to those that will come home to it.
 pub fn Valley.regulars(self, place: Place) -> List<lore.Habit> {
-  @lore.habits.filter(
-    habit => habit.place == place and @is_carried(habit) and not @is_away(habit.bear)
-  )
+  @lore.habits.filter(habit => {
+    habit.place == place and @is_carried(habit) and not @is_away_for_good(habit.bear)
+  })
 }
 
-// Likewise for the bears that are over the pass, and will come home.
-pub fn Valley.absent_regulars(self, place: Place) -> List<lore.Habit> {
-  @lore.habits
-    .filter(habit => habit.place == place and @is_carried(habit) and @is_away(habit.bear))
-    .filter(habit => not @bears[habit.bear].will_settle())
+fn Valley.is_away_for_good(self, id: BearId) -> Bool {
+  @is_away_this_week(id) and @bears[id].will_settle()
 }
 
 pub fn Valley.is_carried(self, habit: lore.Habit) -> Bool {

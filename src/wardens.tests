@@ -1,4 +1,5 @@
 // Simple ways to play a whole game, for other tests to use.
+import ./lore { Habit }
 import ./places { Place }
 import ./valley { Valley }
 
@@ -15,8 +16,13 @@ fn protect(edit game: Valley, is_thorough: Bool) {
   }
 }
 
-// Returns how strongly the living bears remember this place.
-fn pull(game: Valley, place: Place) -> Int { game.regulars(place).sum(habit => Int(habit.reward)) }
+// These wardens pay no heed to a bear that's over the pass.
+fn threats(game: Valley, place: Place) -> List<Habit> {
+  game.regulars(place).filter(habit => not game.is_away_this_week(habit.bear))
+}
+
+// Returns how strongly the bears in the valley remember this place.
+fn pull(game: Valley, place: Place) -> Int { threats(game, place).sum(habit => Int(habit.reward)) }
 
 fn plant(edit game: Valley) {
   for place in Place.all {
@@ -29,7 +35,7 @@ fn plant(edit game: Valley) {
 // Picks the place that's known to the most bears that could be caught.
 fn set_trap(edit game: Valley) {
   busiest = Place.all.filter(place => place.kind.is_village).max_by(place => {
-    game.regulars(place).count(habit => not game.bears[habit.bear].is_trap_wise())
+    threats(game, place).count(habit => not game.bears[habit.bear].is_trap_wise())
   }) else panic("no village")
 
   game.toggle_trap(busiest) catch _ {}

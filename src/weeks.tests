@@ -159,7 +159,7 @@ fn check_bear(was: Valley, now: Valley, id: BearId) {
     expect is_away(now, id) == is_away(now, mother)
   }
 
-  expect now.is_away(id) == is_away(was, id)
+  expect now.is_away_this_week(id) == is_away(was, id)
   if is_away(was, id) {
     fat = min(before.fat + 8, 600)
     expect now.bears[id] == Bear { ..before, fat, place: none, has_missed_meal: false }

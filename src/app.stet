@@ -30,6 +30,9 @@ pub table Page | key: Char | title: Str {
 
 pub type Dialog = help | quit
 
+// The jobs that can be undone.
+pub type Work = build | sell | toggle_trap
+
 // The pages can read the game, but only the methods here can change it.
 pub type App {
   pub seed: u32,
@@ -56,10 +59,8 @@ pub type App {
   // So undo can't turn back time, or try the luck again.
   claim every before in @undo { valley.differs_only_in_warden(before, @game) }
   claim every method except [
-    build,
-    sell,
+    do_work,
     undo_last,
-    toggle_trap,
     toggle_watch,
     toggle_wanted,
     wake_bears,
@@ -108,61 +109,54 @@ fn App.finish_walk(edit self) { @tick = max(@tick, walking_ticks) }
 
 pub fn App.move_cursor(edit self, direction: Direction) { @cursor = @cursor.neighbor(direction) }
 
-pub fn App.build(edit self) {
+// Does the work at the place under the cursor, unless it's refused.
+pub fn App.do_work(edit self, work: Work) {
   claim can_be_undone(old self, self)
 
+  // Both of these are about the moment before the work, which ends the bears' walk.
   before = Frozen.of(@game)
-  paid = @game.build(@cursor) catch refusal {
-    @notice = refusal.message
-    return
-  }
+  is_raider_on_the_way = @are_bears_walking() and @game.was_raided(@cursor)
 
-  is_too_late = @is_raider_on_the_way()
-  @finish_walk()
-  @undo.push(before)
-  @notice = "{words.job_done(paid.job)} {@cursor.title} for ${paid.price}."
-  if is_too_late { @stop_for_late_work() }
-}
-
-fn App.is_raider_on_the_way(self) -> Bool { @are_bears_walking() and @game.was_raided(@cursor) }
-
-fn App.stop_for_late_work(edit self) {
-  @notice.add(" Too late for this week's raid.")
-  @is_running = false
-}
-
-pub fn App.toggle_trap(edit self) {
-  claim can_be_undone(old self, self)
-
-  before = Frozen.of(@game)
-  @game.toggle_trap(@cursor) catch refusal {
-    @notice = refusal.message
-    return
-  }
-
-  is_too_late = @is_raider_on_the_way()
-  @finish_walk()
-  @undo.push(before)
-  if @game.warden.trap is none {
-    @notice = "Took up the trap."
-  } else {
-    @notice = "Set the trap at {@cursor.title} for ${warden.trap_price}."
-    if is_too_late { @stop_for_late_work() }
-  }
-}
-
-pub fn App.sell(edit self) {
-  claim can_be_undone(old self, self)
-
-  before = Frozen.of(@game)
-  price = @game.sell(@cursor) catch refusal {
+  done = carry_out(edit @game, work, @cursor) catch refusal {
     @notice = refusal.message
     return
   }
 
   @finish_walk()
   @undo.push(before)
-  @notice = "Sold the {words.barrier(@cursor)} from {@cursor.title} for ${price}."
+  @notice = done.notice
+
+  // Time stops, so that the work can still be undone.
+  if done.guards_the_place and is_raider_on_the_way {
+    @notice.add(" Too late for this week's raid.")
+    @is_running = false
+  }
+}
+
+data WorkDone { notice: Text, guards_the_place: Bool }
+
+fn carry_out(edit game: Valley, work: Work, place: Place) -> WorkDone {
+  match work {
+    :build => {
+      paid = game.build(place)
+      notice = "{words.job_done(paid.job)} {place.title} for ${paid.price}."
+      WorkDone { notice, guards_the_place: true }
+    }
+    :sell => {
+      price = game.sell(place)
+      notice = "Sold the {words.barrier(place)} from {place.title} for ${price}."
+      WorkDone { notice, guards_the_place: false }
+    }
+    :toggle_trap => {
+      game.toggle_trap(place)
+      if game.warden.trap is none {
+        WorkDone { notice: "Took up the trap.", guards_the_place: false }
+      } else {
+        notice = "Set the trap at {place.title} for ${warden.trap_price}."
+        WorkDone { notice, guards_the_place: true }
+      }
+    }
+  }
 }
 
 pub fn App.undo_last(edit self) {

@@ -137,9 +137,9 @@ fn valley_page(edit state: App) {
   if ui.is_pressed(:char('t')) { state.trace_here() }
   if state.game.season is :over { return }
 
-  if ui.is_pressed(:enter) { state.build() }
-  if ui.is_pressed(:char('x')) { state.sell() }
-  if ui.is_pressed(:char('c')) { state.toggle_trap() }
+  if ui.is_pressed(:enter) { state.do_work(:build) }
+  if ui.is_pressed(:char('x')) { state.do_work(:sell) }
+  if ui.is_pressed(:char('c')) { state.do_work(:toggle_trap) }
   if ui.is_pressed(:char('w')) { state.toggle_watch() }
   if ui.is_pressed(:char('u')) { state.undo_last() }
   pass_time(edit state)

@@ -1,4 +1,5 @@
 // The state of the interface, and what the player can do to it.
+import ./alerts { Alert }
 import ./bears
 import ./calendar { Year }
 import ./lore { BearId, HabitId }
@@ -66,11 +67,11 @@ pub type App {
     wake_bears,
     step,
     on_tick,
-    play_week,
+    advance,
   ] { identical(@game, old @game) and identical(@undo, old @undo) }
   // Nothing that the warden does can seem to come before the bears.
   claim if is_mid_walk(@game, @tick) { @undo.is_empty() }
-  claim every method except [wake_bears, step, on_tick, play_week] {
+  claim every method except [wake_bears, step, on_tick, advance] {
     if is_mid_walk(@game, @tick) { identical(@game, old @game) }
   }
 
@@ -229,7 +230,7 @@ pub fn App.wake_bears(edit self) {
 
   if @game.season is not :winter { return }
   @is_running = true
-  @play_week()
+  @advance()
 }
 
 pub fn App.toggle_running(edit self) {
@@ -247,7 +248,7 @@ pub fn App.step(edit self) {
 
   if not @can_pass_time() { return }
   @is_running = false
-  @play_week()
+  @advance()
 }
 
 fn App.can_pass_time(edit self) -> Bool {
@@ -265,33 +266,43 @@ pub fn App.on_tick(edit self) {
   claim is_same_game(old self, self) or (old @is_running and @undo.is_empty())
 
   if @tick < ticks_per_week { @tick += 1 }
-  if @tick == ticks_per_week and @is_running { @play_week() }
+  if @tick == ticks_per_week and @is_running { @advance() }
 }
 
-fn App.play_week(edit self) {
+// Plays the next week or winter. Time stops for an alert, for winter and for the verdict.
+fn App.advance(edit self) {
   heard = @game.journal.size
   @warden_at_start = @game.warden
   @game.advance()
   @undo.clear()
+  @reset_screen()
+
+  if @game.season is not :awake(_) { @is_running = false }
+  if alerts.most_pressing(@game, @game.journal[heard..]) is some(alert) { @stop_for(alert) }
+}
+
+fn App.reset_screen(edit self) {
+  proved require @undo.is_empty()  // This sets the bears walking, when nothing may be undone.
+
   @notice.clear()
   @reviewed = none
   @tick = 0
-  if @game.season is not :awake(_) { @is_running = false }
   if @game.season is :over { (@page, @tick) = (:years, ticks_per_week) }
+}
 
-  for entry in @game.journal[heard..] {
-    if entry.event is :condemned(_) { @is_running = false }
-    :caught(_, place, _) = entry.event else continue
-    @is_running = false
-    @cursor = place
-    @notice = news.describe(@game, entry).text
-  }
-
-  // A new habit is easiest to break at once, so time stops for it, and it outranks a catch.
-  id = @game.journal[heard..].filter_map(entry => record.first_meal(@game, entry)).first()
-    else return
-  habit = @game.lore.habits[id]
+fn App.stop_for(edit self, alert: Alert) {
   @is_running = false
-  @cursor = habit.place
-  @notice = "{bears.name(habit.bear)} has a new habit at {habit.place.title}. Space goes on."
+  match alert {
+    :first_meal(id) => {
+      habit = @game.lore.habits[id]
+      @cursor = habit.place
+      @notice = "{bears.name(habit.bear)} has a new habit at {habit.place.title}. Space goes on."
+    }
+    :caught(place, entry) => {
+      @cursor = place
+      @notice = news.describe(@game, entry).text
+    }
+    // The warning is only in the news.
+    :condemned => {}
+  }
 }

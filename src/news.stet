@@ -1,7 +1,8 @@
 // The journal, put into words.
 import extra/tui { Run }
+import ./alerts { Urgency }
 import ./bears
-import ./calendar
+import ./calendar { Week }
 import ./food
 import ./lore { HabitId }
 import ./places { Place }
@@ -77,33 +78,33 @@ pub fn describe(game: Valley, entry: Entry) -> Run {
   Run { text, style }
 }
 
-// The least urgent lines are the first to be pushed out of the news.
-type Urgency = routine | warning | headline
-
-// Time stops for a first meal, a catch or a warning, so the rest of its week can't push it out.
+// An alert is urgent for its own week, so that the rest of that week can't push it out.
 fn urgency(game: Valley, entry: Entry) -> Urgency {
   if game.season != :awake(entry.date.week) { return :routine }
-  if entry.event is :caught(_, _, _) or record.first_meal(game, entry) is not none {
-    return :headline
-  }
-
-  if entry.event is :condemned(_) { :warning } else { :routine }
+  if alerts.raised_by(game, entry) is some(alert) { alerts.urgency(alert) } else { :routine }
 }
 
-// Returns the year's latest lines, with the oldest first.
+// Returns the year's latest lines, with the oldest first. Once there are `count`, each new line
+// pushes out the oldest of the least urgent, which may be itself.
 pub fn latest(game: Valley, count: Size) -> List<List<Run>> {
-  opening = Run { text: "The bears are awake. {outlook(game.crops[game.year])}" }
-  var lines: List<List<Run>> = [[Run { text: "Apr 1 ", style: styles.muted }, opening]]
-  var urgencies: List<Urgency> = [:routine]
+  var kept = List<Entry>()
   for entry in record.year_entries(game, game.year) {
     if entry.event is :born(_) | :arrived(_) { continue }
-    urgencies.push(urgency(game, entry))
-    date = "{calendar.month(entry.date.week)[..3]} {entry.date.week % 4 + 1} "
-    lines.push([Run { text: date, style: styles.muted }, describe(game, entry)])
+    kept.push(entry)
+    if kept.size > count and kept.find_min_by(each => Int(urgency(game, each))) is some(at) {
+      _ = kept.remove(at)
+    }
   }
 
-  urgent_last = List.filled_by(lines.size, at => at).sorted_by(at => Int(urgencies[at]))
-  urgent_last.last_items(count).sorted().map(at => copy lines[at])
+  lines = kept.map(entry => dated(entry.date.week, describe(game, entry)))
+  if lines.size == count { return lines }
+
+  opening = Run { text: "The bears are awake. {outlook(game.crops[game.year])}" }
+  [dated(0, opening)] + lines
+}
+
+fn dated(week: Week, take line: Run) -> List<Run> {
+  [Run { text: "{calendar.month(week)[..3]} {week % 4 + 1} ", style: styles.muted }, line]
 }
 
 table outlook(crop: food.Crop) -> Str {

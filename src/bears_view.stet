@@ -9,6 +9,7 @@ import ./lore { BearId, HabitId }
 import ./places { Place }
 import ./styles
 import ./valley { Valley }
+import ./wanted
 import ./words
 
 pub fn show(edit state: App) {
@@ -85,17 +86,7 @@ fn describe(game: Valley, id: BearId) {
   hunger = if not is_hungry { "" } else if chooses { " Hungry, so bold." } else { " Hungry." }
   ui.label("Fat {bear.fat}, and a winter burns {bears.winter_burn}.{hunger}")
   if bear.peril() == :shot { ui.label("To be shot this winter.", style: styles.alarm) }
-  if game.warden.wanted == id {
-    is_shielded = game.would_ignore_trap(id) and not bear.is_trap_wise()
-    wanted = if is_shielded {
-      "Wanted, but its mother is trap-wise."
-    } else {
-      "Wanted for the trap."
-    }
-
-    ui.label(wanted, style: styles.warning)
-  }
-
+  if game.warden.wanted == id { wanted.page_line(game, id) }
   if bear.is_trap_wise() { ui.label("Trap-wise, so it won't be caught again.") }
 
   prospects = if week is some(next) and chooses {

@@ -1,13 +1,14 @@
 // The panel beside the map, which describes the place under the cursor.
 import extra/term_ui as ui
-import extra/tui { Run }
+import extra/tui { Run, Style }
 import ./bears
 import ./calendar
 import ./food
-import ./lore { BearId, Habit }
+import ./lore { BearId, Reward }
 import ./places { Place }
 import ./styles
 import ./valley { Valley }
+import ./wanted
 import ./warden { Warden }
 import ./words
 
@@ -22,7 +23,7 @@ pub fn show(game: Valley, shown: Warden, place: Place) {
 
     // The name takes the separator's row, since a crowded list of bears has none to spare.
     if place.kind.is_village and shown.wanted is some(id) {
-      name_the_wanted(game, id)
+      wanted.panel_line(game, id)
     } else if game.season is not :over {
       ui.separator()
     }
@@ -64,15 +65,6 @@ fn describe_barrier(shown: Warden, place: Place) {
   }
 }
 
-fn name_the_wanted(game: Valley, id: BearId) {
-  // A bear that's still walking to its catch is trap-wise already, but no longer wanted.
-  if game.warden.wanted == id and game.would_ignore_trap(id) {
-    ui.label("Can't catch {bears.name(id)}", style: styles.trouble)
-  } else {
-    ui.label("Wanted: {bears.name(id)}", style: styles.warning)
-  }
-}
-
 fn list_jobs(game: Valley, place: Place) {
   quote: warden.Quote? = game.quote(place) catch _ { none }
   if quote is some(offer) {
@@ -103,63 +95,81 @@ fn job_line(key: Str, job: Str, is_affordable: Bool) {
   ])
 }
 
+// What a bear's row says in place of its bar. Marked bears that don't fit share a row of initials,
+// which has room for only two groups.
+table Mark | label: Str   | style: Style   | has_initials: Bool {
+  away     | "away"       | styles.muted   | false
+  wise     | "trap-wise"  | styles.warning | true
+  settle   | "may settle" | styles.warning | true
+}
+
+data Regular { bear: BearId, reward: Reward, mark: Mark? }
+
+fn mark_of(game: Valley, id: BearId, place: Place) -> Mark? {
+  if game.is_away_this_week(id) { return :away }
+
+  // The other marks are about the trap, which is set only in the village.
+  if not place.kind.is_village { return none }
+  if game.bears[id].is_trap_wise() { return :wise }
+  if game.would_settle(id) { :settle } else { none }
+}
+
+// Those that remember the place best are first, and those that are away are last.
+fn ranked_regulars(game: Valley, place: Place) -> List<Regular> {
+  game.regulars(place)
+    .map(habit => Regular {
+      bear: habit.bear,
+      reward: habit.reward,
+      mark: mark_of(game, habit.bear, place),
+    })
+    .sorted_by(regular => (regular.mark == :away, -regular.reward))
+}
+
+// If they don't all fit, one row counts the rest, and another has any initials of theirs.
+fn how_many_fit(regulars: [Regular], rows: Int) -> Size {
+  if regulars.size <= rows { return regulars.size }
+  above_the_count = max(rows - 1, 0)
+  needs_initials = regulars[above_the_count..].any(regular => regular.mark?.has_initials == true)
+  if needs_initials { max(rows - 2, 0) } else { above_the_count }
+}
+
 fn list_regulars(game: Valley, place: Place) {
-  regulars =
-    game.regulars(place).sorted_by(habit => (game.is_away_this_week(habit.bear), -habit.reward))
+  regulars = ranked_regulars(game, place)
   if regulars.is_empty() { return ui.label("No bear knows it", style: styles.muted) }
 
   ui.label("Known to {regulars.size.with_noun("bear", "bears")}", style: styles.heading)
-  style = if place.kind.is_village { styles.trouble } else { styles.good }
   ui.with_size((_, rows) => {
-    // If they don't all fit, a row counts the rest, and another has any marks of theirs.
-    var shown = if regulars.size <= rows { regulars.size } else { max(rows - 1, 0) }
-    hides_marks = regulars[shown..].any(habit => trap_mark(game, habit) is not none)
-    if hides_marks { shown = max(rows - 2, 0) }
-
-    for habit in regulars[..shown] {
-      ui.styled_text([
-        Run { text: bears.name(habit.bear).pad_end(10) },
-        if game.is_away_this_week(habit.bear) {
-          Run { text: "away".pad_end(10), style: styles.muted }
-        } else if trap_mark(game, habit) is some(mark) {
-          Run { text: mark.label.pad_end(10), style: styles.warning }
-        } else {
-          Run { text: words.reward_bar(habit.reward), style }
-        },
-        Run { text: words.number(habit.reward, 4) },
-      ])
-    }
-
-    if shown < regulars.size {
-      ui.label("and {regulars.size - shown} more", style: styles.muted)
-    }
-
-    if hides_marks {
-      ui.label(marked_initials(game, regulars[shown..]), style: styles.warning)
-    }
+    shown = how_many_fit(regulars, rows)
+    for regular in regulars[..shown] { regular_line(regular, place) }
+    if shown < regulars.size { sum_up(regulars[shown..]) }
   })
 }
 
-table TrapMark | label: Str {
-  wise         | "trap-wise"
-  settle       | "may settle"
+fn regular_line(regular: Regular, place: Place) {
+  ui.styled_text([
+    Run { text: bears.name(regular.bear).pad_end(10) },
+    if regular.mark is some(mark) {
+      Run { text: mark.label.pad_end(10), style: mark.style }
+    } else {
+      style = if place.kind.is_village { styles.trouble } else { styles.good }
+      Run { text: words.reward_bar(regular.reward), style }
+    },
+    Run { text: words.number(regular.reward, 4) },
+  ])
 }
 
-fn trap_mark(game: Valley, habit: Habit) -> TrapMark? {
-  if not habit.place.kind.is_village or game.is_away_this_week(habit.bear) { return none }
-  if game.bears[habit.bear].is_trap_wise() { return :wise }
-  if game.would_settle(habit.bear) { :settle } else { none }
-}
+// The initials make a line such as "wise AF, settle IJK". Ten bears can be left over, and that just
+// fits.
+fn sum_up(left_over: [Regular]) {
+  ui.label("and {left_over.size} more", style: styles.muted)
 
-// Returns a line such as "wise AF, settle IJK". Ten bears can be left over, and that just fits.
-fn marked_initials(game: Valley, habits: [Habit]) -> Text {
   var groups = List<Text>()
-  for mark in TrapMark.all {
-    initials = habits
-      .filter(habit => trap_mark(game, habit) == mark)
-      .map(habit => "{bears.name(habit.bear)[..1]}")
+  for mark in Mark.all.filter(each => each.has_initials) {
+    initials = left_over
+      .filter(regular => regular.mark == mark)
+      .map(regular => "{bears.name(regular.bear)[..1]}")
     if not initials.is_empty() { groups.push("{mark.name} {initials.join("")}") }
   }
 
-  groups.join(", ")
+  if not groups.is_empty() { ui.label(groups.join(", "), style: styles.warning) }
 }

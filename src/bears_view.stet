@@ -2,7 +2,7 @@
 import extra/term_ui as ui
 import extra/tui { Run }
 import ./app { App }
-import ./bears
+import ./bears { Bear }
 import ./calendar { Week }
 import ./choice { Prospect }
 import ./lore { BearId, HabitId }
@@ -39,7 +39,6 @@ pub fn show(edit state: App) {
 
 fn bear_line(game: Valley, id: BearId) {
   bear = game.bears[id]
-  is_hungry = week_ahead(game) is some(week) and bear.is_hungry(week)
   is_raider = known_habits(game, id).any(habit => game.lore.habits[habit].place.kind.is_village)
   ui.styled_text(
     [
@@ -49,7 +48,7 @@ fn bear_line(game: Valley, id: BearId) {
       },
       Run {
         text: words.bar(bear.fat, bears.max_fat, 9),
-        style: if is_hungry { styles.warning } else { styles.good },
+        style: if will_be_hungry(game, bear) { styles.warning } else { styles.good },
       },
       Run { text: words.number(bear.raids, 4) },
     ],
@@ -63,6 +62,10 @@ fn week_ahead(game: Valley) -> Week? {
   if next.year == game.year { next.week } else { none }
 }
 
+fn will_be_hungry(game: Valley, bear: Bear) -> Bool {
+  week_ahead(game) is some(week) and bear.is_hungry(week)
+}
+
 // The strongest is first.
 fn known_habits(game: Valley, id: BearId) -> List<HabitId> {
   Place.all
@@ -70,69 +73,85 @@ fn known_habits(game: Valley, id: BearId) -> List<HabitId> {
     .sorted_by(habit => -game.lore.habits[habit].reward)
 }
 
+// What a bear will do in the week ahead. Once October is over, it can only sleep.
+type Plan = stay_away | follow_mother | choose(List<Prospect>) | sleep
+
+fn plan_of(game: Valley, id: BearId) -> Plan {
+  if game.is_out_for_the_year(id) { return :stay_away }
+  week = week_ahead(game) else return :sleep
+  if game.bears[id].is_cub(game.year) {
+    :follow_mother
+  } else {
+    :choose(game.prospects(id, week, []))
+  }
+}
+
 fn describe(game: Valley, id: BearId) {
   bear = game.bears[id]
-  is_cub = bear.is_cub(game.year)
-  sex = if bear.is_female { "female" } else { "male" }
-  age = if is_cub { "a {sex} cub" } else { "a {sex} of {game.year - bear.born}" }
-  mother = if game.lore.mothers[id] is some(her) { ", born to {bears.name(her)}" } else { "" }
-  ui.label("{bears.name(id)}, {age}{mother}", style: styles.heading)
-
-  // This page looks ahead, so it counts a bear as gone from the moment of its catch.
-  is_out = game.is_out_for_the_year(id)
-  chooses = not is_cub and not is_out
-  week = week_ahead(game)
-  is_hungry = week is some(next) and bear.is_hungry(next)
-  hunger = if not is_hungry { "" } else if chooses { " Hungry, so bold." } else { " Hungry." }
-  ui.label("Fat {bear.fat}, and a winter burns {bears.winter_burn}.{hunger}")
+  plan = plan_of(game, id)
+  ui.label(introduction(game, id), style: styles.heading)
+  ui.label("Fat {bear.fat}, and a winter burns {bears.winter_burn}.{hunger(game, bear, plan)}")
   if bear.peril() == :shot { ui.label("To be shot this winter.", style: styles.alarm) }
   if game.warden.wanted == id { wanted.page_line(game, id) }
   if bear.is_trap_wise() { ui.label("Trap-wise, so it won't be caught again.") }
-
-  prospects = if week is some(next) and chooses {
-    game.prospects(id, next, [])
-  } else {
-    List<Prospect>()
-  }
-
-  if is_out {
-    ui.label("Over the pass {if bear.will_settle() { "for good" } else { "until winter" }}.")
-  } else if is_cub {
-    ui.label("It goes where its mother goes, and learns.")
-  } else if choice.pick(prospects) is some(place) {
-    ui.label("Its first choice next is {place.title}.")
-  } else if week is not none {
-    ui.label("It has nowhere in mind, so it will wander.")
-  }
+  if forecast(game, bear, plan) is some(line) { ui.label(line) }
 
   ui.label("")
   ui.label("Place   Reward -Far -Busy =Pull  First found by", style: styles.muted)
-  follows = is_cub and week is not none and not is_out
-  unweighed = if follows { "mother decides" } else { "not next week" }
-  for habit in known_habits(game, id) { habit_line(game, habit, prospects, unweighed) }
+  for habit in known_habits(game, id) { habit_line(game, habit, plan) }
 }
 
-// `unweighed` takes the place of the sum, if the place isn't among the prospects.
-fn habit_line(game: Valley, id: HabitId, prospects: [Prospect], unweighed: Str) {
+fn introduction(game: Valley, id: BearId) -> Text {
+  bear = game.bears[id]
+  sex = if bear.is_female { "female" } else { "male" }
+  age = if bear.is_cub(game.year) { "a {sex} cub" } else { "a {sex} of {game.year - bear.born}" }
+  mother = if game.lore.mothers[id] is some(her) { ", born to {bears.name(her)}" } else { "" }
+  "{bears.name(id)}, {age}{mother}"
+}
+
+// Hunger emboldens only a bear that chooses for itself.
+fn hunger(game: Valley, bear: Bear, plan: Plan) -> Str {
+  if not will_be_hungry(game, bear) { return "" }
+  if plan is :choose(_) { " Hungry, so bold." } else { " Hungry." }
+}
+
+fn forecast(game: Valley, bear: Bear, plan: Plan) -> Text? {
+  match plan {
+    :stay_away => "Over the pass {if bear.will_settle() { "for good" } else { "until winter" }}."
+    :choose(prospects) => {
+      place = choice.pick(prospects) else return "It has nowhere in mind, so it will wander."
+      "Its first choice next is {place.title}."
+    }
+    :sleep if not bear.is_cub(game.year) => none
+    :follow_mother | :sleep => "It goes where its mother goes, and learns."
+  }
+}
+
+fn habit_line(game: Valley, id: HabitId, plan: Plan) {
   habit = game.lore.habits[id]
   first = game.lore.habits[game.lore.discovery(id)]
-  weighing = if prospects.first_where(prospect => prospect.place == habit.place) is some(weighed) {
-    Run {
-      text: words.number(weighed.distance, 5)
-        + words.number(weighed.disturbance, 6)
-        + words.number(weighed.appeal(), 6),
-    }
-  } else {
-    Run { text: unweighed.pad_start(17), style: styles.muted }
-  }
-
   style = if habit.place.kind.is_village { styles.trouble } else { styles.plain }
   ui.styled_text(
     [
       Run { text: habit.place.label.pad_end(10) + words.number(habit.reward, 4), style },
-      weighing,
+      weighing(plan, habit.place),
       Run { text: "  {bears.name(first.bear)}, yr {first.learned.year}" },
     ],
     wraps: false,
   )
+}
+
+// Returns the bear's sum for this place, or else why it makes none.
+fn weighing(plan: Plan, place: Place) -> Run {
+  if plan is :choose(prospects)
+      and prospects.first_where(each => each.place == place) is some(sum) {
+    return Run {
+      text: words.number(sum.distance, 5)
+        + words.number(sum.disturbance, 6)
+        + words.number(sum.appeal(), 6),
+    }
+  }
+
+  reason = if plan is :follow_mother { "mother decides" } else { "not next week" }
+  Run { text: reason.pad_start(17), style: styles.muted }
 }

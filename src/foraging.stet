@@ -288,61 +288,65 @@ fn Valley.visit(edit self, id: BearId, place: Place, guide: Guide) {
   }
 
   cubs = @cubs(id)
-  is_caught = @warden.trap == place and @springs_trap(id, cubs)
-  outcome: Outcome = if is_caught { :caught } else { @try_for_food(place) }
+  outcome: Outcome = if @springs_trap(id, cubs, place) { :caught } else { @try_for_food(place) }
+  @move_family(id, cubs, place, guide, outcome)
+  match outcome {
+    :caught => @record_catch(id, place, cubs.size)
+    :shut_out => @note(:shut_out(id, place))
+    :picked_bare => {}
+    :fed(meal) => {
+      lesson = @lore.eat(id, place, meal, @today())
+      if place.kind.is_village { @count_raid(id, place, lesson) }
+      @teach_cubs(cubs, lesson, meal)
+    }
+  }
+}
+
+// The cubs set off from where their mother does, and fare as she does.
+fn Valley.move_family(
+  edit self,
+  id: BearId,
+  cubs: [BearId],
+  place: Place,
+  guide: Guide,
+  outcome: Outcome,
+) {
+  proved require are_her_cubs(self, id, cubs)
+  claim have_arrived(old self, self, id, cubs, place, guide, outcome)
+  claim fades_only_by_failure(old @lore, @lore, @visits)
+  claim if is_grown(old self, id) and families_are_whole(old self) { families_are_whole(self) }
+
   from = @bears[id].point()
   @arrive(id, from, place, guide, outcome)
   for done, cub in cubs {
-    invariant has_same_families(old self, self) and @lore.habits.size == (old @lore).habits.size
-    invariant @visits.size == (old @visits).size + 1 + done
-    invariant @visits[(old @visits).size].bear == id and @visits[(old @visits).size].guide == guide
-    invariant every at in (old @visits).size + 1..@visits.size { @visits[at].is_cub }
-    invariant every at in 0..done { @visits[(old @visits).size + 1 + at].bear == cubs[at] }
-    invariant every other: BearId {
-      other == id or cubs[..done].has(other) or is_untouched(old self, self, other)
-    }
-
-    invariant every at in (old @visits).size..@visits.size {
-      @visits[at].from == from
-        and @visits[at].place == place
-        and @visits[at].outcome == outcome
-        and (@visits[at].bear == id or cubs[..done].has(@visits[at].bear))
-    }
-
-    invariant if is_grown(old self, id) {
-      every at in (old @visits).size..@visits.size { leaves_its_mark(old self, self, @visits[at]) }
-    }
+    invariant have_arrived(old self, self, id, cubs[..done], place, guide, outcome)
+    invariant @visits[(old @visits).size].from == from
 
     @arrive(cub, from, place, guide, outcome)
   }
+}
 
-  if outcome is :shut_out { @note(:shut_out(id, place)) }
-  if is_caught {
-    @warden.take_up_trap()
-    @warden.wanted = none
-    @note(:caught(id, place, cubs.size))
-  }
+// A catch uses up the trap, and any wanted bear is among those that were caught.
+fn Valley.record_catch(edit self, id: BearId, place: Place, cubs: Size) {
+  @warden.take_up_trap()
+  @warden.wanted = none
+  @note(:caught(id, place, cubs))
+}
 
-  :fed(meal) = outcome else return
-  lesson = @lore.eat(id, place, meal, @today())
-  if place.kind.is_village {
-    @bears[id].raids += 1
-    @note(:raid(lesson, @warden.protection(place)))
-    if @bears[id].raids == bears.fatal_raids { @note(:condemned(id)) }
-  }
+// A raid counts against the mother, and not her cubs.
+fn Valley.count_raid(edit self, id: BearId, place: Place, habit: HabitId) {
+  @bears[id].raids += 1
+  @note(:raid(habit, @warden.protection(place)))
+  if @bears[id].raids == bears.fatal_raids { @note(:condemned(id)) }
+}
 
-  spec fed = self
+// `lesson` is their mother's habit at the place where they've all just eaten.
+fn Valley.teach_cubs(edit self, cubs: [BearId], lesson: HabitId, meal: Meal) {
+  claim have_learned(old self, self, cubs, lesson)
+
+  place = @lore.habits[lesson].place
   for cub in cubs {
-    invariant if is_grown(old self, id) { credits_new_habits(old self, self) }
-    invariant @lore.mothers == fed.lore.mothers
-      and lesson < @lore.habits.size
-      and @lore.habits[lesson].place == place
-    invariant every other: BearId {
-      every spot: Place {
-        (cubs.has(other) and spot == place)
-          or lore.memory(@lore, other, spot) == lore.memory(fed.lore, other, spot)
-      }
-    }
+    invariant have_learned(old self, self, cubs, lesson)
 
     next = @lore.habits.size
     @lore.teach(cub, lesson, meal, @today())
@@ -353,8 +357,8 @@ fn Valley.visit(edit self, id: BearId, place: Place, guide: Guide) {
 
 // A family is caught whole or not at all. So a wanted cub takes its mother with it, unless she's
 // trap-wise.
-fn Valley.springs_trap(self, id: BearId, cubs: [BearId]) -> Bool {
-  if @bears[id].is_trap_wise() { return false }
+fn Valley.springs_trap(self, id: BearId, cubs: [BearId], place: Place) -> Bool {
+  if @warden.trap != place or @bears[id].is_trap_wise() { return false }
   wanted = @warden.wanted else return true
   wanted == id or cubs.has(wanted)
 }

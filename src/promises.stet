@@ -277,6 +277,74 @@ spec fn memory_leads_to_the_best(was: Valley, week: Week, visits: [Visit]) -> Bo
   }
 }
 
+// The list has each of this bear's cubs once, and no other bear.
+spec fn are_her_cubs(valley: Valley, id: BearId, cubs: [BearId]) -> Bool {
+  (every cub in cubs {
+    leader(valley, cub) == id and valley.bears[cub].born == valley.year
+  })
+    and (every cub in 0..valley.bears.size {
+      if leader(valley, cub) == id
+          and valley.bears[cub].born == valley.year
+          and valley.bears[cub].fate is none {
+        cubs.has(cub)
+      }
+    })
+    and every a in 0..cubs.size {
+      every b in 0..a { cubs[b] != cubs[a] }
+    }
+}
+
+// The new visits are this bear's and then these cubs', all alike. No other bear has changed.
+spec fn have_arrived(
+  was: Valley,
+  now: Valley,
+  id: BearId,
+  cubs: [BearId],
+  place: Place,
+  guide: Guide,
+  outcome: Outcome,
+) -> Bool {
+  hers = was.visits.size
+  has_same_families(was, now)
+    and now.lore.habits.size == was.lore.habits.size
+    and now.visits.size == hers + 1 + cubs.size
+    and now.visits[..hers] == was.visits
+    and now.visits[hers].bear == id
+    and now.visits[hers].guide == guide
+    and (every at in hers + 1..now.visits.size { now.visits[at].is_cub })
+    and (every at in 0..cubs.size { now.visits[hers + 1 + at].bear == cubs[at] })
+    and (every at in hers..now.visits.size {
+      now.visits[at].from == now.visits[hers].from
+        and now.visits[at].place == place
+        and now.visits[at].outcome == outcome
+        and (now.visits[at].bear == id or cubs.has(now.visits[at].bear))
+    })
+    and (every other: BearId {
+      other == id or cubs.has(other) or is_untouched(was, now, other)
+    })
+    and if is_grown(was, id) {
+      every at in hers..now.visits.size { leaves_its_mark(was, now, now.visits[at]) }
+    }
+}
+
+// Each new habit is today's lesson to one of these cubs, and no memory has changed but theirs, of
+// the lesson's place.
+spec fn have_learned(was: Valley, now: Valley, cubs: [BearId], lesson: HabitId) -> Bool {
+  place = was.lore.habits.get(lesson)?.place else return false
+  now.lore.mothers == was.lore.mothers
+    and now.lore.habits.get(lesson)?.place == place
+    and (every id in was.lore.habits.size..now.lore.habits.size {
+      habit = now.lore.habits[id]
+      habit.learned == now.today() and cubs.has(habit.bear) and habit.taught_by is not none
+    })
+    and every other: BearId {
+      every spot: Place {
+        (cubs.has(other) and spot == place)
+          or lore.memory(now.lore, other, spot) == lore.memory(was.lore, other, spot)
+      }
+    }
+}
+
 spec fn is_untouched(was: Valley, now: Valley, id: BearId) -> Bool {
   now.bears.get(id) == was.bears.get(id) and every place: Place {
     lore.memory(now.lore, id, place) == lore.memory(was.lore, id, place)

@@ -46,7 +46,7 @@ pub type Valley {
 }
   claim every method { lore.keeps_history(old @lore, @lore) }
   claim every method { stay_trap_wise(old @bears, @bears) }
-  claim every method except [advance, play_week, visit, arrive] {
+  claim every method except [advance, play_week, visit, move_family, arrive] {
     lore.nothing_fades(old @lore, @lore)
   }
   claim every method except [
@@ -55,6 +55,7 @@ pub type Valley {
     start_year,
     rest,
     visit,
+    move_family,
     arrive,
     sleep,
     give_birth,

@@ -37,17 +37,23 @@ pub data Visit {
 
 fn Valley.play_week(edit self, week: Week) {
   require @season is not :over
+  claim @year == old @year and @season == :awake(week)
+
+  // These are in the order of promises.stet.
+  claim credits_new_habits(old self, self)
   claim fades_only_by_failure(old @lore, @lore, @visits)
-  claim sound_barriers_hold(old @warden, @visits)
   claim every visit in @visits { leaves_its_mark(old self, self, visit) }
   claim absent_bears_gain_nothing(old self, self)
-  claim @year == old @year and wears_only_by_shutting_out(old @warden, @warden, @visits)
-  claim cubs_go_with_mothers(old self, @visits) and credits_new_habits(old self, self)
-  claim @season == :awake(week) and memory_leads_to_the_best(old self, week, @visits)
-  claim every visit in @visits { heeds_past_catches(old self, visit) }
+  claim memory_leads_to_the_best(old self, week, @visits)
+  claim cubs_go_with_mothers(old self, @visits)
+  claim sound_barriers_hold(old @warden, @visits)
+  claim wears_only_by_shutting_out(old @warden, @warden, @visits)
   claim only_the_trap_catches(old @warden, @warden, @visits)
   claim the_trap_waits(old @warden, @warden, @visits)
   claim every visit in @visits { heeds_the_wanted(old self, visit) }
+
+  // It follows from this that nobody is caught twice, and that the pass keeps its bears.
+  claim every visit in @visits { heeds_past_catches(old self, visit) }
 
   @season = :awake(week)
   @visits.clear()

@@ -1,6 +1,6 @@
 // The whole game: the valley, its bears and its warden. It uses no ports, so a seed and the
 // warden's decisions settle everything.
-part foraging, wintering, promises
+part foraging, wintering, promises, proof_steps
 
 import random { Rng }
 import ./bears { Bear, Den }
@@ -236,31 +236,16 @@ fn Valley.note(edit self, event: Event) { @journal.push(Entry { date: @today(), 
 
 // Plays the next week, or the winter if the last week has been played.
 pub fn Valley.advance(edit self) uses nothing {
-  claim fades_only_by_failure(old @lore, @lore, @visits)
-  claim if @season is :awake(_) { sound_barriers_hold(old @warden, @visits) }
-  claim if @season is :awake(_) {
-    every visit in @visits { leaves_its_mark(old self, self, visit) }
-  }
-
-  claim if @season is :awake(_) { absent_bears_gain_nothing(old self, self) }
-  claim if @season is :awake(week) { memory_leads_to_the_best(old self, week, @visits) }
-  claim if @season is :awake(_) { cubs_go_with_mothers(old self, @visits) }
-  claim if @season is :awake(_) and families_are_whole(old self) {
-    nobody_is_caught_twice(old self, @visits) and the_pass_keeps_its_bears(old self, self)
-  }
-
-  claim if @season is :awake(_) { only_the_trap_catches(old @warden, @warden, @visits) }
-  claim if @season is :awake(_) { the_trap_waits(old @warden, @warden, @visits) }
-  claim if @season is :awake(_) {
-    every visit in @visits { heeds_the_wanted(old self, visit) }
-  }
-
-  claim if families_are_whole(old self) { cant_catch_comes_true(old self, self) }
-  claim if @season is not :awake(_) { @warden.trap == (old @warden).trap }
-  claim credits_new_habits(old self, self)
-  claim if @season is :awake(_) { wears_only_by_shutting_out(old @warden, @warden, @visits) }
-  claim @warden.purse == (old @warden).purse + warden.yearly_grant * (@year - old @year)
+  // These hold of a week and of a winter alike. promises.stet says what each one means.
   claim follows_the_calendar(old self, self)
+  claim credits_new_habits(old self, self)
+  claim fades_only_by_failure(old @lore, @lore, @visits)
+  claim if families_are_whole(old self) { cant_catch_comes_true(old self, self) }
+  claim @warden.purse == (old @warden).purse + warden.yearly_grant * (@year - old @year)
+
+  // A week has rules of its own, and a winter leaves the trap alone.
+  claim if @season is :awake(week) { keeps_the_rules_of_a_week(old self, self, week) }
+  claim if @season is not :awake(_) { @warden.trap == (old @warden).trap }
 
   match @season {
     :winter => @play_week(0)

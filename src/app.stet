@@ -38,7 +38,7 @@ pub type Work = build | sell | toggle_trap
 pub type App {
   pub seed: u32,
   pub readonly game: Valley,
-  // The game before each purchase, sale or move of the trap since time last moved.
+  // The game before each piece of work since time last moved.
   pub readonly undo: List<Frozen<Valley>> = [],
   pub page: Page = :valley,
   pub dialog: Dialog? = :help,
@@ -100,7 +100,7 @@ pub fn App.showing(seed: u32, take game: Valley) -> App {
 
 fn App.are_bears_walking(self) -> Bool { @tick < walking_ticks and not @game.visits.is_empty() }
 
-// The screen draws its latches, fences, watch and trap from this.
+// The screen draws its latches, fences, watch, trap and wanted bear from this.
 pub fn App.shown_warden(self) -> read Warden {
   if @are_bears_walking() { @warden_at_start } else { @game.warden }
 }

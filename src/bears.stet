@@ -13,7 +13,8 @@ const weekly_burn = 12
 // What a bear eats each week over the pass, which leaves it 8 fatter.
 pub const meal_over_the_pass = weekly_burn + 8
 
-// The village has a bear shot in the winter after it has made this many raids in its life.
+// The village has a bear shot in the winter after it has made this many raids in its life,
+// unless it settles over the pass.
 pub const fatal_raids = 25
 
 const breeding_age = 3
@@ -44,12 +45,13 @@ pub data Bear {
   born: Int,
   den: Den,
   fat: Fat,
-  // Where it went this week, or none if it's at its den.
+  // Where it went this week. It's none in winter, and if the bear rested or was over the pass.
   place: Place? = none,
   has_missed_meal: Bool = false,
   raids: Size = 0,
   // When the trap caught it.
   caught: Date? = none,
+  // How it left the valley for good, if it has.
   fate: Fate? = none,
 }
 
@@ -60,12 +62,14 @@ pub fn name(id: BearId) -> Text {
 
 pub fn den_point(den: Den) -> Point { Point { x: 4 + 4 * den, y: 2 } }
 
+// Returns where it sets off from next.
 pub fn Bear.point(self) -> Point {
   if @place is some(place) { place.point() } else { den_point(@den) }
 }
 
-// One that has settled over the pass no longer counts among the valley's living.
-pub fn Bear.is_alive(self) -> Bool { @fate is none }
+// A bear belongs to the valley until it dies, or until the winter in which it settles over the
+// pass.
+pub fn Bear.is_resident(self) -> Bool { @fate is none }
 
 // A cub follows its mother for its first year.
 pub fn Bear.is_cub(self, year: Year) -> Bool { @born == year }
@@ -103,5 +107,5 @@ pub fn Bear.peril(self) -> Fate? {
 
 // This is asked after the winter's fat has been burned.
 pub fn Bear.is_fit_to_breed(self, year: Year) -> Bool {
-  @is_alive() and @is_female and year - @born >= breeding_age and @fat >= breeding_fat
+  @is_resident() and @is_female and year - @born >= breeding_age and @fat >= breeding_fat
 }

@@ -13,23 +13,23 @@ import ./wanted
 import ./words
 
 pub fn show(edit state: App) {
-  living = state.game.living()
-  was = living.find_where(id => id == state.followed) else 0
+  residents = state.game.residents()
+  was = residents.find_where(id => id == state.followed) else 0
   ui.row(height: :fill, () => {
     ui.panel("Bears", width: :fixed(26), () => {
       ui.label("Name      Fat     Raids", style: styles.muted)
-      now = ui.list("bears", living.size, was, at => bear_line(state.game, living[at]))
-      if now != was { state.followed = living[now] }
+      now = ui.list("bears", residents.size, was, at => bear_line(state.game, residents[at]))
+      if now != was { state.followed = residents[now] }
     })
 
     ui.panel("What it knows", width: :fill, padding: (1, 0), () => {
-      id = living.get(was) else return ui.label("No bears are left.")
+      id = residents.get(was) else return ui.label("No bears are left.")
       ui.component("{id}", () => ui.scroll("knowledge", () => describe(state.game, id)))
     })
   })
 
   var keys: List<(Text, Text)> = [("↑↓", "pick a bear"), ("Tab", "scroll its places")]
-  if state.game.season is not :over and living.get(was) is some(id) {
+  if state.game.season is not :over and residents.get(was) is some(id) {
     keys.push(("c", if state.game.warden.wanted == id { "call it off" } else { "want it" }))
     if ui.is_pressed(:char('c')) { state.toggle_wanted(id) }
   }

@@ -48,7 +48,7 @@ test "a cub that's caught with its mother learns nothing, and comes home with he
 
   expect player.press("n").contains("Year 3 · Winter")
   game = player.state.game
-  expect game.living().has(alder) and game.living().has(fern)
+  expect game.residents().has(alder) and game.residents().has(fern)
   expect game.lore.habits.all(habit => habit.bear != fern)
   expect player.press("4\x1b[A").contains("Alder was caught at the inn's bins")
 }

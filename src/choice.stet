@@ -1,8 +1,9 @@
-// How a bear picks among the places that it remembers.
+// How a bear picks among the places that it remembers or smells.
 import ./lore { Reward }
 import ./places { Place }
 
-// A place that a bear is thinking about. The three amounts are on one scale.
+// A place that a bear is thinking about. The three amounts are on one scale. For a wandering
+// bear, the reward is the place's scent.
 pub data Prospect { place: Place, reward: Reward, distance: Size, disturbance: Size }
 
 pub fn Prospect.appeal(self) -> Int { Int(@reward) - @distance - @disturbance }

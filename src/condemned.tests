@@ -92,7 +92,7 @@ test "a two-year-old that's caught after its 25th raid settles, and its habit le
 // A bear's page says that it's to be shot just if it has 25 raids, and the winter does shoot it.
 fn Player.check_sentences(edit self) {
   (game, winter) = (copy @state.game, next_winter(@state.game))
-  for id in game.living() {
+  for id in game.residents() {
     @state.followed = id
     expect @press("3").contains("To be shot this winter.")
       == (game.bears[id].raids >= 25 and winter.bears[id].fate == :shot)
@@ -102,7 +102,7 @@ fn Player.check_sentences(edit self) {
 // Checks what's said of the week that followed `was`, and returns how many bears it spared.
 fn Player.check_warnings(edit self, was: Valley) -> Int {
   game = copy @state.game
-  condemned = was.living().filter(id => was.bears[id].raids < 25 <= game.bears[id].raids)
+  condemned = was.residents().filter(id => was.bears[id].raids < 25 <= game.bears[id].raids)
   catches = game.visits.filter(visit => visit.outcome is :caught and not visit.is_cub)
   first_meals = first_meals_since(was.lore.habits.size, game).size
   headlines = first_meals + catches.size

@@ -84,11 +84,11 @@ fn Valley.play_week(edit self, week: Week) {
     }
 
     if @is_out_for_the_year(id) {
-      @rest(id, bears.meal_over_the_pass)
+      @skip_visit(id, bears.meal_over_the_pass)
     } else if @destination(id, week) is some((place, guide)) {
       @visit(id, place, guide)
     } else {
-      @rest(id, none)
+      @skip_visit(id, none)
     }
   }
 
@@ -102,15 +102,15 @@ fn Valley.play_week(edit self, week: Week) {
   }
 }
 
-// Returns the bears that choose for themselves. The eldest go first, so it's the young that find
-// the berries gone.
+// Returns the grown bears, which each lead a family. The eldest go first, so it's the young that
+// find the berries gone.
 fn Valley.foragers(self) -> List<BearId> {
   claim every id in result { is_grown(self, id) }
   claim every a in 0..result.size {
     every b in 0..a { result[b] != result[a] }
   }
 
-  @living().filter(id => not @bears[id].is_cub(@year)).sorted_by(id => @bears[id].born)
+  @residents().filter(id => not @bears[id].is_cub(@year)).sorted_by(id => @bears[id].born)
 }
 
 fn Valley.destination(edit self, id: BearId, week: Week) -> (Place, Guide)? {
@@ -210,13 +210,15 @@ pub fn Valley.cubs(self, id: BearId) -> List<BearId> {
     every b in 0..a { result[b] != result[a] }
   }
 
-  @living().filter(cub => @lore.mothers[cub] == id and @bears[cub].is_cub(@year))
+  @residents().filter(cub => @lore.mothers[cub] == id and @bears[cub].is_cub(@year))
 }
 
-// The family makes no visit this week.
-fn Valley.rest(edit self, id: BearId, meal: Meal?) {
+// The family makes no visit this week. It rests with no meal, or else it's fed over the pass.
+fn Valley.skip_visit(edit self, id: BearId, meal: Meal?) {
   claim if meal is none
-      or (meal == 20 and is_grown(old self, id) and is_out_for_the_year(old self, id)) {
+      or (meal == bears.meal_over_the_pass
+        and is_grown(old self, id)
+        and is_out_for_the_year(old self, id)) {
     every other in 0..@bears.size { gains_nothing(old self, self, other) }
   }
 
@@ -246,6 +248,7 @@ fn Valley.rest(edit self, id: BearId, meal: Meal?) {
   }
 }
 
+// Takes a bear and her cubs to a place, and settles all that comes of it.
 fn Valley.visit(edit self, id: BearId, place: Place, guide: Guide) {
   claim (old @visits).size <= @visits.size and @visits[..(old @visits).size] == old @visits
   claim fades_only_by_failure(old @lore, @lore, @visits)
@@ -383,7 +386,7 @@ fn Valley.try_for_food(edit self, place: Place) -> Outcome {
   if eaten < spread.portions { :fed(spread.meal) } else { :picked_bare }
 }
 
-// Moves one bear to a place, where it eats or else fails to.
+// Moves one bear to a place, where it eats, goes without or is caught.
 fn Valley.arrive(edit self, id: BearId, from: Point, place: Place, guide: Guide, outcome: Outcome) {
   claim @visits.size == (old @visits).size + 1 and @visits[..(old @visits).size] == old @visits
   claim @visits.last() is some(last)

@@ -176,7 +176,7 @@ fn Match.is_on_map(self) -> Bool { @is_on(:valley) }
 
 // Reads off the page of bears which one is picked.
 fn Match.picked_bear(self) -> BearId {
-  @player.state.game.living().first_where(id => @screen.contains("││ {bears.name(id)}, a "))
+  @player.state.game.residents().first_where(id => @screen.contains("││ {bears.name(id)}, a "))
     else panic("no bear's page is showing")
 }
 

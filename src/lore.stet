@@ -1,7 +1,7 @@
 // What the bears know, and how each came to know it.
 //
-// Nothing is ever removed. A habit that has faded, or whose bear has died, stays in the record, so
-// that the habits that were learned from it can still be traced.
+// Nothing is ever removed. A habit that has faded, or whose bear has died or moved, stays in the
+// record, so that the habits that were learned from it can still be traced.
 import ./calendar { Date }
 import ./places { Place }
 

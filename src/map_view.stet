@@ -23,7 +23,12 @@ pub fn show(state: App) {
     scenery.draw(edit frame, scenery.palette(state.game.season))
     for place in Place.all { draw_place(edit frame, state, place) }
     draw_dens(edit frame, state.game)
-    for visit in state.game.visits { draw_visitor(edit frame, state, visit) }
+    if state.game.season is :awake(_) {
+      draw_resting_families(edit frame, state.game)
+      for visit in state.game.visits { draw_visitor(edit frame, state, visit) }
+    } else {
+      draw_sleepers(edit frame, state.game)
+    }
   })
 }
 
@@ -94,20 +99,24 @@ fn draw_dens(edit frame: Frame, game: Valley) {
     (x, y) = cell_of(frame, bears.den_point(den))
     put(edit frame, game, x, y, "∩", pale)
   }
+}
 
-  for id in game.living() {
+// In winter each bear has its own den, even a cub.
+fn draw_sleepers(edit frame: Frame, game: Valley) {
+  for id in game.residents() {
+    (x, y) = cell_of(frame, bears.den_point(game.bears[id].den))
+    draw_bear(edit frame, game, id, x, y, brown)
+    put(edit frame, game, x + 1, y, "z", white)
+  }
+}
+
+// A family that made no visit rests in a row at the mother's den, unless it's over the pass.
+fn draw_resting_families(edit frame: Frame, game: Valley) {
+  for id in game.residents() {
     bear = game.bears[id]
-    if bear.place is not none or game.is_away_this_week(id) { continue }
-    (x, y) = cell_of(frame, bear.point())
-    if game.season is not :awake(_) {
-      draw_bear(edit frame, game, id, x, y, brown)
-      put(edit frame, game, x + 1, y, "z", white)
-    } else if not bear.is_cub(game.year) {
-      // Cubs rest beside their mother, and use their own dens only in winter.
-      for at, member in [id] + game.cubs(id) {
-        draw_bear(edit frame, game, member, x + at, y, brown)
-      }
-    }
+    if bear.is_cub(game.year) or bear.place is not none or game.is_away_this_week(id) { continue }
+    (x, y) = cell_of(frame, bears.den_point(bear.den))
+    for at, member in [id] + game.cubs(id) { draw_bear(edit frame, game, member, x + at, y, brown) }
   }
 }
 

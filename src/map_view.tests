@@ -66,7 +66,7 @@ fn letter_of(game: Valley, id: Size) -> Char {
 
 // Returns the letters of each family that's in the valley, with the mother's first.
 fn families(game: Valley) -> List<List<Char>> {
-  present = game.living().filter(id => not game.is_away_this_week(id))
+  present = game.residents().filter(id => not game.is_away_this_week(id))
   (cubs, grown) = (
     present.filter(id => game.bears[id].born == game.year),
     present.filter(id => game.bears[id].born != game.year),
@@ -95,7 +95,7 @@ fn Player.check_families(edit self) {
 fn watch_the_map(seed: u32, strategy: wardens.Strategy, year: Int) {
   var player = Player.joining(wardens.play(seed, strategy, year))
   asleep = copy player.state.game
-  dens = asleep.living().map(id => ((4 + 4 * asleep.bears[id].den, 2), letter_of(asleep, id)))
+  dens = asleep.residents().map(id => ((4 + 4 * asleep.bears[id].den, 2), letter_of(asleep, id)))
   drawn = bears_on_map(player.frame()).map((cell, figure) => (cell, figure.letter))
   expect Map.of_pairs(drawn) == Map.of_pairs(dens)
 

@@ -137,7 +137,7 @@ pub fn winter_report(game: Valley) -> List<Run> {
   }
 
   sentences.push(Run { text: "The village grants you ${warden.yearly_grant}." })
-  for id in game.living() {
+  for id in game.residents() {
     raids = game.bears[id].raids
     if raids < worrying_raids { continue }
     text = "{bears.name(id)} is {(bears.fatal_raids - raids).with_noun("raid", "raids")} from being shot."

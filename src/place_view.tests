@@ -93,14 +93,16 @@ test "a bear that will come home only to be shot is listed as away, and so is he
 // Returns how many of the bears that didn't fit are away.
 fn Player.check_regulars(edit self) -> Int {
   (game, winter) = (copy @state.game, next_winter(@state.game))
-  away = game.living().filter(id => {
+  away = game.residents().filter(id => {
     game.bears[id].caught is some(date) and date.year == game.year and date != game.today()
   })
 
   var hidden = 0
   for place in Place.all {
     habits = game.lore.habits
-      .filter(habit => habit.place == place and habit.reward > 0 and game.living().has(habit.bear))
+      .filter(
+        habit => habit.place == place and habit.reward > 0 and game.residents().has(habit.bear)
+      )
       .filter(habit => not away.has(habit.bear) or winter.bears[habit.bear].fate != :moved)
       .sorted_by(habit => (away.has(habit.bear), -habit.reward))
     screen = @press_at(place, "")
@@ -220,7 +222,7 @@ test "a village panel marks all of its trap-wise and its young, even those that 
     var player = Player.joining(game)
     for place in Place.all {
       screen = player.press_at(place, "")
-      ids = game.living()
+      ids = game.residents()
         .filter(id => place.kind.is_village and game.lore.recall(id, place) is not none)
       wise = ids.filter(id => game.bears[id].caught is not none)
       young = ids.filter(id => not wise.has(id) and year - game.bears[id].born is 1 | 2)
@@ -263,7 +265,7 @@ test "the wanted bear's name pushes nothing off a panel, however crowded" {
   set_time_limit(120s)
   for game in trapped_winters() {
     var plain = Player.joining(game), wanting = Player.joining(game)
-    id = game.living()[0]
+    id = game.residents()[0]
     _ = wanting.want(id)
     line =
       "{if game.bears[id].caught is none { "Wanted:" } else { "Can't catch" }} {bears.name(id)}"
@@ -370,7 +372,9 @@ fn try_wanting_each(seed: u32, year: Int, week: calendar.Week) -> List<bears.Bea
   while game.year <= year and game.season is not :over {
     is_due = game.season is :winter | :awake(27) or game.season == :awake(week)
     if game.year == year and is_due {
-      passed += game.living().filter(id => try_the_wanted_line(game, id)).map(id => game.bears[id])
+      passed += game.residents()
+        .filter(id => try_the_wanted_line(game, id))
+        .map(id => game.bears[id])
     }
 
     if game.year < year or game.today().week == week { wardens.take_turn(edit game, :trapper) }

@@ -94,7 +94,7 @@ pub fn Player.play_on(edit self, strategy: wardens.Strategy, by_clock: Bool = fa
 
 // Opens the page of bears, and goes down its list to this one.
 pub fn Player.page_of(edit self, id: BearId) -> Text {
-  row = @state.game.living().find(id) else panic("it's alive")
+  row = @state.game.residents().find(id) else panic("it lives in the valley")
   @press("3\x1b[H{"\x1b[B".repeat(row)}")
 }
 
@@ -106,7 +106,7 @@ pub fn Player.want(edit self, id: BearId) -> Text {
 
 // Returns the bears whose pages say that they're wanted.
 pub fn Player.wanted_on_pages(edit self) -> List<BearId> {
-  ids = @state.game.living().filter(id => @page_of(id).contains("Wanted for the trap."))
+  ids = @state.game.residents().filter(id => @page_of(id).contains("Wanted for the trap."))
   _ = @press("1")
   ids
 }

@@ -54,13 +54,13 @@ pub data Story {
   protection: Protection,
   // The finder is first, and each bear is followed by those that learned from her.
   heirs: List<Heir>,
-  // How many living bears still have the habit.
+  // How many of the valley's bears still have the habit.
   carriers: Size,
 }
 
 pub fn Story.raids(self) -> Int { @heirs.sum(heir => heir.raids) }
 
-// Returns a story for each first meal. The living habits are first, and then the costliest.
+// Returns a story for each first meal. The habits that live on are first, and then the costliest.
 pub fn stories(game: Valley) -> List<Story> {
   var raids = List.filled(game.lore.habits.size, 0), by_discovery = Map<HabitId, Story>()
   for entry in game.journal {

@@ -39,7 +39,7 @@ fn check_week(was: Valley, now: Valley) {
   }
 
   for visit in now.visits {
-    expect now.bears[visit.bear].is_alive()
+    expect now.bears[visit.bear].is_resident()
       and now.visits.count(each => each.bear == visit.bear) == 1
     if was.warden.protection(visit.place) is :sound { expect visit.outcome is :shut_out | :caught }
     if visit.outcome is :fed(_) { expect now.lore.recall(visit.bear, visit.place) is not none }
@@ -50,7 +50,7 @@ fn check_week(was: Valley, now: Valley) {
     }
   }
 
-  expect Set.of(now.living().map(id => now.bears[id].den)).size == now.living().size
+  expect Set.of(now.residents().map(id => now.bears[id].den)).size == now.residents().size
   if now.season is :awake(week) { weeks.check(was, now, week) } else { winters.check(was, now) }
 }
 
@@ -67,7 +67,7 @@ fn play(seed: u32, decisions: [Decision], is_checked: Bool) -> Valley {
         game.toggle_trap(place) catch _ {}
       }
       :watch(post) => game.stand_watch(post)
-      :want(pick) => game.want(game.living().get(pick % 12))
+      :want(pick) => game.want(game.residents().get(pick % 12))
       :wait => {}
     }
 

@@ -1,4 +1,5 @@
-// The styles of text outside the map. They use the terminal's own colors, to suit any theme.
+// The styles of text outside the map, and the row of keys that every page ends with. The styles use
+// the terminal's own colors, to suit any theme.
 import extra/term_ui as ui
 import extra/tui { Run, Style }
 import ./food { Crop }

@@ -12,7 +12,7 @@ import ./places { Kind, Place, Point }
 import ./warden { Protection, Quote, Warden }
 
 const founder_count = 5
-const founder_fat = 100
+const arrival_fat = 100  // For a founder or a newcomer.
 
 // `awake` holds the week that was played last.
 pub type Season = winter | awake(Week) | over
@@ -35,7 +35,7 @@ pub type Valley {
   pub readonly year: Year,
   pub readonly season: Season = :winter,
   pub readonly warden: Warden,
-  // This has the dead too, and is in the same order as `lore.mothers`.
+  // This has those that died or moved too, and is in the same order as `lore.mothers`.
   pub readonly bears: List<Bear> = [],
   pub readonly lore: Lore,
   // The visits of the week that was played last.
@@ -53,7 +53,7 @@ pub type Valley {
     settle_founder,
     add_bear,
     start_year,
-    rest,
+    skip_visit,
     visit,
     move_family,
     arrive,
@@ -96,7 +96,7 @@ fn Valley.settle_founder(edit self, founder: Size) {
 
   den = 2 * founder + 1
   born = 2 * founder - 9
-  id = @add_bear(Bear { is_female: founder != 2, born, den, fat: founder_fat }, none)
+  id = @add_bear(Bear { is_female: founder != 2, born, den, fat: arrival_fat }, none)
 
   wild: List<Kind> = [:meadow, :berries, :pines]
   for kind in wild {
@@ -148,7 +148,8 @@ pub fn Valley.next_week(self) -> Date? {
   }
 }
 
-pub fn Valley.living(self) -> List<BearId> {
+// Returns the bears that belong to the valley, including any that are over the pass this year.
+pub fn Valley.residents(self) -> List<BearId> {
   claim every id in result { id < @bears.size }
   claim every id in 0..@bears.size { result.has(id) == (@bears[id].fate is none) }
   claim every a in 0..result.size {
@@ -157,7 +158,7 @@ pub fn Valley.living(self) -> List<BearId> {
 
   var ids = List<BearId>()
   for id, bear in @bears {
-    if bear.is_alive() { ids.push(id) }
+    if bear.is_resident() { ids.push(id) }
   }
 
   ids
@@ -200,7 +201,7 @@ fn Valley.is_away_for_good(self, id: BearId) -> Bool {
 }
 
 pub fn Valley.is_carried(self, habit: lore.Habit) -> Bool {
-  habit.is_remembered() and @bears[habit.bear].is_alive()
+  habit.is_remembered() and @bears[habit.bear].is_resident()
 }
 
 // This is about the week that was played last.

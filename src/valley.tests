@@ -36,7 +36,7 @@ test "a game begins in winter, with a grant and one raid on record" (seed: u32) 
   expect valley.year == 1
     and valley.season is :winter
     and valley.warden.purse == warden.yearly_grant
-  expect valley.living().size == founder_count
+  expect valley.residents().size == founder_count
   expect valley.journal.map(entry => entry.event is :raid(_, :open)) == [true]
 }
 
@@ -348,7 +348,7 @@ test "with no trap set, a week or a winter goes as it would with no bear wanted"
   while valley.season is not :over {
     wardens.take_turn(edit valley, strategy)
     wardens.take_turn(edit without, strategy)
-    valley.want(rng.choice(valley.living()))
+    valley.want(rng.choice(valley.residents()))
     valley.advance()
     without.advance()
     expect_same_for_bears(valley, without)
@@ -452,7 +452,7 @@ test "a raider is shot, and her cub lives on with the habit" {
   }
 
   valley.end_year()
-  expect valley.events().has(:gone(0, :shot)) and valley.living().has(cub)
+  expect valley.events().has(:gone(0, :shot)) and valley.residents().has(cub)
   expect valley.lore.recall(cub, :inn) is some(habit) and valley.lore.discovery(habit) == 0
 }
 
@@ -495,7 +495,7 @@ fn Valley.possible_winters(self) -> List<Valley> {
 test "old age takes one bear in three from the age of twelve, and none before" {
   var valley = lone_bear([])
   valley.bears[0].born = valley.year - 11
-  expect valley.possible_winters().all(after => after.bears[0].is_alive())
+  expect valley.possible_winters().all(after => after.bears[0].is_resident())
   valley.bears[0].born -= 1
   expect 165 <= valley.possible_winters().count(after => after.bears[0].fate == :old_age) <= 235
 }
@@ -561,7 +561,7 @@ fn Valley.take_turn(edit self, turn: Turn) {
       @send(grown[pick % grown.size], :cider)
     }
     :give_up(pick) => {
-      id = @living().reversed()[pick % @bears.size]
+      id = @residents().reversed()[pick % @bears.size]
       while @lore.recall(id, :cider) is not none { @lore.go_hungry(id, :cider) }
     }
     :give_birth(pick) => {

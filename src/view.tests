@@ -31,7 +31,7 @@ fn Player.look_everywhere(edit self) {
   game = @state.game
   for (page, count) in [
     ("2", record.stories(game).size),
-    ("3", game.living().size),
+    ("3", game.residents().size),
     ("4", game.year),
   ] {
     @expect_whole("{page}\x1b[H")

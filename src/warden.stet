@@ -1,4 +1,4 @@
-// The warden's money, and what it has built.
+// The warden's money, what it has built, its watch and its trap.
 import ./calendar { Year }
 import ./lore { BearId }
 import ./places { Place }

@@ -109,7 +109,7 @@ pub data Choice { is_hungry: Bool, has_wandered: Bool }
 pub fn free_choices(was: Valley, now: Valley) -> List<Choice> {
   :awake(week) = now.season else return []
   families = now.visits.filter(visit => not visit.is_cub)
-  was.living()
+  was.residents()
     .filter(id => was.bears[id].born < was.year and not is_away(was, id))
     .filter(id => not options(was, id, week, families.filter(visit => visit.bear != id)).is_empty())
     .map(id => Choice {

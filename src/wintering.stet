@@ -10,7 +10,7 @@ const fewest_bears = 4
 fn Valley.end_year(edit self) {
   require @season is not :over
 
-  for id in @living() { @sleep(id) }
+  for id in @residents() { @sleep(id) }
   if @year == calendar.last_year {
     @season = :over
     @visits.clear()
@@ -29,12 +29,12 @@ fn Valley.sleep(edit self, id: BearId) {
   bear.place = none
   bear.fate = bear.peril() else if is_worn_out { bears.Fate.old_age } else { none }
   if bear.fate is some(fate) { @note(:gone(id, fate)) } else { bear.fat -= bears.winter_burn }
-  if @warden.wanted == id and not @bears[id].is_alive() { @warden.wanted = none }
+  if @warden.wanted == id and not @bears[id].is_resident() { @warden.wanted = none }
 }
 
 // The fattest mothers get the free dens, which is how a raider's line can take over the valley.
 fn Valley.give_birth(edit self) {
-  mothers = @living()
+  mothers = @residents()
     .filter(id => @bears[id].is_fit_to_breed(@year) and not @raised_cubs_last_year(id))
     .sorted_by(id => -@bears[id].fat)
 
@@ -55,17 +55,17 @@ fn Valley.raised_cubs_last_year(self, id: BearId) -> Bool {
 
 // A young female comes over the pass if the valley's bears could otherwise die out.
 fn Valley.admit_newcomer(edit self) {
-  living = @living()
-  if living.size >= fewest_bears and living.any(id => @bears[id].is_female) { return }
+  residents = @residents()
+  if residents.size >= fewest_bears and residents.any(id => @bears[id].is_female) { return }
 
   den = @free_den(0) else return
-  id = @add_bear(Bear { is_female: true, born: @year - newcomer_age, den, fat: founder_fat }, none)
+  id = @add_bear(Bear { is_female: true, born: @year - newcomer_age, den, fat: arrival_fat }, none)
   @note(:arrived(id))
 }
 
 fn Valley.free_den(self, near: Den) -> Den? {
   dens: List<Den> = List.filled_by(bears.den_count, den => den)
   dens
-    .filter(den => not @bears.any(bear => bear.is_alive() and bear.den == den))
+    .filter(den => not @bears.any(bear => bear.is_resident() and bear.den == den))
     .min_by(den => (den - near).abs())
 }

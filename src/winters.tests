@@ -42,9 +42,9 @@ fn litter(now: Valley, mother: BearId, year: Int) -> Int {
 
 fn check_births(was: Valley, now: Valley) {
   // This leaves out a newcomer, who arrives after the births.
-  fit = was.living().filter(id => {
+  fit = was.residents().filter(id => {
     bear = now.bears[id]
-    bear.is_alive()
+    bear.is_resident()
       and bear.is_female
       and now.year - bear.born >= 3
       and bear.fat >= 100
@@ -57,7 +57,7 @@ fn check_births(was: Valley, now: Valley) {
 
   // A female that could have had cubs goes without only if fatter ones took the last dens.
   for id in fit.filter(mother => litter(now, mother, now.year) == 0) {
-    expect now.living().size == 12
+    expect now.residents().size == 12
     expect fit.all(
       other => litter(now, other, now.year) == 0 or now.bears[other].fat >= now.bears[id].fat
     )
@@ -65,8 +65,8 @@ fn check_births(was: Valley, now: Valley) {
 }
 
 fn check_newcomer(was: Valley, now: Valley) {
-  strangers = now.living().filter(id => id >= was.bears.size and now.lore.mothers[id] is none)
-  others = now.living().filter(id => not strangers.has(id))
+  strangers = now.residents().filter(id => id >= was.bears.size and now.lore.mothers[id] is none)
+  others = now.residents().filter(id => not strangers.has(id))
   is_due = others.size < 12 and (others.size < 4 or others.all(id => not now.bears[id].is_female))
   expect strangers.size == if is_due { 1 } else { 0 }
   for id in strangers {

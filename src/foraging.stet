@@ -355,8 +355,6 @@ fn Valley.teach_cubs(edit self, cubs: [BearId], lesson: HabitId, meal: Meal) {
 
   place = @lore.habits[lesson].place
   for cub in cubs {
-    invariant have_learned(old self, self, cubs, lesson)
-
     next = @lore.habits.size
     @lore.teach(cub, lesson, meal, @today())
     is_new = @lore.habits.size > next

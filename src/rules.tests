@@ -1,4 +1,5 @@
-// Whole games with any decisions at all, checked week by week against the rules in NOTES.md.
+// Whole games with any decisions at all, checked week by week against the rules in README.md and
+// NOTES.md.
 import ./lore { Habit }
 import ./places { Place }
 import ./valley { Valley }

@@ -1,4 +1,5 @@
-// What NOTES.md says a week of foraging does, for other tests to check each week against.
+// What README.md and NOTES.md say a week of foraging does, for other tests to check each week
+// against.
 //
 // The rules and their numbers are written out again here on purpose. Don't share them with the
 // game, or one slip would change both.

@@ -1,5 +1,5 @@
-// What NOTES.md says a winter does, for other tests to check each winter against. As in
-// weeks.tests, the rules are written out again on purpose.
+// What README.md and NOTES.md say a winter does, for other tests to check each winter against. As
+// in weeks.tests, the rules are written out again on purpose.
 import ./bears { Bear, Fate }
 import ./lore { BearId }
 import ./places { Place }

@@ -59,7 +59,7 @@ None.
 - q asks on every page, and after the verdict too. Then y leaves, and n or Esc stays.
 - The news has the year's last four lines, but the latest week's first meals and catch are the last to be pushed out, and its warnings of a 25th raid outlast all the rest. The cursor and the notice go to the earliest first meal, or to the catch if there's none. A warning has no notice, and doesn't move the cursor.
 - From its 25th raid, a bear's page says "To be shot this winter.", unless it's over the pass for good. If such a bear is caught and will settle, its catch ends "and won't be shot.", in the notice, the news and the year's events.
-- A caught bear is away from the week after its catch, though its own page, which looks a week ahead, says "Over the pass" at once. The map and its "!" leave it out. If it will come home, even to be shot, each panel of a place that it knows lists it last, as "away". Its habits live on in the family trees until it settles, and are then marked "moved", unless it gave them up.
+- A caught bear is away from the week after its catch, though its own page, which looks a week ahead, says "Over the pass" at once. The map and its "!" leave it out. If it will come home, even to be shot, each panel of a place that it knows lists it last, as "away", and otherwise none does. Its habits live on in the family trees until it settles, and are then marked "moved", unless it gave them up.
 - From April to October a cub is drawn beside its mother, whether she walks or rests, and a second cub beside the first. It keeps its own den, and is drawn there in winter.
 - A panel lists the bears that remember its place best, and counts any that don't fit. In the village, a bear has "trap-wise" in place of its bar, or "may settle" if a catch in the next week played would settle it. Those two marks are given by initials for bears that don't fit, as in "wise AF, settle IJ", unless they're away.
 - Every village panel names the wanted bear, as in "Wanted: Ivy", or "Can't catch Ivy" if it's trap-wise or follows a trap-wise mother. Its page says "Wanted for the trap.", or "Wanted, but its mother is trap-wise." if only that stands in the way.
